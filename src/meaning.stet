@@ -1,0 +1,41 @@
+// What a bit string means in base i - 1. Only claims use this, and it shares no code with what they
+// judge.
+import ./point { Point }
+
+// A grid point whose coordinates have no limit.
+pub spec data Exact { x: Int, y: Int }
+
+pub spec fn exact(point: Point) -> Exact { Exact { x: point.x, y: point.y } }
+
+// Writing a bit after a string multiplies the string by i - 1, and adds the bit.
+pub spec fn after_bit(above: Exact, bit: Int) -> Exact {
+  Exact { x: bit - above.x - above.y, y: above.x - above.y }
+}
+
+// Writes a byte's eight bits after a string, highest first.
+pub spec fn after_byte(above: Exact, byte: u8) -> Exact {
+  var value = after_bit(above, byte / 128)
+  value = after_bit(value, byte / 64 % 2)
+  value = after_bit(value, byte / 32 % 2)
+  value = after_bit(value, byte / 16 % 2)
+  value = after_bit(value, byte / 8 % 2)
+  value = after_bit(value, byte / 4 % 2)
+  value = after_bit(value, byte / 2 % 2)
+  after_bit(value, byte % 2)
+}
+
+pub spec fn byte_value(byte: u8) -> Exact {
+  opaque
+  after_byte(Exact { x: 0, y: 0 }, byte)
+}
+
+// The point that a string stands for, given its bytes with the lowest first.
+pub spec fn value_of(bytes: [u8]) -> Exact {
+  // Eight places multiply by (i - 1)^8, which is 16.
+  claim if not bytes.is_empty() {
+    result.x == byte_value(bytes[0]).x + 16 * value_of(bytes[1..]).x
+      and result.y == byte_value(bytes[0]).y + 16 * value_of(bytes[1..]).y
+  }
+
+  if bytes.is_empty() { Exact { x: 0, y: 0 } } else { after_byte(value_of(bytes[1..]), bytes[0]) }
+}
