@@ -26,16 +26,20 @@ pub spec fn after_byte(above: Exact, byte: u8) -> Exact {
 
 pub spec fn byte_value(byte: u8) -> Exact {
   opaque
+  claim -13 <= result.x <= 7 and -14 <= result.y <= 11
   after_byte(Exact { x: 0, y: 0 }, byte)
+}
+
+// The same in one step, which is easier to reason with. It works because (i - 1)^8 is 16.
+pub spec fn after_digit(above: Exact, byte: u8) -> Exact {
+  Exact { x: byte_value(byte).x + 16 * above.x, y: byte_value(byte).y + 16 * above.y }
+}
+
+pub proof fn a_digit_is_eight_bits(above: Exact, byte: u8) {
+  claim after_digit(above, byte) == after_byte(above, byte)
 }
 
 // The point that a string stands for, given its bytes with the lowest first.
 pub spec fn value_of(bytes: [u8]) -> Exact {
-  // Eight places multiply by (i - 1)^8, which is 16.
-  claim if not bytes.is_empty() {
-    result.x == byte_value(bytes[0]).x + 16 * value_of(bytes[1..]).x
-      and result.y == byte_value(bytes[0]).y + 16 * value_of(bytes[1..]).y
-  }
-
-  if bytes.is_empty() { Exact { x: 0, y: 0 } } else { after_byte(value_of(bytes[1..]), bytes[0]) }
+  if bytes.is_empty() { Exact { x: 0, y: 0 } } else { after_digit(value_of(bytes[1..]), bytes[0]) }
 }

@@ -1,0 +1,98 @@
+// Bit strings in base i - 1, of any length.
+import ./digit
+import ./meaning { Exact, after_digit, exact, value_of }
+import ./point { Point, origin }
+
+// The bytes are stored lowest first, and zero has none.
+pub type Bits { pub readonly bytes: List<u8> = [] }
+  claim is_trimmed(@bytes)
+
+spec fn is_trimmed(bytes: [u8]) -> Bool { bytes.is_empty() or bytes[bytes.size - 1] != 0 }
+
+pub spec fn Bits.value(self) -> Exact { value_of(@bytes) }
+
+pub fn Bits.zero() -> Bits { Bits {} }
+
+pub fn Bits.of(point: Point) -> Bits {
+  claim result.value() == exact(point)
+  claim terminates
+
+  var bytes = List<u8>(), rest = point
+  while rest != origin {
+    decreases rest.x.abs() + rest.y.abs()
+    invariant value_under(bytes, exact(rest)) == exact(point)
+    invariant rest != origin or is_trimmed(bytes)
+
+    split = digit.split(rest)
+    proof byte_moves_down(bytes, split.byte, exact(split.rest))
+    bytes.push(split.byte)
+    rest = split.rest
+  }
+
+  proof nothing_above(bytes)
+  Bits { bytes }
+}
+
+// Returns none if a coordinate is too large for an Int.
+pub fn Bits.point(self) -> Point? {
+  claim (result is not none) == fits(@value())
+  claim if result is some(point) { exact(point) == @value() }
+
+  var point = origin
+  for at, byte in reverse @bytes {
+    invariant exact(point) == value_of(@bytes[at..])
+
+    low = digit.point_of(byte)
+    proof too_large_stays_so(@bytes, at)
+    point = Point {
+      x: try Int.of(16 * i128(point.x) + low.x),
+      y: try Int.of(16 * i128(point.y) + low.y),
+    }
+  }
+
+  point
+}
+
+spec fn fits(value: Exact) -> Bool {
+  -(1 << 63) <= value.x < 1 << 63 and -(1 << 63) <= value.y < 1 << 63
+}
+
+pub proof fn a_point_comes_back(point: Point) { claim Bits.of(point).point() == point }
+
+pub proof fn a_point_has_one_string(a: Bits, b: Bits) {
+  require a.value() == b.value()
+  claim a.bytes == b.bytes
+
+  same_value_same_bytes(a.bytes, b.bytes)
+}
+
+proof fn same_value_same_bytes(a: [u8], b: [u8]) {
+  require is_trimmed(a), is_trimmed(b), value_of(a) == value_of(b)
+  claim a == b
+  decreases a.size + b.size
+
+  if a.is_empty() and b.is_empty() { return }
+  low_a = if a.is_empty() { u8(0) } else { a[0] }
+  low_b = if b.is_empty() { u8(0) } else { b[0] }
+  prove digit.point_of(0) == origin
+  digit.remainders_decide_the_byte(low_a, low_b)
+  same_value_same_bytes(a[min(1, a.size)..], b[min(1, b.size)..])
+}
+
+// The value of some low bytes, with the string for `above` written in front of them.
+spec fn value_under(bytes: [u8], above: Exact) -> Exact {
+  if bytes.is_empty() { above } else { after_digit(value_under(bytes[1..], above), bytes[0]) }
+}
+
+proof fn byte_moves_down(bytes: [u8], byte: u8, above: Exact) {
+  claim value_under(bytes + [byte], above) == value_under(bytes, after_digit(above, byte))
+}
+
+proof fn nothing_above(bytes: [u8]) {
+  claim value_under(bytes, Exact { x: 0, y: 0 }) == value_of(bytes)
+}
+
+proof fn too_large_stays_so(bytes: [u8], at: Int) {
+  require 0 <= at <= bytes.size
+  claim if fits(value_of(bytes)) { fits(value_of(bytes[at..])) }
+}
