@@ -13,6 +13,22 @@ pub spec fn Bits.value(self) -> Exact { value_of(@bytes) }
 
 pub fn Bits.zero() -> Bits { Bits {} }
 
+// Takes the bytes lowest first, and drops any leading zeros.
+pub fn Bits.of_bytes(take bytes: List<u8>) -> Bits {
+  claim result.value() == value_of(old bytes)
+  claim terminates
+
+  while bytes.last() == 0 {
+    decreases bytes.size
+    invariant value_of(bytes) == value_of(old bytes)
+
+    proof a_leading_zero_adds_nothing(bytes)
+    bytes.truncate(bytes.size - 1)
+  }
+
+  Bits { bytes }
+}
+
 pub fn Bits.of(point: Point) -> Bits {
   claim result.value() == exact(point)
   claim terminates
@@ -95,4 +111,9 @@ proof fn nothing_above(bytes: [u8]) {
 proof fn too_large_stays_so(bytes: [u8], at: Int) {
   require 0 <= at <= bytes.size
   claim if fits(value_of(bytes)) { fits(value_of(bytes[at..])) }
+}
+
+proof fn a_leading_zero_adds_nothing(bytes: [u8]) {
+  require bytes.last() == 0
+  claim value_of(bytes) == value_of(bytes[..bytes.size - 1])
 }

@@ -26,7 +26,9 @@ pub spec fn after_byte(above: Exact, byte: u8) -> Exact {
 
 pub spec fn byte_value(byte: u8) -> Exact {
   opaque
+
   claim -13 <= result.x <= 7 and -14 <= result.y <= 11
+
   after_byte(Exact { x: 0, y: 0 }, byte)
 }
 

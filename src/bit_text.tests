@@ -1,0 +1,47 @@
+import big { Integer }
+import ./plain { BigPoint }
+import ./point { Point }
+
+fn coordinates(text: Str) -> Point? { (parse(text) else panic("it's a bit string")).point() }
+
+test "text comes back without its leading zeros" (bits: List<Bool>) {
+  text = "1" + plain.spell(bits)
+  expect parse("0".repeat(each(0, 1, 9)) + text).map(read => format(read)) == text
+}
+
+test "zero is written as one zero" {
+  expect parse(each("0", "00000000", "000000000")).map(read => format(read)) == "0"
+}
+
+test "every byte is read back" {
+  for byte in 0..256 { expect pack(unpack(u8(byte))) == u8(byte) }
+}
+
+test "anything but zeros and ones is refused, wherever it is" {
+  expect parse("") is none
+  at = each(0..19)
+  expect parse("1".repeat(at) + each("2", "/", " ", "q") + "0".repeat(18 - at)) is none
+}
+
+test "a point is written as plain division writes it" (point: Point) {
+  wide = BigPoint { x: Integer.from_int(point.x), y: Integer.from_int(point.y) }
+  expect format(Bits.of(point)) == plain.string(wide)
+}
+
+test "a string has the coordinates that its places add up to" (bits: List<Bool>, zeros: u8) {
+  text = "0" + plain.spell(bits) + "0".repeat(zeros)
+  wide = plain.value(text)
+  if (wide.x.to_int(), wide.y.to_int()) is (some(x), some(y)) {
+    expect coordinates(text) == Point { x, y }
+  } else {
+    expect coordinates(text) is none
+  }
+}
+
+test "one step past either end of the range is too large" {
+  (end, step) = each((Int.max_value(), 1), (Int.min_value(), -1))
+  past = Integer.from_int(end).add_int(step)
+  zero = Integer.from_int(0)
+  expect coordinates(plain.string(BigPoint { x: past, y: zero })) is none
+  expect coordinates(plain.string(BigPoint { x: zero, y: past })) is none
+}

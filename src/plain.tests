@@ -1,0 +1,33 @@
+// Base i - 1 done slowly, a bit at a time, for tests to compare with. It uses none of the program.
+import big { Integer }
+
+pub data BigPoint { x: Integer, y: Integer }
+
+pub fn spell(bits: [Bool]) -> Text {
+  bits.map(bit => if bit { "1" } else { "0" }).join("")
+}
+
+pub fn value(text: Str) -> BigPoint {
+  var x = Integer.from_int(0), y = Integer.from_int(0)
+  for character in text.bytes {
+    (x, y) = (x.add(y).neg().add_int(Int(character == '1')), x.sub(y))
+  }
+
+  BigPoint { x, y }
+}
+
+// Divides by i - 1 until nothing is left.
+pub fn string(point: BigPoint) -> Text {
+  var x = copy point.x, y = copy point.y, bits = List<Bool>()
+  while not x.is_zero() or not y.is_zero() {
+    bit = x.add(y).magnitude.is_odd()
+    bits.push(bit)
+    x = x.sub_int(Int(bit))
+    (x, y) = (y.sub(x).shr(1), x.add(y).neg().shr(1))
+  }
+
+  if bits.is_empty() { "0" } else { spell(bits.reversed()) }
+}
+
+expect string(value("0011101")) == "11101"
+expect value("11101") == BigPoint { x: Integer.from_int(-1), y: Integer.from_int(0) }
