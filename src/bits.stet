@@ -1,6 +1,6 @@
 // Bit strings in base i - 1, of any length.
 import ./digit
-import ./meaning { Exact, after_digit, exact, value_of }
+import ./meaning { Exact, exact, value_of, value_under }
 import ./point { Point, origin }
 
 // The bytes are stored lowest first, and zero has none.
@@ -29,6 +29,8 @@ pub fn Bits.of_bytes(take bytes: List<u8>) -> Bits {
   Bits { bytes }
 }
 
+pub fn Bits.into_bytes(take self) -> List<u8> { take @bytes }
+
 pub fn Bits.of(point: Point) -> Bits {
   claim result.value() == exact(point)
   claim terminates
@@ -40,12 +42,12 @@ pub fn Bits.of(point: Point) -> Bits {
     invariant rest != origin or is_trimmed(bytes)
 
     split = digit.split(rest)
-    proof byte_moves_down(bytes, split.byte, exact(split.rest))
+    proof meaning.byte_moves_down(bytes, split.byte, exact(split.rest))
     bytes.push(split.byte)
     rest = split.rest
   }
 
-  proof nothing_above(bytes)
+  proof meaning.parts_join(bytes, [])
   Bits { bytes }
 }
 
@@ -82,6 +84,12 @@ pub proof fn a_point_has_one_string(a: Bits, b: Bits) {
   same_value_same_bytes(a.bytes, b.bytes)
 }
 
+pub proof fn zero_has_no_bytes(bits: Bits) {
+  require bits.value() == exact(origin)
+  claim bits.bytes.is_empty()
+  same_value_same_bytes(bits.bytes, [])
+}
+
 proof fn same_value_same_bytes(a: [u8], b: [u8]) {
   require is_trimmed(a), is_trimmed(b), value_of(a) == value_of(b)
   claim a == b
@@ -93,19 +101,6 @@ proof fn same_value_same_bytes(a: [u8], b: [u8]) {
   prove digit.point_of(0) == origin
   digit.remainders_decide_the_byte(low_a, low_b)
   same_value_same_bytes(a[min(1, a.size)..], b[min(1, b.size)..])
-}
-
-// The value of some low bytes, with the string for `above` written in front of them.
-spec fn value_under(bytes: [u8], above: Exact) -> Exact {
-  if bytes.is_empty() { above } else { after_digit(value_under(bytes[1..], above), bytes[0]) }
-}
-
-proof fn byte_moves_down(bytes: [u8], byte: u8, above: Exact) {
-  claim value_under(bytes + [byte], above) == value_under(bytes, after_digit(above, byte))
-}
-
-proof fn nothing_above(bytes: [u8]) {
-  claim value_under(bytes, Exact { x: 0, y: 0 }) == value_of(bytes)
 }
 
 proof fn too_large_stays_so(bytes: [u8], at: Int) {

@@ -45,3 +45,16 @@ pub proof fn a_digit_is_eight_bits(above: Exact, byte: u8) {
 pub spec fn value_of(bytes: [u8]) -> Exact {
   if bytes.is_empty() { Exact { x: 0, y: 0 } } else { after_digit(value_of(bytes[1..]), bytes[0]) }
 }
+
+// The value of some low bytes, with the string for `above` written in front of them.
+pub spec fn value_under(bytes: [u8], above: Exact) -> Exact {
+  if bytes.is_empty() { above } else { after_digit(value_under(bytes[1..], above), bytes[0]) }
+}
+
+pub proof fn byte_moves_down(bytes: [u8], byte: u8, above: Exact) {
+  claim value_under(bytes + [byte], above) == value_under(bytes, after_digit(above, byte))
+}
+
+pub proof fn parts_join(low: [u8], high: [u8]) {
+  claim value_under(low, value_of(high)) == value_of(low + high)
+}
