@@ -87,6 +87,7 @@ pub proof fn a_point_has_one_string(a: Bits, b: Bits) {
 pub proof fn zero_has_no_bytes(bits: Bits) {
   require bits.value() == exact(origin)
   claim bits.bytes.is_empty()
+
   same_value_same_bytes(bits.bytes, [])
 }
 
