@@ -1,0 +1,12 @@
+import colors { Color }
+
+// A pixel is an ink, which is a position in the palette. The dragons' own inks follow these.
+pub const background: u8 = 0
+pub const axis: u8 = 1
+pub const first_dragon_ink: u8 = 2
+
+// The pixels are stored row by row, from the top.
+pub data Picture { width: Size, height: Size, pixels: List<u8>, palette: List<Color> }
+  where pixels.size == width * height
+
+pub fn Picture.row(self, y: Int) -> [u8] { @pixels[y * @width..(y + 1) * @width] }
