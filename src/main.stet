@@ -1,14 +1,20 @@
 import cli
 import io
 import system
+import terminal
 import ./bit_text
-import ./bits { Bits }
+import ./blocks
 import ./calculator { Calculator }
+import ./dragon { Count }
+import ./frame { Frame, Side }
+import ./painter { Scene }
 
 // A calculator for base i - 1, in which every grid point is a string of zeros and ones.
 type Command =
   // work out an expression such as '1101 + (3, -2)', or else each line of standard input
   | calc(expression: List<cli.AnyText>, Calc)
+  // count upwards through the bit patterns, and plot each one's point
+  | paint(Paint)
 
 data Calc {
   only: Form?,  // print just the bits, or just the point
@@ -16,8 +22,19 @@ data Calc {
 
 type Form = bits | point
 
+data Paint {
+  bits: Places?,  // paint every pattern of up to N bits (20 if there's no --count)
+  count: Count?,  // paint the first N patterns
+  outline: Bool,  // paint only the coastline
+  size: Side?,    // fit in N by N pixels (else in the terminal)
+} where bits is none or count is none, "--bits and --count can't be used together"
+
+// Counters are Ints.
+type Places = Int where 0 <= it <= 62
+
 Command is cli.Cli
 Calc is cli.Cli { only as "--only" }
+Paint is cli.Cli { bits as "--bits N", count as "--count N", size as "--size N" }
 
 const too_large = "too large to show as coordinates"
 
@@ -28,6 +45,7 @@ fn main() -> u8 {
   command = cli.read<Command>("twindragon") catch e { return cli.report(e) }
   match command {
     :calc(words, options) => calc(words, options.only)
+    :paint(options) => paint(options)
   }
 }
 
@@ -80,4 +98,31 @@ fn answer(calculator: Calculator, expression: [u8], only: Form?) -> Text {
     some(:point) => "{total.point() else fail TooLarge {}}"
     none => bit_text.format(total) + " = " + (total.point().map(point => "{point}") else too_large)
   }
+}
+
+fn paint(options: Paint) -> u8 {
+  count = options.count else (1 << (options.bits else 20))
+  scene = Scene { count, is_outline: options.outline }
+  (width, height) = if options.size is some(side) { (side, side) } else { terminal_room() }
+  painting = painter.paint(scene, width, height)
+  io.write_stdout(blocks.render(painting.picture, terminal.palette(:output))) catch e {
+    return complain("{e}")
+  }
+
+  io.print_error(caption(count, painting.frame))
+  0
+}
+
+// Returns a width and a height in pixels, leaving lines for the caption and the next prompt.
+fn terminal_room() -> (Side, Side) {
+  :ok(columns, lines) = Terminal.size(:output) else return (80, 80)
+  (Side.of(columns) else 80, Side.of(2 * (lines - 3)) else 80)
+}
+
+fn caption(count: Count, frame: Frame) -> Text {
+  (low, high) = (frame.bounds.low, frame.bounds.high)
+  var text =
+    "{count.with_noun("point", "points")}, x from {low.x} to {high.x}, y from {low.y} to {high.y}"
+  if frame.points_per_cell > 1 { text.add(", {frame.points_per_cell} to a pixel each way") }
+  text
 }

@@ -43,3 +43,24 @@ test "calc answers each line of its input, and carries on after a mistake" with 
     }
   })
 }
+
+test "paint draws in plain blocks when its output isn't a terminal" with scenarios {
+  with_tool(() => {
+    expect run_command("paint --bits 3 --size 4") == CommandResult {
+      stdout: "▀█▄\n▀█▄\n",
+      stderr: "8 points, x from -1 to 1, y from -2 to 1\n",
+    }
+
+    expect run_command("paint --count 1 --size 2")
+      == CommandResult { stdout: "██\n", stderr: "1 point, x from 0 to 0, y from 0 to 0\n" }
+    expect run_command("paint --bits 8 --size 13").stderr
+      == "256 points, x from -13 to 7, y from -14 to 11, 2 to a pixel each way\n"
+    expect run_command("paint --bits 8 --outline").stdout != run_command("paint --bits 8").stdout
+  })
+}
+
+test "paint refuses options that are out of range" with scenarios {
+  options =
+    each("--bits 63", "--bits -1", "--count 0", "--size 1", "--size 32769", "--bits 2 --count 4")
+  with_tool(() => expect run_command("paint {options}").exit_code == 2)
+}

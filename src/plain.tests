@@ -35,7 +35,10 @@ expect value("11101") == BigPoint { x: Integer.from_int(-1), y: Integer.from_int
 // The point that counting reaches at this counter.
 pub fn counted(counter: Int) -> (Int, Int) {
   var x = 0, y = 0
-  for place in reverse 0..u64(counter).bit_width() { (x, y) = ((counter >> place) % 2 - x - y, x - y) }
+  for place in reverse 0..u64(counter).bit_width() {
+    (x, y) = ((counter >> place) % 2 - x - y, x - y)
+  }
+
   (x, y)
 }
 
@@ -43,5 +46,7 @@ pub fn dragon(count: Int) -> List<(Int, Int)> { List.filled_by(count, counter =>
 
 pub fn coast(points: [(Int, Int)]) -> List<(Int, Int)> {
   land = Set.of(points)
-  points.filter(((x, y)) => [(x + 1, y), (x - 1, y), (x, y + 1), (x, y - 1)].any(p => not land.has(p)))
+  points.filter(
+    ((x, y)) => [(x + 1, y), (x - 1, y), (x, y + 1), (x, y - 1)].any(p => not land.has(p))
+  )
 }
