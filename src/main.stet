@@ -8,6 +8,7 @@ import ./calculator { Calculator }
 import ./dragon { Count }
 import ./frame { Frame, Side }
 import ./painter { Scene }
+import ./png
 
 // A calculator for base i - 1, in which every grid point is a string of zeros and ones.
 type Command =
@@ -23,10 +24,11 @@ data Calc {
 type Form = bits | point
 
 data Paint {
-  bits: Places?,  // paint every pattern of up to N bits (20 if there's no --count)
-  count: Count?,  // paint the first N patterns
-  outline: Bool,  // paint only the coastline
-  size: Side?,    // fit in N by N pixels (else in the terminal)
+  bits: Places?,   // paint every pattern of up to N bits (20 if there's no --count)
+  count: Count?,   // paint the first N patterns
+  outline: Bool,   // paint only the coastline
+  out: cli.File?,  // save a PNG, in place of drawing in the terminal
+  size: Side?,     // fit in N by N pixels (else in the terminal, or 2048 for a PNG)
 } where bits is none or count is none, "--bits and --count can't be used together"
 
 // Counters are Ints.
@@ -34,7 +36,10 @@ type Places = Int where 0 <= it <= 62
 
 Command is cli.Cli
 Calc is cli.Cli { only as "--only" }
-Paint is cli.Cli { bits as "--bits N", count as "--count N", size as "--size N" }
+
+Paint is cli.Cli {
+  bits as "--bits N", count as "--count N", out as "-o --out FILE", size as "--size N"
+}
 
 const too_large = "too large to show as coordinates"
 
@@ -45,7 +50,10 @@ fn main() -> u8 {
   command = cli.read<Command>("twindragon") catch e { return cli.report(e) }
   match command {
     :calc(words, options) => calc(words, options.only)
-    :paint(options) => paint(options)
+    :paint(options) => {
+      paint(options) catch e { return complain("{e}") }
+      0
+    }
   }
 }
 
@@ -100,17 +108,22 @@ fn answer(calculator: Calculator, expression: [u8], only: Form?) -> Text {
   }
 }
 
-fn paint(options: Paint) -> u8 {
+fn paint(options: Paint) {
   count = options.count else (1 << (options.bits else 20))
   scene = Scene { count, is_outline: options.outline }
-  (width, height) = if options.size is some(side) { (side, side) } else { terminal_room() }
+  (width, height) = match options.size {
+    some(side) => (side, side)
+    none => if options.out is none { terminal_room() } else { (2048, 2048) }
+  }
+
   painting = painter.paint(scene, width, height)
-  io.write_stdout(blocks.render(painting.picture, terminal.palette(:output))) catch e {
-    return complain("{e}")
+  if options.out is some(file) {
+    io.save_or_print(file.path(), add => add(png.encode(painting.picture)))
+  } else {
+    io.write_stdout(blocks.render(painting.picture, terminal.palette(:output)))
   }
 
   io.print_error(caption(count, painting.frame))
-  0
 }
 
 // Returns a width and a height in pixels, leaving lines for the caption and the next prompt.

@@ -1,5 +1,5 @@
 // These tests run the real main on a simulated machine.
-import server/scenarios { CommandResult, run_command }
+import server/scenarios { CommandResult, read_file_bytes, run_command }
 
 fn with_tool(scene: fn()) { scenarios.run(main, autostart: false, scene) }
 
@@ -63,4 +63,15 @@ test "paint refuses options that are out of range" with scenarios {
   options =
     each("--bits 63", "--bits -1", "--count 0", "--size 1", "--size 32769", "--bits 2 --count 4")
   with_tool(() => expect run_command("paint {options}").exit_code == 2)
+}
+
+test "paint saves a PNG, or says why it can't" with scenarios {
+  with_tool(() => {
+    expect run_command("paint --bits 3 --size 4 -o dragon.png")
+      == CommandResult { stderr: "8 points, x from -1 to 1, y from -2 to 1\n" }
+    expect read_file_bytes("dragon.png")
+      == png.encode(painter.paint(Scene { count: 8 }, 4, 4).picture)
+    expect run_command("paint --bits 3 --size 4 -o missing/dragon.png")
+      == complained("\"missing/dragon.png\": no such file or folder")
+  })
 }
