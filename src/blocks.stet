@@ -29,7 +29,14 @@ pub fn render(painted: Picture, support: ColorSupport) -> Text {
 fn plain_line(upper: [u8], lower: [u8]) -> Text {
   var line = ""
   for x, ink in upper {
-    line.add(block(ink >= picture.first_dragon_ink, lower[x] >= picture.first_dragon_ink))
+    is_shadow = max(ink, lower[x]) == picture.shadow
+    line.add(
+      if is_shadow {
+        "░"
+      } else {
+        block(ink >= picture.first_dragon_ink, lower[x] >= picture.first_dragon_ink)
+      }
+    )
   }
 
   line

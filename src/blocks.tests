@@ -19,3 +19,8 @@ test color_code {
   colors.rgb(0, 95, 255), :ansi256, 30    => "38;5;27"
   colors.rgb(130, 180, 220), :ansi256, 40 => "48;5;110"
 }
+
+test "without colour, a shadow is shaded wherever no dragon shares its character" {
+  pixels: List<u8> = [picture.shadow, picture.shadow, 0, picture.first_dragon_ink]
+  expect render(Picture { ..sample(), width: 2, height: 2, pixels }, :plain) == "░▄\n"
+}

@@ -20,6 +20,14 @@ pub fn Bounds.joined(self, other: Bounds) -> Bounds {
   }
 }
 
+// Returns none if a coordinate would be too large.
+pub fn Bounds.checked_moved(self, offset: Point) -> Bounds? {
+  Bounds { low: try @low.checked_plus(offset), high: try @high.checked_plus(offset) }
+}
+
+// Returns how many points lie along the longer side.
+pub fn Bounds.length(self) -> i128 { max(i128(@high.x) - @low.x, i128(@high.y) - @low.y) + 1 }
+
 fn Bounds.moved(self, offset: Point) -> Bounds {
   Bounds { low: @low.plus(offset), high: @high.plus(offset) }
 }

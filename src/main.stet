@@ -9,6 +9,7 @@ import ./dragon { Count }
 import ./frame { Frame, Side }
 import ./painter { Scene }
 import ./png
+import ./point { Point, origin }
 
 // A calculator for base i - 1, in which every grid point is a string of zeros and ones.
 type Command =
@@ -24,11 +25,12 @@ data Calc {
 type Form = bits | point
 
 data Paint {
-  bits: Places?,   // paint every pattern of up to N bits (20 if there's no --count)
-  count: Count?,   // paint the first N patterns
-  outline: Bool,   // paint only the coastline
-  out: cli.File?,  // save a PNG, in place of drawing in the terminal
-  size: Side?,     // fit in N by N pixels (else in the terminal, or 2048 for a PNG)
+  bits: Places?,             // paint every pattern of up to N bits (20 if there's no --count)
+  count: Count?,             // paint the first N patterns
+  outline: Bool,             // paint only the coastline
+  shift: List<cli.AnyText>,  // add a point or a bit string; repeat it for more copies
+  out: cli.File?,            // save a PNG, in place of drawing in the terminal
+  size: Side?,               // fit in N by N pixels (else in the terminal, or 2048 for a PNG)
 } where bits is none or count is none, "--bits and --count can't be used together"
 
 // Counters are Ints.
@@ -38,7 +40,11 @@ Command is cli.Cli
 Calc is cli.Cli { only as "--only" }
 
 Paint is cli.Cli {
-  bits as "--bits N", count as "--count N", out as "-o --out FILE", size as "--size N"
+  bits as "--bits N",
+  count as "--count N",
+  shift as "--shift POINT",
+  out as "-o --out FILE",
+  size as "--size N"
 }
 
 const too_large = "too large to show as coordinates"
@@ -110,7 +116,7 @@ fn answer(calculator: Calculator, expression: [u8], only: Form?) -> Text {
 
 fn paint(options: Paint) {
   count = options.count else (1 << (options.bits else 20))
-  scene = Scene { count, is_outline: options.outline }
+  scene = Scene { count, is_outline: options.outline, shifts: read_shifts(options.shift) }
   (width, height) = match options.size {
     some(side) => (side, side)
     none => if options.out is none { terminal_room() } else { (2048, 2048) }
@@ -124,6 +130,22 @@ fn paint(options: Paint) {
   }
 
   io.print_error(caption(count, painting.frame))
+}
+
+type BadShift { reason: Text }
+
+BadShift is Shown {
+  fn text(self) -> Text { "--shift: {@reason}" }
+}
+
+fn read_shifts(expressions: [cli.AnyText]) -> List<Point> {
+  if expressions.is_empty() { return [origin] }
+
+  calculator = Calculator.new()
+  expressions.map(expression => {
+    total = calculator.evaluate(expression.text()) catch e { fail BadShift { reason: "{e}" } }
+    total.point() else fail BadShift { reason: "it's {too_large}" }
+  })
 }
 
 // Returns a width and a height in pixels, leaving lines for the caption and the next prompt.

@@ -75,3 +75,16 @@ test "paint saves a PNG, or says why it can't" with scenarios {
       == complained("\"missing/dragon.png\": no such file or folder")
   })
 }
+
+test "paint shifts by any expression, and reports a shift that it can't show" with scenarios {
+  with_tool(() => {
+    expect run_command("paint --bits 2 --size 6 --shift '1100 + (1, 0)'")
+      == CommandResult { stdout: "░░░▀█▄\n", stderr: "4 points, x from -1 to 4, y from 0 to 1\n" }
+    expect run_command("paint --shift '1 1'") == complained("--shift: column 3: expected + or -")
+    expect run_command("paint --shift 1{"0".repeat(128)}")
+      == complained("--shift: it's too large to show as coordinates")
+    largest = "({Int.max_value()}, 0)"
+    expect run_command("paint --shift '{largest}'")
+      == complained("shifted by {largest}, the dragon is too large to show as coordinates")
+  })
+}

@@ -3,7 +3,8 @@ import colors { Color }
 // A pixel is an ink, which is a position in the palette. The dragons' own inks follow these.
 pub const background: u8 = 0
 pub const axis: u8 = 1
-pub const first_dragon_ink: u8 = 2
+pub const shadow: u8 = 2  // This marks where a shifted dragon came from.
+pub const first_dragon_ink: u8 = 3
 
 // The pixels are stored row by row, from the top.
 pub data Picture { width: Size, height: Size, pixels: List<u8>, palette: List<Color> }

@@ -7,4 +7,8 @@ Point is Shown {
   fn text(self) -> Text { "({@x}, {@y})" }
 }
 
+pub fn Point.checked_plus(self, other: Point) -> Point? {
+  Point { x: try @x.checked_add(other.x), y: try @y.checked_add(other.y) }
+}
+
 pub fn Point.plus(self, other: Point) -> Point { Point { x: @x + other.x, y: @y + other.y } }

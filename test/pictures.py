@@ -6,7 +6,7 @@ import subprocess
 import time
 import zlib
 
-FIRST_DRAGON_INK = 2
+FIRST_DRAGON_INK = 3
 
 
 def paint(*options):
@@ -62,3 +62,6 @@ paint("--bits", "22", "--size", "4000")
 assert shape(painted()) == shape(dragon(22))
 paint("--bits", "18", "--size", "1000", "--outline")
 assert shape(painted()) == shape(coast(dragon(18)))
+paint("--bits", "12", "--size", "200", "--outline", "--shift", "(30, -7)", "--shift", "-1100")
+shore = coast(dragon(12))
+assert shape(painted()) == shape({point + shift for point in shore for shift in (30 - 7j, -2)})
