@@ -17,6 +17,7 @@ pub fn Bits.zero() -> Bits { Bits {} }
 pub fn Bits.of_bytes(take bytes: List<u8>) -> Bits {
   claim result.value() == value_of(old bytes)
   claim terminates
+  claim never panics
 
   while bytes.last() == 0 {
     decreases bytes.size
@@ -34,6 +35,7 @@ pub fn Bits.into_bytes(take self) -> List<u8> { take @bytes }
 pub fn Bits.of(point: Point) -> Bits {
   claim result.value() == exact(point)
   claim terminates
+  claim never panics
 
   var bytes = List<u8>(), rest = point
   while rest != origin {
@@ -55,6 +57,8 @@ pub fn Bits.of(point: Point) -> Bits {
 pub fn Bits.point(self) -> Point? {
   claim (result is not none) == fits(@value())
   claim if result is some(point) { exact(point) == @value() }
+  claim terminates
+  claim never panics
 
   var point = origin
   for at, byte in reverse @bytes {

@@ -94,6 +94,7 @@ fn make_row(total: Point, carries: [Point]) -> Row {
 pub fn CarryTable.apply(self, take left: Bits, right: Bits) -> Bits {
   claim result.value() == combined(@operation, (old left).value(), right.value())
   claim terminates
+  claim never panics
 
   spec goal = combined(@operation, left.value(), right.value())
   var bytes = left.into_bytes(), carry: Carry = 0, at = 0
