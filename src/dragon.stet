@@ -4,7 +4,6 @@
 // Counters that differ only in their lowest byte form a block, which is a small dragon of 256
 // points around 16 times the point of their other bytes. So most of the work is done once for each
 // block.
-import arrays
 import ./digit
 import ./point { Point, origin }
 
@@ -123,14 +122,14 @@ fn reached_around(center: Point, count: Count) -> [Int; 9] {
 // A step changes the lowest byte, and its carry says which block it ends in.
 data Neighbor { byte: u8, block: Nearby }
 
-const steps = [
-  Point { x: 1, y: 0 },
-  Point { x: -1, y: 0 },
-  Point { x: 0, y: 1 },
-  Point { x: 0, y: -1 },
-]
+const neighbors: List<[Neighbor; 4]> = byte_points.map(point => [
+  neighbor_of(point, 1, 0),
+  neighbor_of(point, -1, 0),
+  neighbor_of(point, 0, 1),
+  neighbor_of(point, 0, -1),
+])
 
-const neighbors: List<[Neighbor; 4]> = byte_points.map(point => arrays.map(steps, step => {
-  split = digit.split(point.plus(step))
+fn neighbor_of(point: Point, x: Int, y: Int) -> Neighbor {
+  split = digit.split(point.plus(Point { x, y }))
   Neighbor { byte: split.byte, block: Nearby(3 * (split.rest.x + 1) + split.rest.y + 1) }
-}))
+}
