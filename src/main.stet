@@ -126,7 +126,7 @@ fn paint(options: Paint) {
   if options.out is some(file) {
     io.save_or_print(file.path(), add => add(png.encode(painting.picture)))
   } else {
-    io.write_stdout(blocks.render(painting.picture, terminal.palette(:output)))
+    io.with_stdout(add => add(blocks.render(painting.picture, terminal.palette(:output))))
   }
 
   io.print_error(caption(count, painting.frame))
