@@ -46,6 +46,8 @@ pub fn Calculator.evaluate(self, expression: [u8]) -> Bits {
     operand = input.operand()
     total = if is_subtracted {
       @subtraction.apply(total, operand)
+    } else if total.bytes.is_empty() {
+      operand
     } else {
       @addition.apply(total, operand)
     }

@@ -14,6 +14,9 @@ pub table Operation | sign: Int {
 // Each operation has this many carries, though not the same ones.
 const carry_count = 15
 
+// A table is two megabytes, so its rows are fetched this many bytes before they're needed.
+const prefetch_distance = 16
+
 // A position in a table's list of carries. The first is zero, which means no carry.
 type Carry = u8 where it < carry_count
 
@@ -106,6 +109,9 @@ pub fn CarryTable.apply(self, take left: Bits, right: Bits) -> Bits {
     decreases bytes.size - at
     invariant 0 <= at <= bytes.size and right.bytes.size <= bytes.size
     invariant @outcome(bytes, right.bytes, at, carry) == goal
+
+    ahead = at + prefetch_distance
+    if ahead < right.bytes.size { @rows.prefetch(256 * Int(bytes[ahead]) + right.bytes[ahead]) }
 
     other = if at < right.bytes.size { right.bytes[at] } else { 0 }
     step = @step(bytes[at], other, carry)
