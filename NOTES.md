@@ -14,3 +14,23 @@
 5. A picture shows the points that counting reaches, where they belong, and an outline shows exactly
    those on the coast.
 6. Strings of millions of bits, and pictures of millions of points, take seconds at most.
+
+## Other rules
+- `calc` skips blank lines, and carries on after a line with a mistake.
+- The exit code is 1 for a mistake in an expression, a shift that's too large, or a picture or input
+  that can't be written or read. It's 2 for a bad command line.
+- An answer that's too large for coordinates still has its bits, so `calc` prints those, says so and
+  succeeds. With `--only point` it's an error.
+- A total may pass beyond 64 bits partway through an expression. A shift may not put any point of the
+  dragon beyond them.
+- A point is on the coast if the one to its left or right, or above or below it, isn't reached.
+  Diagonals don't count.
+- `--bits` goes up to 62, and `--count` up to 2^63 - 1, though time grows with the count. `--size` is
+  from 2 to 32,768, at which a picture takes up to a gigabyte of memory.
+- A picture has x to the right and y upwards, and is cropped to its dragons. Its scale is a whole
+  number of points to a pixel, or of pixels to a point. Where points share a pixel, the last one wins.
+- Later shifts cover earlier ones, and hues repeat after seven. The shadow is left out if a shift is
+  zero, or if it would make the picture's longer side four times as long.
+- Output that isn't a terminal, or has NO_COLOR set, gets plain blocks with no axes. If it isn't a
+  terminal, it fits in 80 by 80 pixels.
+- A caption on standard error gives one dragon's count, and the whole picture's range and scale.
