@@ -21,7 +21,6 @@ pub fn Bits.of_bytes(take bytes: List<u8>) -> Bits {
 
   while bytes.last() == 0 {
     decreases bytes.size
-    invariant value_of(bytes) == value_of(old bytes)
 
     proof a_leading_zero_adds_nothing(bytes)
     bytes.truncate(bytes.size - 1)
@@ -103,7 +102,6 @@ proof fn same_value_same_bytes(a: [u8], b: [u8]) {
   if a.is_empty() and b.is_empty() { return }
   low_a = if a.is_empty() { u8(0) } else { a[0] }
   low_b = if b.is_empty() { u8(0) } else { b[0] }
-  prove digit.point_of(0) == origin
   digit.remainders_decide_the_byte(low_a, low_b)
   same_value_same_bytes(a[min(1, a.size)..], b[min(1, b.size)..])
 }

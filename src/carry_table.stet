@@ -58,12 +58,8 @@ fn find_carries(operation: Operation) -> List<Point> {
 
   var carries: List<Point> = [origin], done = 0
   while done < carries.size {
-    invariant carries.size > 0 and carries[0] == origin
-
     Point { x, y } = carries[done]
     for bits in [0, 1, operation.sign, 1 + operation.sign] {
-      invariant carries.size > 0 and carries[0] == origin
-
       // Leave the result's bit behind, and divide the rest by i - 1.
       rest = x + bits - (x + bits + y).floor_mod(2)
       _ = carries.push_unique(Point { x: (y - rest) / 2, y: -(y + rest) / 2 })
@@ -82,8 +78,6 @@ fn make_row(total: Point, carries: [Point]) -> Row {
 
   var row = [Step { byte: 0, carry: 0 }; carry_count]
   for at in 0..carry_count {
-    invariant every done in 0..at { is_right_step(row[done], exact(total), carries, done) }
-
     split = digit.split(total.plus(carries[at]))
     next = carries.find(split.rest) else panic("a carry only leads to carries")
     row[at] = Step { byte: split.byte, carry: Carry(next) }
@@ -107,7 +101,6 @@ pub fn CarryTable.apply(self, take left: Bits, right: Bits) -> Bits {
 
   while at < bytes.size and (at < right.bytes.size or carry != 0) {
     decreases bytes.size - at
-    invariant 0 <= at <= bytes.size and right.bytes.size <= bytes.size
     invariant @outcome(bytes, right.bytes, at, carry) == goal
 
     ahead = at + prefetch_distance

@@ -47,9 +47,7 @@ proof fn a_step_keeps_the_outcome(
 
   next = left.with_item_at(at, step.byte)
   above = table.still_to_do(next, right, at + 1, step.carry)
-  prove next[at + 1..] == left[at + 1..]
   prove table.still_to_do(left, right, at, carry) == after_digit(above, step.byte)
-  prove next[..at + 1] == left[..at] + [step.byte]
   meaning.byte_moves_down(left[..at], step.byte, above)
 }
 
@@ -66,10 +64,11 @@ proof fn the_last_carry_goes_on_top(
   claim table.outcome(left, right, at, carry) == value_of(left + top.bytes)
 
   if at == left.size {
+    // The carry is all that's left to do.
     meaning.parts_join(left, top.bytes)
   } else {
+    // The sum stopped early, so there's no carry, and the higher bytes stay as they are.
     bits.zero_has_no_bytes(top)
     meaning.parts_join(left[..at], left[at..])
-    prove left[..at] + left[at..] == left + top.bytes
   }
 }
