@@ -28,7 +28,7 @@ data Paint {
   bits: Places?,             // paint every pattern of up to N bits (20 if there's no --count)
   count: Count?,             // paint the first N patterns
   outline: Bool,             // paint only the coastline
-  shift: List<cli.AnyText>,  // add a point or a bit string; repeat it for more copies
+  shift: List<cli.AnyText>,  // paint a copy with this point or bit string added
   out: cli.File?,            // save a PNG, in place of drawing in the terminal
   size: Side?,               // fit in N by N pixels (else in the terminal, or 2048 for a PNG)
 } where bits is none or count is none, "--bits and --count can't be used together"
