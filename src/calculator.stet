@@ -23,12 +23,9 @@ Mistake is Shown {
   fn text(self) -> Text { "column {@column}: {@problem.message}" }
 }
 
-pub type Calculator { addition: CarryTable, subtraction: CarryTable }
-  claim @addition.operation == :add and @subtraction.operation == :subtract
+pub type Calculator { pub readonly tables: CarryTable }
 
-pub fn Calculator.new() -> Calculator {
-  Calculator { addition: CarryTable.new(:add), subtraction: CarryTable.new(:subtract) }
-}
+pub fn Calculator.new() -> Calculator { Calculator { tables: CarryTable.new() } }
 
 // Brackets only decide whether each operand is added or subtracted, so one running total will do,
 // and they can be nested to any depth.
@@ -45,11 +42,11 @@ pub fn Calculator.evaluate(self, expression: [u8]) -> Bits {
 
     operand = input.operand()
     total = if is_subtracted {
-      @subtraction.apply(total, operand)
-    } else if total.bytes.is_empty() {
-      operand
+      @tables.apply(:subtract, total, operand)
+    } else if total.bytes.size < operand.bytes.size {
+      if total.bytes.is_empty() { operand } else { @tables.apply(:add, operand, total) }
     } else {
-      @addition.apply(total, operand)
+      @tables.apply(:add, total, operand)
     }
 
     while not open_groups.is_empty() and input.eat(')') { _ = open_groups.pop() }

@@ -1,16 +1,15 @@
 import ./bit_text
 import ./plain { BigPoint }
 
-const addition = CarryTable.new(:add)
-const subtraction = CarryTable.new(:subtract)
+const tables = CarryTable.new()
 
-fn by_table(table: CarryTable, left: Str, right: Str) -> Text {
+fn by_table(operation: Operation, left: Str, right: Str) -> Text {
   (some(a), some(b)) = (bit_text.parse(left), bit_text.parse(right)) else panic("they're bits")
-  bit_text.format(table.apply(a, b))
+  bit_text.format(tables.apply(operation, a, b))
 }
 
-fn sum(left: Str, right: Str) -> Text { by_table(addition, left, right) }
-fn difference(left: Str, right: Str) -> Text { by_table(subtraction, left, right) }
+fn sum(left: Str, right: Str) -> Text { by_table(:add, left, right) }
+fn difference(left: Str, right: Str) -> Text { by_table(:subtract, left, right) }
 
 test sum {
   "0", "0"               => "0"
@@ -35,13 +34,34 @@ test "the tables agree with arithmetic on coordinates" (left: List<Bool>, right:
 
 test "operands that cancel leave no bytes" (bytes: List<u8>) {
   bits = Bits.of_bytes(bytes)
-  opposite = subtraction.apply(Bits.zero(), bits)
-  expect addition.apply(bits, opposite).bytes.is_empty()
-  expect subtraction.apply(bits, bits).bytes.is_empty()
+  opposite = tables.apply(:subtract, Bits.zero(), bits)
+  expect tables.apply(:add, bits, opposite).bytes.is_empty()
+  expect tables.apply(:subtract, bits, bits).bytes.is_empty()
 }
 
 test "a carry runs on past the shorter string" {
   power = "1" + "0".repeat(800)
   expect sum(difference(power, "1"), "1") == power
   expect sum("1", difference(power, "1")) == power
+}
+
+test "each operation has fifteen carries, and every step from one adds up" {
+  operation = each(Operation.all)
+  var carries: List<Carry> = [no_carry], done = 0
+  while done < carries.size {
+    carried = point_of(carries[done])
+    for pair in 0..256 * 256 {
+      (left, right) = (u8(pair / 256), u8(pair % 256))
+      step = tables.step(operation, left, right, carries[done])
+      (a, b) = (digit.point_of(left), digit.point_of(right))
+      (low, next) = (digit.point_of(step.byte), point_of(step.carry))
+      expect low.x + 16 * next.x == a.x + operation.sign * b.x + carried.x
+      expect low.y + 16 * next.y == a.y + operation.sign * b.y + carried.y
+      carries.push_unique(step.carry)
+    }
+
+    done += 1
+  }
+
+  expect carries.size == 15
 }
