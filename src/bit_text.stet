@@ -1,4 +1,5 @@
 // Reads and writes bit strings as zeros and ones, highest first, eight at a time.
+import masks
 import ./bits { Bits }
 
 const lowest_bits: u64 = 0x0101_0101_0101_0101
@@ -46,4 +47,28 @@ fn unpack(byte: u8) -> u64 {
 
   spread = (u64(byte) * lowest_bits) & 0x8040_2010_0804_0201
   (((spread + 0x7f * lowest_bits) >> 7) & lowest_bits) | eight_zeros
+}
+
+// Turns 64 zeros and ones into a word. Any other character counts as a zero.
+pub inline fn pack_word(characters: [u8]) -> u64 {
+  require characters.size == 64
+
+  high = masks.bitmask_x32(k => characters[31 - k] == '1')
+  low = masks.bitmask_x32(k => characters[63 - k] == '1')
+  (u64(high) << 32) | low
+}
+
+// Writes a word as 64 zeros and ones.
+pub inline fn unpack_word(edit characters: [u8], word: u64) {
+  require characters.size == 64
+
+  for half in 0..2 {
+    bytes = u32.wrap(word >> (32 - 32 * half)).le_bytes()
+    var row = [u8(0); 32]
+    for k in 0..32 {
+      row[k] = if (bytes[3 - k / 8] & (u8(0x80) >> (k % 8))) == 0 { '0' } else { '1' }
+    }
+
+    for k in 0..32 { characters[32 * half + k] = row[k] }
+  }
 }

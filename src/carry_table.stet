@@ -30,13 +30,19 @@ pub const no_carry: Carry = 2 * stride + 2
 
 const step_count = 2 * (26 * stride + 28) + 4 * stride + 4 + 1
 
-pub data Step { byte: u8, carry: Carry }
+data Step { byte: u8, carry: Carry }
 
 // The offsets are listed by operation and then by byte.
-pub type CarryTable { offsets: [[Offset; 256]; 2], steps: [Step; step_count] }
+pub type CarryTable {
+  offsets: [[Offset; 256]; 2],
+  bytes: [u8; step_count],
+  carries: [Carry; step_count],
+}
   claim every byte in 0..256 { @offsets[0][byte] == offset_of(digit.point_of(u8(byte)), 1) }
   claim every byte in 0..256 { @offsets[1][byte] == offset_of(digit.point_of(u8(byte)), -1) }
-  claim every place in 0..step_count { @steps[place] == step_at(place) }
+  claim every place in 0..step_count {
+    Step { byte: @bytes[place], carry: @carries[place] } == step_at(place)
+  }
 
 pub fn CarryTable.new() -> CarryTable {
   var offsets = [[Offset(0); 256]; 2]
@@ -45,9 +51,14 @@ pub fn CarryTable.new() -> CarryTable {
     offsets[1][byte] = offset_of(digit.point_of(u8(byte)), -1)
   }
 
-  var steps = [Step { byte: 0, carry: no_carry }; step_count]
-  for place in 0..step_count { steps[place] = step_at(place) }
-  CarryTable { offsets, steps }
+  var bytes = [u8(0); step_count], carries = [no_carry; step_count]
+  for place in 0..step_count {
+    step = step_at(place)
+    bytes[place] = step.byte
+    carries[place] = step.carry
+  }
+
+  CarryTable { offsets, bytes, carries }
 }
 
 inline fn offset_of(point: Point, sign: Int) -> Offset {
@@ -71,15 +82,38 @@ fn point_of(carry: Carry) -> Point {
   Point { x: Int(carry) / stride + carry_corner.x, y: Int(carry) % stride + carry_corner.y }
 }
 
-// Returns the result's byte and the next carry, for one column of a sum or a difference.
+// Returns the result's byte for one column of a sum or a difference, and updates the carry.
 pub inline fn CarryTable.step(
   self,
   operation: Operation,
   left: u8,
   right: u8,
-  carry: Carry,
-) -> Step {
-  @steps[Int(@offsets[0][left]) + @offsets[Int(operation)][right] + carry]
+  edit carry: Carry,
+) -> u8 {
+  place = Int(@offsets[0][left]) + @offsets[Int(operation)][right] + carry
+  carry = @carries[place]
+  @bytes[place]
+}
+
+// The same steps convert a point, whose columns are a digit in base 16 from each coordinate.
+pub type DigitsOffset = u16 where it <= 41 * stride + 43
+
+pub inline fn digits_offset(x: u8, y: u8) -> DigitsOffset {
+  require x < 16, y < 16
+
+  stride * u16(x) + u16(y) + top_digits_offset(0, 0)
+}
+
+pub inline fn top_digits_offset(x: Int, y: Int) -> DigitsOffset {
+  require -8 <= x < 8, -8 <= y < 8
+
+  DigitsOffset(stride * (x - 2 * byte_corner.x) + y - 2 * byte_corner.y)
+}
+
+pub inline fn CarryTable.convert(self, digits: DigitsOffset, edit carry: Carry) -> u8 {
+  place = Int(digits) + carry
+  carry = @carries[place]
+  @bytes[place]
 }
 
 // Returns left + right or left - right. It works in left's own memory, and stops once the right
@@ -88,19 +122,13 @@ pub fn CarryTable.apply(self, operation: Operation, take left: Bits, right: Bits
   tested claim result.value() == combined(operation, (old left).value(), right.value())
   tested claim never panics
 
-  var bytes = left.into_bytes(), carry = no_carry
+  var bytes = left.into_bytes(), carry: Carry = no_carry
   bytes.grow_to(right.bytes.size, 0)
-  for at, other in right.bytes {
-    step = @step(operation, bytes[at], other, carry)
-    bytes[at] = step.byte
-    carry = step.carry
-  }
+  for at, other in right.bytes { bytes[at] = @step(operation, bytes[at], other, edit carry) }
 
   var at = right.bytes.size
   while at < bytes.size and carry != no_carry {
-    step = @step(operation, bytes[at], 0, carry)
-    bytes[at] = step.byte
-    carry = step.carry
+    bytes[at] = @step(operation, bytes[at], 0, edit carry)
     at += 1
   }
 

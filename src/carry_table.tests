@@ -52,12 +52,13 @@ test "each operation has fifteen carries, and every step from one adds up" {
     carried = point_of(carries[done])
     for pair in 0..256 * 256 {
       (left, right) = (u8(pair / 256), u8(pair % 256))
-      step = tables.step(operation, left, right, carries[done])
+      var carry: Carry = carries[done]
+      byte = tables.step(operation, left, right, edit carry)
       (a, b) = (digit.point_of(left), digit.point_of(right))
-      (low, next) = (digit.point_of(step.byte), point_of(step.carry))
+      (low, next) = (digit.point_of(byte), point_of(carry))
       expect low.x + 16 * next.x == a.x + operation.sign * b.x + carried.x
       expect low.y + 16 * next.y == a.y + operation.sign * b.y + carried.y
-      carries.push_unique(step.carry)
+      carries.push_unique(carry)
     }
 
     done += 1

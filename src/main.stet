@@ -2,7 +2,8 @@ import cli
 import io
 import system
 import terminal
-import ./bit_text
+import ./answer { Form, too_large }
+import ./batch { Batch, Replies, Splitter }
 import ./blocks
 import ./calculator { Calculator }
 import ./dragon { Count }
@@ -21,8 +22,6 @@ type Command =
 data Calc {
   only: Form?,  // print just the bits, or just the point
 }
-
-type Form = bits | point
 
 data Paint {
   bits: Places?,             // paint every pattern of up to N bits (20 if there's no --count)
@@ -46,8 +45,6 @@ Paint is cli.Cli {
   out as "-o --out FILE",
   size as "--size N"
 }
-
-const too_large = "too large to show as coordinates"
 
 // An answer that can't be given. A bad command line exits with 2.
 const refused: u8 = 1
@@ -74,7 +71,8 @@ fn calc(words: [cli.AnyText], only: Form?) -> u8 {
   }
 
   expression = words.map(word => word.text()).join(" ")
-  Console.print(answer(calculator, expression, only) catch e { return complain("{e}") })
+  text = answer.text(calculator.evaluate(expression), only) catch e { return complain("{e}") }
+  Console.print(text)
   0
 }
 
@@ -84,34 +82,50 @@ fn calc_lines(calculator: Calculator, only: Form?) -> u8 {
     io.print_error("Type a sum such as 1101 + (3, -2) on each line, and Ctrl-D to stop.")
   }
 
-  var code: u8 = 0, line_number = 0
-  io.each_stdin_line(f: line => {
-    line_number += 1
-    if line.trim().is_empty() { return }
-    text = answer(calculator, line, only) catch e {
-      code = complain("line {line_number}: {e}")
-      return
+  var input = Input {}, output = Output {}
+  while input.next() is some(lines) { output.print(lines.replies(calculator, only)) }
+  output.exit_code
+}
+
+// Standard input is read this many bytes at a time, at most.
+const piece_size = 256 * 1024
+
+type Input {
+  piece: List<u8> = List.filled(piece_size, 0),
+  splitter: Splitter = Splitter.new(),
+  has_ended: Bool = false,
+}
+
+// Returns as soon as a line has arrived, since someone may be waiting for its answer.
+fn Input.next(edit self) -> Batch? {
+  while not @has_ended {
+    match Stdin.read_into(edit @piece) {
+      :ok(size) => if @splitter.add(@piece[..size]) is some(lines) { return lines }
+      :closed => @has_ended = true
+      :failed(reason) => fail unreadable(reason)
+      :timed_out => fail unreadable(:busy)
+      :canceled => fail unreadable(:canceled)
+      :malformed => fail unreadable(:other)
     }
-
-    Console.print(text)
-  })
-
-  code
-}
-
-type TooLarge {}
-
-TooLarge is Shown {
-  fn text(self) -> Text { "the answer is {too_large}" }
-}
-
-fn answer(calculator: Calculator, expression: [u8], only: Form?) -> Text {
-  total = calculator.evaluate(expression)
-  match only {
-    some(:bits) => bit_text.format(total)
-    some(:point) => "{total.point() else fail TooLarge {}}"
-    none => bit_text.format(total) + " = " + (total.point().map(point => "{point}") else too_large)
   }
+
+  @splitter.finish()
+}
+
+fn unreadable(reason: system.FsError) -> io.Error { io.Error { path: "standard input", reason } }
+
+type Output { lines: Int = 0, exit_code: u8 = 0 }
+
+fn Output.print(edit self, replies: Replies) {
+  var printed = 0
+  for mistake in replies.mistakes {
+    Stdout.write(replies.text[printed..mistake.at])
+    printed = mistake.at
+    @exit_code = complain("line {@lines + mistake.line}: {mistake.message}")
+  }
+
+  Stdout.write(replies.text[printed..])
+  @lines += replies.lines
 }
 
 fn paint(options: Paint) {
