@@ -14,9 +14,15 @@ TooLarge is Shown {
 
 // Shows both forms, unless only one is wanted.
 pub fn text(total: Bits, only: Form?) -> Text {
+  rest = after_bits(total, only)
+  if only == :point { rest } else { bit_text.format(total) + rest }
+}
+
+// Returns all of the answer but its bits.
+pub fn after_bits(total: Bits, only: Form?) -> Text {
   match only {
-    some(:bits) => bit_text.format(total)
+    some(:bits) => ""
     some(:point) => "{total.point() else fail TooLarge {}}"
-    none => bit_text.format(total) + " = " + (total.point().map(point => "{point}") else too_large)
+    none => if total.point() is some(point) { " = {point}" } else { " = {too_large}" }
   }
 }

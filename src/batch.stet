@@ -1,26 +1,27 @@
 // Cuts input into batches of whole lines, and answers them.
 import ./answer { Form }
+import ./bits { Bits }
 import ./calculator { Calculator }
+import ./line { Line }
 import ./short_line { ShortLines, padding }
 
 // The lines that one piece of input finished. The first may have begun in earlier pieces, and has
 // no line ending. Each of the others ends with an LF, and there's padding around them all.
-pub type Batch { first: List<u8>, others: List<u8> }
+pub type Batch { first: Line, others: List<u8> }
 
 // Holds the start of a line until its end arrives.
-pub type Splitter { unfinished: List<u8> = [], has_given_a_line: Bool = false }
+pub type Splitter { unfinished: Line = Line.new(), has_given_a_line: Bool = false }
 
 pub fn Splitter.new() -> Splitter { Splitter {} }
 
 // Returns none if no line ends in this piece.
 pub fn Splitter.add(edit self, piece: [u8]) -> Batch? {
-  first_end = piece.find_or_end('\n')
-  @unfinished.extend(piece[..first_end])
-  last_end = try piece[first_end..].find_last('\n').map(at => first_end + at)
+  first_end = @unfinished.add(piece)
+  last_end = first_end + try piece[first_end..].find_last('\n')
 
   var first = @take_line()
-  if first.last() == '\r' { first.pop() }
-  @unfinished.extend(piece[last_end + 1..])
+  first.drop_carriage_return()
+  _ = @unfinished.add(piece[last_end + 1..])
   Batch { first, others: padded(piece[first_end + 1..last_end + 1]) }
 }
 
@@ -32,12 +33,9 @@ pub fn Splitter.finish(edit self) -> Batch? {
 
 const byte_order_mark = "\u{feff}"
 
-fn Splitter.take_line(edit self) -> List<u8> {
-  var line = @unfinished.take()
-  if not @has_given_a_line and line.starts_with(byte_order_mark) {
-    line.remove_range(0, byte_order_mark.size)
-  }
-
+fn Splitter.take_line(edit self) -> Line {
+  var line = replace(edit @unfinished, Line.new())
+  if not @has_given_a_line { line.drop_prefix(byte_order_mark) }
   @has_given_a_line = true
   line
 }
@@ -52,14 +50,19 @@ fn padded(lines: [u8]) -> List<u8> {
 }
 
 // What to print, with the mistakes in order. Their lines count from 1 in each batch.
-pub data Replies { text: List<u8> = [], mistakes: List<Complaint> = [], lines: Int = 0 }
+pub data Replies {
+  // These start the first line's answer, and may be too long to keep as text.
+  first_bits: Bits? = none,
+  text: List<u8> = [],
+  mistakes: List<Complaint> = [],
+  lines: Int = 0,
+}
 
 // `at` is how much of the text comes before it.
 pub data Complaint { at: Size, line: Int, message: Text }
 
 pub fn Batch.replies(take self, calculator: Calculator, only: Form?) -> Replies {
-  var replies = Replies {}, end = 0, at = padding
-  replies.add_line(calculator, @first, only, edit end)
+  var replies = first_reply(take @first, calculator, only), end = replies.text.size, at = padding
 
   // Answers are usually a little longer than their lines.
   replies.text.reserve(3 * @others.size / 2)
@@ -81,6 +84,17 @@ pub fn Batch.replies(take self, calculator: Calculator, only: Form?) -> Replies 
 
   replies.text.truncate(end)
   replies
+}
+
+fn first_reply(take line: Line, calculator: Calculator, only: Form?) -> Replies {
+  if line.is_blank() { return Replies { lines: 1 } }
+  {
+    total = line.evaluate(calculator)
+    text = (answer.after_bits(total, only) + "\n").into_bytes()
+    Replies { first_bits: if only == :point { none } else { total }, text, lines: 1 }
+  } catch e {
+    Replies { mistakes: [Complaint { at: 0, line: 1, message: "{e}" }], lines: 1 }
+  }
 }
 
 // Answers any line. The text from `end` onwards is spare room.

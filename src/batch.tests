@@ -1,4 +1,5 @@
 import sim
+import ./bit_text
 
 const ready = Calculator.new()
 
@@ -16,6 +17,7 @@ fn transcript(input: [u8], only: Form?, largest_piece: Int) -> Text {
   var text = "", lines = 0
   for batch in take batches {
     replies = batch.replies(ready, only)
+    if replies.first_bits is some(bits) { text.add(bit_text.format(bits)) }
     var printed = 0
     for mistake in replies.mistakes {
       text.add(replies.text[printed..mistake.at].utf8_lossy())

@@ -33,6 +33,26 @@ pub fn format(bits: Bits) -> Text {
   text.into_text() else panic("zeros and ones are ASCII")
 }
 
+// Passes the same text to `emit` a piece at a time, using `buffer` for the pieces.
+pub fn write(bits: Bits, edit buffer: [u8], emit: fn([u8])) {
+  require buffer.size >= 64
+
+  var words = max(bits.bytes.size - 1, 0) / 8
+  emit(bits.bytes[8 * words..].load_le64_padded().to_radix(2))
+  while words > 0 {
+    count = min(words, buffer.size / 64)
+    unpack_words(edit buffer, bits.bytes[8 * (words - count)..8 * words])
+    emit(buffer[..64 * count])
+    words -= count
+  }
+}
+
+simd fn unpack_words(edit text: [u8], bytes: [u8]) {
+  for at in 0..bytes.size / 8 {
+    unpack_word(edit text[64 * at..64 * at + 64], bytes.load_le64(bytes.size - 8 - 8 * at))
+  }
+}
+
 // Turns eight characters into a byte. The multiplication gathers their lowest bits at the top.
 fn pack(characters: u64) -> u8? {
   claim if result is some(byte) { unpack(byte) == characters } by bits

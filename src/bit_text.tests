@@ -45,3 +45,10 @@ test "one step past either end of the range is too large" {
   expect coordinates(plain.string(BigPoint { x: past, y: zero })) is none
   expect coordinates(plain.string(BigPoint { x: zero, y: past })) is none
 }
+
+test "text that's written in pieces is the same text" (bytes: List<u8>, spare: u8) {
+  bits = Bits.of_bytes(bytes)
+  var buffer = List.filled(64 + Int(spare), u8(0)), text = List<u8>()
+  write(bits, edit buffer, piece => text.extend(piece))
+  expect text == format(bits).bytes
+}

@@ -27,9 +27,19 @@ pub type Calculator { pub readonly tables: CarryTable }
 
 pub fn Calculator.new() -> Calculator { Calculator { tables: CarryTable.new() } }
 
+pub fn Calculator.evaluate(self, expression: [u8]) -> Bits {
+  @evaluate_with(expression, (start, end) => bit_text.parse(expression[start..end]))
+}
+
+// `read_bits` gets the start and end of a run of digits, and returns none if they aren't bits.
+//
 // Brackets only decide whether each operand is added or subtracted, so one running total will do,
 // and they can be nested to any depth.
-pub fn Calculator.evaluate(self, expression: [u8]) -> Bits {
+pub fn Calculator.evaluate_with(
+  self,
+  expression: [u8],
+  read_bits: fn(Size, Size) -> Bits?,
+) -> Bits {
   var input = Input { text: expression }, total = Bits.zero()
   var open_groups = List<Bool>()  // This says whether each is subtracted from the total.
   var is_subtracted = false
@@ -40,7 +50,7 @@ pub fn Calculator.evaluate(self, expression: [u8]) -> Bits {
       continue
     }
 
-    operand = input.operand()
+    operand = input.operand(read_bits)
     total = if is_subtracted {
       @tables.apply(:subtract, total, operand)
     } else if total.bytes.size < operand.bytes.size {
@@ -101,12 +111,12 @@ fn Input.is_at_point(self) -> Bool {
   ahead.eat(',')
 }
 
-fn Input.operand(edit self) -> Bits {
+fn Input.operand(edit self, read_bits: fn(Size, Size) -> Bits?) -> Bits {
   if @eat('(') { return Bits.of(@rest_of_point()) }
 
   end = @text.skip(@at, digits)
   if end == @at { fail @mistake(:expected_term) }
-  operand = bit_text.parse(@text[@at..end]) else fail @mistake(:not_bits)
+  operand = read_bits(@at, end) else fail @mistake(:not_bits)
   @at = end
   operand
 }

@@ -4,6 +4,7 @@ import system
 import terminal
 import ./answer { Form, too_large }
 import ./batch { Batch, Replies, Splitter }
+import ./bit_text
 import ./blocks
 import ./calculator { Calculator }
 import ./dragon { Count }
@@ -87,7 +88,7 @@ fn calc_lines(calculator: Calculator, only: Form?) -> u8 {
   output.exit_code
 }
 
-// Standard input is read this many bytes at a time, at most.
+// Input is read, and long answers are written, this many bytes at a time, at most.
 const piece_size = 256 * 1024
 
 type Input {
@@ -114,9 +115,13 @@ fn Input.next(edit self) -> Batch? {
 
 fn unreadable(reason: system.FsError) -> io.Error { io.Error { path: "standard input", reason } }
 
-type Output { lines: Int = 0, exit_code: u8 = 0 }
+type Output { piece: List<u8> = List.filled(piece_size, 0), lines: Int = 0, exit_code: u8 = 0 }
 
 fn Output.print(edit self, replies: Replies) {
+  if replies.first_bits is some(bits) {
+    bit_text.write(bits, edit @piece, text => Stdout.write(text))
+  }
+
   var printed = 0
   for mistake in replies.mistakes {
     Stdout.write(replies.text[printed..mistake.at])
