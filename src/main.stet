@@ -1,4 +1,5 @@
 import cli
+import cores
 import io
 import system
 import terminal
@@ -83,8 +84,16 @@ fn calc_lines(calculator: Calculator, only: Form?) -> u8 {
     io.print_error("Type a sum such as 1101 + (3, -2) on each line, and Ctrl-D to stop.")
   }
 
-  var input = Input {}, output = Output {}
-  while input.next() is some(lines) { output.print(lines.replies(calculator, only)) }
+  // One core reads while others calculate and print.
+  (output, _) = cores.fold_stream(
+    Input {},
+    Input.next,
+    :in_order,
+    Output {},
+    (take lines) => lines.replies(calculator, only),
+    (edit output, take replies) => output.print(replies),
+  )
+
   output.exit_code
 }
 
@@ -131,6 +140,9 @@ fn Output.print(edit self, replies: Replies) {
 
   Stdout.write(replies.text[printed..])
   @lines += replies.lines
+
+  // Another core may be waiting for input. Lost output is reported as the program ends.
+  _ = Stdout.flush()
 }
 
 fn paint(options: Paint) {
