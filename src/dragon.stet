@@ -1,10 +1,8 @@
 // The points that counting reaches. A counter is read as a bit pattern in base i - 1, and the first
 // 2^n of them make a twin dragon.
 //
-// Counters that differ only in their lowest byte form a block, which is a small dragon of 256
-// points around 16 times the point of their other bytes. So most of the work is done once for each
-// block.
-import ./digit
+// Counters that differ only in their lowest n bits form a block of level n, which is a small dragon
+// around the point of their other bits. It's made of two blocks of the level below.
 import ./point { Point, origin }
 
 pub type Count = Int where it >= 1
@@ -31,105 +29,130 @@ fn Bounds.moved(self, offset: Point) -> Bounds {
   Bounds { low: @low.plus(offset), high: @high.plus(offset) }
 }
 
-// Returns the smallest rectangle around the first `count` points, without visiting them. Each one
-// in the count's bits stands for a whole dragon, and a whole dragon is two of the size below.
-pub fn bounds(count: Count) -> Bounds {
-  var all = Bounds { low: origin, high: origin }, whole = all
-  for place in 0..u64(count).bit_width() {
-    above = count >> place
-    if above % 2 == 1 {
-      all = all.joined(whole.moved(point_at((above - 1) << place)))
-    }
+pub type Level = Int where 0 <= it < 64
 
-    whole = whole.joined(whole.moved(point_at(1 << place)))
+// What each bit of a counter is worth.
+pub const places: [Point; 64] = find_places()
+
+fn find_places() -> [Point; 64] {
+  var found = [Point { x: 1, y: 0 }; 64]
+  for level in 1..64 { found[level] = times_base(found[level - 1]) }
+  found
+}
+
+fn times_base(point: Point) -> Point { Point { x: -point.x - point.y, y: point.x - point.y } }
+
+// The smallest rectangle around the first block of each level.
+pub const block_bounds: [Bounds; 64] = find_block_bounds()
+
+fn find_block_bounds() -> [Bounds; 64] {
+  var found = [Bounds { low: origin, high: origin }; 64]
+  for level in 0..63 {
+    found[level + 1] = found[level].joined(found[level].moved(places[level]))
+  }
+
+  found
+}
+
+// Returns the smallest rectangle around the first `count` points, without visiting them. Each one
+// in the count's bits stands for a whole block.
+pub fn bounds(count: Count) -> Bounds {
+  var all = block_bounds[0], center = origin
+  for level in reverse 0..63 {
+    if (count >> level) % 2 == 1 {
+      all = all.joined(block_bounds[level].moved(center))
+      center = center.plus(places[level])
+    }
   }
 
   all
 }
 
-// Visits the points of the counters from `start` up to but not including `end`, in order.
-pub fn for_each_point(start: Int, end: Int, visit: fn(Point)) {
-  require 0 <= start <= end
+// The blocks of a level tile the plane, and each touches at most six others. These are the steps to
+// them, in units of the level's place, and then the step to the block itself.
+const steps: [Point; 7] = [
+  Point { x: 1, y: 0 },
+  Point { x: -1, y: 0 },
+  Point { x: 0, y: 1 },
+  Point { x: 0, y: -1 },
+  Point { x: 1, y: 1 },
+  Point { x: -1, y: -1 },
+  origin,
+]
 
-  for_each_block(start, end, (center, first, last) => {
-    for point in byte_points[first..last] { visit(center.plus(point)) }
-  })
+pub const side_count = 6
+
+// A set of those blocks, with a bit for each.
+pub type Sides = u8 where it < 128
+
+const itself: Sides = 1 << side_count
+
+// Single points only touch left and right, and above and below.
+pub const sides_of_a_point: Sides = 0b1111
+
+// Returns where the `others` halves of some blocks are, as seen from a block's `own` half.
+pub inline fn seen_from_half(sides: Sides, own: Int, others: Int) -> Sides {
+  halves[own][others][sides]
 }
 
-// The same, but only for those on the coast of the first `count` points. A point is on the coast if
-// the one to its left or right, or above or below it, isn't among them.
-pub fn for_each_coast_point(count: Count, start: Int, end: Int, visit: fn(Point)) {
-  require 0 <= start <= end <= count
+const halves: [[[Sides; 128]; 2]; 2] = find_halves()
 
-  for_each_block(start, end, (center, first, last) => {
-    reached = reached_around(center, count)
-    if reached.all(size => size == 256) { return }
-
-    for byte in first..last {
-      if neighbors[byte].any(neighbor => neighbor.byte >= reached[neighbor.block]) {
-        visit(center.plus(byte_points[byte]))
+fn find_halves() -> [[[Sides; 128]; 2]; 2] {
+  var found = [[[Sides(0); 128]; 2]; 2]
+  for own in 0..2 {
+    for others in 0..2 {
+      for side, step in steps {
+        below = steps.find(times_base(step).plus(Point { x: others - own, y: 0 })) else continue
+        for sides in 0..128 {
+          found[own][others][sides] |= u8((sides >> side) % 2) << below
+        }
       }
     }
-  })
+  }
+
+  found
 }
 
-// Passes each block's center, and the range of lowest bytes that's wanted from it.
-fn for_each_block(start: Int, end: Int, visit: fn(Point, Int, Int)) {
-  for block in start / 256..end.ceil_div(256) {
-    base = 256 * block
-    visit(point_at(base), max(start - base, 0), min(end - base, 256))
+// Counting reaches none of the blocks in `sea`, and only part of the one in `ragged`, if any.
+pub data Block { level: Level, first: Int, center: Point, sea: Sides, ragged: Sides }
+
+pub inline fn Block.is_inland(self) -> Bool { (@sea | @ragged) == 0 }
+
+pub inline fn Block.bounds(self) -> Bounds { block_bounds[@level].moved(@center) }
+
+// Counts upwards through the first `count` points, by blocks. `visit` returns true to be shown a
+// block's two halves next, and false to pass over them.
+pub inline fn walk(count: Count, visit: fn(Block) -> Bool) {
+  level = u64(count).bit_width()
+  var block = Block { level, first: 0, center: origin, sea: itself - 1, ragged: itself }
+  var waiting = [block; 64], waiting_count = 0
+  loop {
+    if visit(block) and block.level > 0 {
+      waiting[waiting_count] = block.half(1, count)
+      waiting_count += Int((waiting[waiting_count].sea & itself) == 0)
+      block = block.half(0, count)
+    } else if waiting_count > 0 {
+      waiting_count -= 1
+      block = waiting[waiting_count]
+    } else {
+      return
+    }
   }
 }
 
-const byte_points: List<Point> = List.filled_by(256, byte => digit.point_of(u8(byte)))
+inline fn Block.half(self, own: Int, count: Count) -> Block {
+  require @level > 0, 0 <= own <= 1
 
-fn point_at(counter: Int) -> Point {
-  var point = origin
-  for byte in u64(counter).be_bytes() {
-    point = Point { x: 16 * point.x, y: 16 * point.y }.plus(byte_points[byte])
+  level = @level - 1
+  var sea = seen_from_half(@sea, own, 0) | seen_from_half(@sea, own, 1), ragged: Sides = 0
+  if @ragged != 0 {
+    // Counting stops in one half of the ragged block, or else just before it.
+    last = (count >> level) % 2
+    ragged = seen_from_half(@ragged, own, last)
+    if last == 0 { sea |= seen_from_half(@ragged, own, 1) }
+    if count.trailing_zeros() >= level { (sea, ragged) = (sea | ragged, 0) }
   }
 
-  point
-}
-
-// A point beside one of the last dragons can have a pattern that's too long for an Int.
-fn counter_at(point: Point) -> i128 {
-  var counter = i128(0), weight = i128(1), rest = point
-  while rest != origin {
-    split = digit.split(rest)
-    counter += weight * split.byte
-    weight *= 256
-    rest = split.rest
-  }
-
-  counter
-}
-
-// One of the nine blocks in a square around a block, column by column.
-type Nearby = u8 where it < 9
-
-// Returns how many points counting reaches in each nearby block.
-fn reached_around(center: Point, count: Count) -> [Int; 9] {
-  var reached = [0; 9]
-  for block in 0..9 {
-    step = Point { x: 16 * (block / 3 - 1), y: 16 * (block % 3 - 1) }
-    reached[block] = Int((count - counter_at(center.plus(step))).clamp(0, 256))
-  }
-
-  reached
-}
-
-// A step changes the lowest byte, and its carry says which block it ends in.
-data Neighbor { byte: u8, block: Nearby }
-
-const neighbors: List<[Neighbor; 4]> = byte_points.map(point => [
-  neighbor_of(point, 1, 0),
-  neighbor_of(point, -1, 0),
-  neighbor_of(point, 0, 1),
-  neighbor_of(point, 0, -1),
-])
-
-fn neighbor_of(point: Point, x: Int, y: Int) -> Neighbor {
-  split = digit.split(point.plus(Point { x, y }))
-  Neighbor { byte: split.byte, block: Nearby(3 * (split.rest.x + 1) + split.rest.y + 1) }
+  center = if own == 0 { @center } else { @center.plus(places[level]) }
+  Block { level, first: @first + (own << level), center, sea, ragged }
 }

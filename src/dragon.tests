@@ -2,21 +2,29 @@ import ./plain
 
 type SmallCount = Int where 1 <= it <= 3000
 
-fn points(start: Int, end: Int) -> List<(Int, Int)> {
-  var found = List<(Int, Int)>()
-  for_each_point(start, end, point => found.push((point.x, point.y)))
-  found
+// Returns the points of the counters in a range, and those of them that are on the coast.
+fn walked(count: Count, start: Int, end: Int) -> (List<(Int, Int)>, List<(Int, Int)>) {
+  var found = List<(Int, Int)>(), on_coast = List<(Int, Int)>()
+  walk(count, block => {
+    if block.first >= end or block.first + (i128(1) << block.level) <= start { return false }
+    if block.level == 0 {
+      found.push((block.center.x, block.center.y))
+      if (block.sea & sides_of_a_point) != 0 { on_coast.push((block.center.x, block.center.y)) }
+    }
+
+    true
+  })
+
+  (found, on_coast)
 }
 
-fn coast(count: Count, start: Int, end: Int) -> List<(Int, Int)> {
-  var found = List<(Int, Int)>()
-  for_each_coast_point(count, start, end, point => found.push((point.x, point.y)))
-  found
-}
+fn points(start: Int, end: Int) -> List<(Int, Int)> { walked(end, start, end).0 }
+
+fn coast(count: Count, start: Int, end: Int) -> List<(Int, Int)> { walked(count, start, end).1 }
 
 fn expect_plain_dragon(count: Count, cut: Int) {
   expected = plain.dragon(count)
-  expect points(0, cut) + points(cut, count) == expected
+  expect walked(count, 0, cut).0 + points(cut, count) == expected
   expect coast(count, 0, cut) + coast(count, cut, count) == plain.coast(expected)
 
   var around = Bounds { low: origin, high: origin }

@@ -44,5 +44,9 @@ pub inline fn Frame.cell(self, point: Point) -> (Int, Int) {
 // Two coordinates can be too far apart for an Int.
 inline fn distance(low: Int, high: Int) -> u64 { u64(i128(high) - low) }
 
+// Returns how many pixels a point fills each way. Wide cells are set apart by a line, so that
+// single points can be counted.
+pub fn Frame.dot_size(self) -> Int { @pixels_per_cell - Int(@pixels_per_cell >= 8) }
+
 // Returns the first pixel of a column or a row.
 pub fn Frame.pixel(self, cell: Int) -> Int { @margin + cell * @pixels_per_cell }

@@ -155,9 +155,9 @@ fn paint(options: Paint) {
 
   painting = painter.paint(scene, width, height)
   if options.out is some(file) {
-    io.save_or_print(file.path(), add => add(png.encode(painting.picture)))
+    io.save_or_print(file.path(), add => add(png.encode(painting.picture())))
   } else {
-    io.with_stdout(add => add(blocks.render(painting.picture, terminal.palette(:output))))
+    io.with_stdout(add => add(blocks.render(painting.picture(), terminal.palette(:output))))
   }
 
   io.print_error(caption(count, painting.frame))

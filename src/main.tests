@@ -70,7 +70,7 @@ test "paint saves a PNG, or says why it can't" with scenarios {
     expect run_command("paint --bits 3 --size 4 -o dragon.png")
       == CommandResult { stderr: "8 points, x from -1 to 1, y from -2 to 1\n" }
     expect read_file_bytes("dragon.png")
-      == png.encode(painter.paint(Scene { count: 8 }, 4, 4).picture)
+      == png.encode(painter.paint(Scene { count: 8 }, 4, 4).picture())
     expect run_command("paint --bits 3 --size 4 -o missing/dragon.png")
       == complained("\"missing/dragon.png\": no such file or folder")
   })

@@ -1,15 +1,27 @@
 // Paints dragons. The colour follows the count, which shows the smaller dragons inside each one.
 import colors { Color }
+import ./canvas { Canvas }
 import ./dragon { Bounds, Count }
 import ./frame { Frame, Side }
-import ./picture { Picture }
+import ./picture { Picture, Strip }
 import ./point { Point, origin }
 
 // There's a copy of the dragon for each shift, and later ones cover earlier ones.
 pub data Scene { count: Count, is_outline: Bool = false, shifts: List<Point> = [origin] }
   where not shifts.is_empty()
 
-pub data Painting { picture: Picture, frame: Frame }
+// All that's needed to paint any strip of the picture.
+pub type Painting {
+  pub readonly frame: Frame,
+  pub readonly palette: List<Color>,
+  count: Count,
+  is_outline: Bool,
+  layers: List<Layer>,
+  band_ends: List<Int>,
+}
+
+// A copy of the dragon. Its ink goes up by `ink_step` for each band.
+data Layer { shift: Point, first_ink: u8, ink_step: u8 }
 
 pub data ShiftedTooFar { shift: Point }
 
@@ -25,9 +37,6 @@ const bands = 32
 // A dragon has six neighbours when it tiles the plane. Further copies use the hues again.
 const hues = 7
 
-// Cells this many pixels wide are set apart by a line, so that single points can be counted.
-const smallest_tile = 8
-
 // The unshifted dragon is left out if it would make the picture's subject this many times smaller.
 const shadow_reach = 4
 
@@ -39,26 +48,26 @@ pub fn paint(scene: Scene, width: Side, height: Side) -> Painting {
     not scene.shifts.has(origin) and with_shadow.length() < shadow_reach * subject.length()
   frame = Frame.new(if has_shadow { with_shadow } else { subject }, width, height)
 
-  var pixels = List.filled(frame.width() * frame.height(), picture.background)
-  draw_axes(edit pixels, frame)
+  var layers = List<Layer>()
   if has_shadow {
-    draw_dragon(edit pixels, frame, scene, origin, _ => picture.shadow)
+    layers.push(Layer { shift: origin, first_ink: picture.shadow, ink_step: 0 })
   }
 
   for at, shift in scene.shifts {
-    draw_dragon(
-      edit pixels,
-      frame,
-      scene,
+    layers.push(Layer {
       shift,
-      band => picture.first_dragon_ink + u8(at % hues * bands + band),
-    )
+      first_ink: picture.first_dragon_ink + u8(at % hues * bands),
+      ink_step: 1,
+    })
   }
 
-  palette = palette_for(scene.shifts.size)
   Painting {
-    picture: Picture { width: frame.width(), height: frame.height(), pixels, palette },
     frame,
+    palette: palette_for(scene.shifts.size),
+    count: scene.count,
+    is_outline: scene.is_outline,
+    layers,
+    band_ends: List.filled_by(bands, band => Int(i128(scene.count) * (band + 1) / bands)),
   }
 }
 
@@ -69,48 +78,44 @@ fn bounds_of_copies(unshifted: Bounds, shifts: [Point]) -> Bounds {
   all
 }
 
-fn draw_dragon(edit pixels: [u8], frame: Frame, scene: Scene, shift: Point, ink_of: fn(Int) -> u8) {
-  for band in 0..bands {
-    start = Int(i128(scene.count) * band / bands)
-    end = Int(i128(scene.count) * (band + 1) / bands)
-    ink = ink_of(band)
-    if scene.is_outline {
-      dragon.for_each_coast_point(
-        scene.count,
-        start,
-        end,
-        point => plot(edit pixels, frame, point.plus(shift), ink),
-      )
-    } else {
-      dragon.for_each_point(start, end, point => plot(edit pixels, frame, point.plus(shift), ink))
+pub fn Painting.picture(self) -> Picture {
+  (width, height) = (@frame.width(), @frame.height())
+  var pixels = List.filled(width * height, picture.background)
+  strip = @strip(0, height)
+  for y in 0..height { pixels.chunk(y, width).copy_from(strip.row(y)) }
+  Picture { width, height, pixels, palette: @palette }
+}
+
+// Paints the rows of pixels from `top` up to but not including `bottom`, and the one above them.
+pub fn Painting.strip(self, top: Int, bottom: Int) -> Strip {
+  var canvas = Canvas.new(@frame, top, bottom)
+  for layer in @layers { @draw(edit canvas, layer) }
+  canvas.into_strip()
+}
+
+fn Painting.draw(self, edit canvas: Canvas, layer: Layer) {
+  (lowest, highest) = canvas.heights(layer.shift)
+  var band = 0
+  dragon.walk(@count, block => {
+    Bounds { low, high } = block.bounds()
+    if high.y < lowest or low.y > highest or (@is_outline and block.is_inland()) { return false }
+
+    while @band_ends[band] <= block.first { band += 1 }
+    if ((@band_ends[band] - block.first) >> block.level) == 0 { return true }
+
+    // All of the block is reached, and has one ink.
+    ink = layer.first_ink + layer.ink_step * u8(band)
+    corners = Bounds { low: low.plus(layer.shift), high: high.plus(layer.shift) }
+    if block.level > 0 {
+      return not canvas.try_to_cover(corners, ink, not @is_outline)
     }
-  }
-}
 
-inline fn plot(edit pixels: [u8], frame: Frame, point: Point, ink: u8) {
-  (column, row) = frame.cell(point)
-  corner = frame.pixel(row) * frame.width() + frame.pixel(column)
-  if frame.pixels_per_cell == 1 {
-    pixels[corner] = ink
-    return
-  }
+    if not @is_outline or (block.sea & dragon.sides_of_a_point) != 0 {
+      canvas.plot(corners.low, ink)
+    }
 
-  side = frame.pixels_per_cell - Int(frame.pixels_per_cell >= smallest_tile)
-  for line in 0..side { pixels[corner + line * frame.width()..][..side].fill(ink) }
-}
-
-fn draw_axes(edit pixels: [u8], frame: Frame) {
-  Bounds { low, high } = frame.bounds
-  middle = (frame.pixels_per_cell - 1) / 2
-  if low.x <= 0 <= high.x {
-    x = frame.pixel(frame.cell(Point { x: 0, y: low.y }).0) + middle
-    for y in 0..frame.height() { pixels[y * frame.width() + x] = picture.axis }
-  }
-
-  if low.y <= 0 <= high.y {
-    y = frame.pixel(frame.cell(Point { x: low.x, y: 0 }).1) + middle
-    pixels[y * frame.width()..][..frame.width()].fill(picture.axis)
-  }
+    false
+  })
 }
 
 // A lone dragon gets most of the rainbow, and each of several gets a narrow part of it.

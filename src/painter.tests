@@ -5,7 +5,7 @@ type SmallSide = Int where 2 <= it <= 63  // A picture this small has no margin.
 
 // Draws dragons as #, a shadow as o and axes as +.
 fn sketch(scene: Scene, side: Side) -> List<Text> {
-  painted = paint(scene, side, side).picture
+  painted = paint(scene, side, side).picture()
   List.filled_by(
     painted.height,
     y => painted.row(y)
@@ -59,12 +59,12 @@ test "exactly the counted points are painted" (
 ) {
   painting = paint(Scene { count, is_outline }, width, height)
   points = if is_outline { plain.coast(plain.dragon(count)) } else { plain.dragon(count) }
-  expect inked(painting.picture, ink => ink >= picture.first_dragon_ink)
+  expect inked(painting.picture(), ink => ink >= picture.first_dragon_ink)
     == covered(points, painting.frame)
 }
 
 test "the bands have different colours" {
-  painted = paint(Scene { count: 256 }, 40, 40).picture
+  painted = paint(Scene { count: 256 }, 40, 40).picture()
   expect Set.of(painted.pixels.map(ink => painted.palette[ink].rgba)).size == bands + 2
 }
 
@@ -88,9 +88,9 @@ test "each copy is painted at its own shift" (
   painting = paint(Scene { count, is_outline, shifts }, side, side)
   points = if is_outline { plain.coast(plain.dragon(count)) } else { plain.dragon(count) }
   moved = shifts.flat_map(shift => points.map(((x, y)) => (x + shift.x, y + shift.y)))
-  expect inked(painting.picture, ink => ink >= picture.first_dragon_ink)
+  expect inked(painting.picture(), ink => ink >= picture.first_dragon_ink)
     == covered(moved, painting.frame)
-  expect painting.picture.pixels.all(ink => ink < painting.picture.palette.size)
+  expect painting.picture().pixels.all(ink => ink < painting.picture().palette.size)
 }
 
 test "a shift may reach the edge of the grid, but not cross it" {
@@ -102,4 +102,83 @@ test "a shift may reach the edge of the grid, but not cross it" {
     9,
     9,
   ) fails ShiftedTooFar { .. }
+}
+
+// Paints one point at a time, with all of the picture in memory.
+fn plain_pixels(scene: Scene, frame: Frame) -> List<u8> {
+  (width, height, zoom) = (frame.width(), frame.height(), frame.pixels_per_cell)
+  Bounds { low, high } = frame.bounds
+  var pixels = List.filled(width * height, picture.background)
+  if low.x <= 0 <= high.x {
+    x = frame.pixel(frame.cell(Point { x: 0, y: low.y }).0) + (zoom - 1) / 2
+    for y in 0..height { pixels[y * width + x] = picture.axis }
+  }
+
+  if low.y <= 0 <= high.y {
+    y = frame.pixel(frame.cell(Point { x: low.x, y: 0 }).1) + (zoom - 1) / 2
+    pixels.chunk(y, width).fill(picture.axis)
+  }
+
+  points = plain.dragon(scene.count)
+  shown = Set.of(if scene.is_outline { plain.coast(points) } else { points })
+  unshifted = dragon.bounds(scene.count)
+  subject = bounds_of_copies(unshifted, scene.shifts)
+  has_shadow =
+    not scene.shifts.has(origin) and subject.joined(unshifted).length() < 4 * subject.length()
+  side = if zoom >= 8 { zoom - 1 } else { zoom }
+  for layer in -Int(has_shadow)..scene.shifts.size {
+    shift = scene.shifts.get(layer) else origin
+    for band in 0..32 {
+      ink = if layer < 0 { picture.shadow } else { u8(3 + layer % 7 * 32 + band) }
+      for (x, y) in points[scene.count * band / 32..scene.count * (band + 1) / 32] {
+        if not shown.has((x, y)) { continue }
+        (column, row) = frame.cell(Point { x, y }.plus(shift))
+        for line in 0..side {
+          pixels[(frame.pixel(row) + line) * width + frame.pixel(column)..][..side].fill(ink)
+        }
+      }
+    }
+  }
+
+  pixels
+}
+
+fn expect_plain_strips(scene: Scene, width: Side, height: Side, strip_height: Int) {
+  painting = paint(scene, width, height)
+  expected = plain_pixels(scene, painting.frame)
+  for top in 0..painting.frame.height() by strip_height {
+    bottom = min(top + strip_height, painting.frame.height())
+    strip = painting.strip(top, bottom)
+    for y in max(top - 1, 0)..bottom { expect strip.row(y) == expected.chunk(y, strip.width) }
+  }
+}
+
+type MediumSide = Int where 2 <= it <= 200
+
+test "every strip has the inks that plotting each point leaves" (
+  count: SmallCount,
+  is_outline: Bool,
+  first: (i8, i8),
+  others: List<(i8, i8)>,
+  width: MediumSide,
+  height: MediumSide,
+  strip_height: SmallSide,
+) {
+  shifts = (others.first_items(8) + [first]).map(((x, y)) => Point { x: x / 3, y: y / 3 })
+  expect_plain_strips(Scene { count, is_outline, shifts }, width, height, strip_height)
+}
+
+test "so it does for larger dragons, at each kind of scale" {
+  set_time_limit(120s)
+  shifts: List<Point> = [Point { x: 31, y: -17 }, Point { x: -40, y: 5 }]
+  (count, side) = each(
+    (3, 900),
+    (300, 900),
+    (16_384, 800),
+    (20_001, 400),
+    (20_001, 150),
+    (32_768, 60),
+    (20_001, 7),
+  )
+  expect_plain_strips(Scene { count, is_outline: each(false, true), shifts }, side, side, 23)
 }

@@ -11,3 +11,16 @@ pub data Picture { width: Size, height: Size, pixels: List<u8>, palette: List<Co
   where pixels.size == width * height
 
 pub fn Picture.row(self, y: Int) -> [u8] { @pixels[y * @width..(y + 1) * @width] }
+
+// A row in a strip has this many spare pixels on each side, which are background, so that vectors
+// can run over its ends.
+pub const padding = 64
+
+// Some of a picture's rows, from `top`, and the one above them. Above the picture, all is
+// background. `starts` says where each is among the pixels, and rows that are alike may share a
+// place.
+pub data Strip { width: Size, top: Int, starts: List<Size>, pixels: List<u8> }
+
+pub fn Strip.start(self, y: Int) -> Size { @starts[y - @top + 1] }
+
+pub fn Strip.row(self, y: Int) -> [u8] { @pixels[@start(y)..][..@width] }

@@ -1,0 +1,115 @@
+// A strip of the picture while it's being painted. It's a pixel for a pixel across, but has just
+// one line for each row of cells, however tall they are.
+import ./dragon { Bounds }
+import ./frame { Frame }
+import ./picture { Strip, padding }
+import ./point { Point }
+
+// The rows of cells are from `first_row` up to but not including `end_row`.
+pub type Canvas {
+  frame: Frame,
+  top: Int,
+  bottom: Int,
+  first_row: Int,
+  end_row: Int,
+  stride: Int,
+  pixels: List<u8>,
+}
+
+// These lines come before the cells' own.
+const line_above_picture = 0
+const line_between_cells = 1
+const line_with_axis = 2
+const first_cell_line = 3
+
+// Makes room for the rows of pixels from `top - 1` up to but not including `bottom`.
+pub fn Canvas.new(frame: Frame, top: Int, bottom: Int) -> Canvas {
+  first_row = (top - 1 - frame.margin).floor_div(frame.pixels_per_cell).clamp(0, frame.rows)
+  end_row = (bottom - frame.margin).ceil_div(frame.pixels_per_cell).clamp(0, frame.rows)
+  stride = frame.width().round_up(padding) + padding
+  lines = first_cell_line + end_row - first_row
+  pixels = List.filled(padding + lines * stride, picture.background)
+  var canvas = Canvas { frame, top, bottom, first_row, end_row, stride, pixels }
+
+  Bounds { low, high } = frame.bounds
+  if low.x <= 0 <= high.x {
+    x = middle(frame, frame.cell(Point { x: 0, y: low.y }).0)
+    for line in line_between_cells..lines {
+      canvas.pixels[padding + line * stride + x] = picture.axis
+    }
+  }
+
+  canvas
+}
+
+fn middle(frame: Frame, cell: Int) -> Int { frame.pixel(cell) + (frame.pixels_per_cell - 1) / 2 }
+
+inline fn Canvas.line_start(self, line: Int) -> Int { padding + line * @stride }
+
+inline fn Canvas.place(self, column: Int, row: Int) -> Int {
+  @line_start(first_cell_line + row - @first_row) + @frame.pixel(column)
+}
+
+// Returns the lowest and the highest y that a shift would bring onto the canvas.
+pub fn Canvas.heights(self, shift: Point) -> (i128, i128) {
+  top = i128(@frame.bounds.high.y) - shift.y
+  (
+    top - i128(@end_row) * @frame.points_per_cell + 1,
+    top - i128(@first_row) * @frame.points_per_cell,
+  )
+}
+
+pub fn Canvas.plot(edit self, point: Point, ink: u8) {
+  (column, row) = @frame.cell(point)
+  @pixels[@place(column, row)..][..@frame.dot_size()].fill(ink)
+}
+
+// Deals with a group of points that spans at most two pixels each way, if it can do so without
+// knowing where they are. Returns whether it could. It helps if they touch every side of the
+// bounds.
+pub inline fn Canvas.try_to_cover(edit self, bounds: Bounds, ink: u8, touches_sides: Bool) -> Bool {
+  if @frame.points_per_cell == 1 { return false }
+  (left, bottom) = @frame.cell(bounds.low)
+  (right, top) = @frame.cell(bounds.high)
+  if right - left > 1 or bottom - top > 1 { return false }
+
+  upper = @place(left, max(top, @first_row))
+  lower = @place(left, min(bottom, @end_row - 1))
+  corners = [upper, upper + right - left, lower, lower + right - left]
+  if touches_sides and (left == right or top == bottom) {
+    for corner in corners { @pixels[corner] = ink }
+    return true
+  }
+
+  corners.all(corner => @pixels[corner] == ink)
+}
+
+pub fn Canvas.into_strip(take self) -> Strip {
+  var canvas = self
+  starts =
+    List.filled_by(canvas.bottom - canvas.top + 1, at => canvas.finish_row(canvas.top - 1 + at))
+  Strip { width: canvas.frame.width(), top: canvas.top, starts, pixels: take canvas.pixels }
+}
+
+// Returns where a row of pixels starts, after drawing the x axis if it's there.
+fn Canvas.finish_row(edit self, y: Int) -> Size {
+  if y < 0 { return @line_start(line_above_picture) }
+  row = (y - @frame.margin).floor_div(@frame.pixels_per_cell)
+  if not (0 <= row < @frame.rows) or y - @frame.pixel(row) >= @frame.dot_size() {
+    return @line_start(line_between_cells)
+  }
+
+  start = @line_start(first_cell_line + row - @first_row)
+  Bounds { low, high } = @frame.bounds
+  if not (low.y <= 0 <= high.y) or y != middle(@frame, @frame.cell(Point { x: low.x, y: 0 }).1) {
+    return start
+  }
+
+  // Every ink but the background covers the axis.
+  axis_start = @line_start(line_with_axis)
+  for x in 0..@frame.width() {
+    @pixels[axis_start + x] = max(@pixels[start + x], picture.axis)
+  }
+
+  axis_start
+}
