@@ -1,9 +1,10 @@
 // A strip of the picture while it's being painted. It's a pixel for a pixel across, but has just
 // one line for each row of cells, however tall they are.
-import ./dragon { Bounds }
+import ./dragon { Bounds, Level }
 import ./frame { Frame }
 import ./picture { Strip, padding }
 import ./point { Point }
+import ./stamps { Stamps, width }
 
 // The rows of cells are from `first_row` up to but not including `end_row`.
 pub type Canvas {
@@ -62,6 +63,45 @@ pub fn Canvas.heights(self, shift: Point) -> (i128, i128) {
 pub fn Canvas.plot(edit self, point: Point, ink: u8) {
   (column, row) = @frame.cell(point)
   @pixels[@place(column, row)..][..@frame.dot_size()].fill(ink)
+}
+
+// Stamps a block whose bounds have this top left corner.
+pub inline fn Canvas.stamp(
+  edit self,
+  stamps: Stamps,
+  level: Level,
+  shape: Int,
+  corner: Point,
+  ink: u8,
+) {
+  (column, row) = @frame.cell(corner)
+  (across, down) = @frame.phase(corner)
+  words = stamps.column(level, shape, across)
+  scale = Int(@frame.points_per_cell)
+
+  first = max(row, @first_row)
+  end = min(words.size, (@end_row - row) * scale - down)
+  var word = (first - row + 1) * scale - 1 - down, at = @place(column, first)
+  while word < end {
+    paint_word(edit @pixels[at..at + width], words[word], ink)
+    word += scale
+    at += @stride
+  }
+}
+
+inline fn paint_word(edit pixels: [u8], word: u64, ink: u8) {
+  require pixels.size == width
+
+  for half in 0..2 {
+    bytes = u32.wrap(word >> (32 * half)).le_bytes()
+    var row = [u8(0); 32]
+    for k in 0..32 { row[k] = pixels[32 * half + k] }
+    for k in 0..32 {
+      row[k] = if (bytes[k / 8] & (u8(1) << (k % 8))) == 0 { row[k] } else { ink }
+    }
+
+    for k in 0..32 { pixels[32 * half + k] = row[k] }
+  }
 }
 
 // Deals with a group of points that spans at most two pixels each way, if it can do so without

@@ -41,6 +41,14 @@ pub inline fn Frame.cell(self, point: Point) -> (Int, Int) {
   )
 }
 
+// Returns how many points across and down it is from its cell's top left corner.
+pub inline fn Frame.phase(self, point: Point) -> (Int, Int) {
+  (
+    Int(distance(@bounds.low.x, point.x) % @points_per_cell),
+    Int(distance(point.y, @bounds.high.y) % @points_per_cell),
+  )
+}
+
 // Two coordinates can be too far apart for an Int.
 inline fn distance(low: Int, high: Int) -> u64 { u64(i128(high) - low) }
 

@@ -5,6 +5,7 @@ import ./dragon { Bounds, Count }
 import ./frame { Frame, Side }
 import ./picture { Picture, Strip }
 import ./point { Point, origin }
+import ./stamps { Stamps }
 
 // There's a copy of the dragon for each shift, and later ones cover earlier ones.
 pub data Scene { count: Count, is_outline: Bool = false, shifts: List<Point> = [origin] }
@@ -18,6 +19,7 @@ pub type Painting {
   is_outline: Bool,
   layers: List<Layer>,
   band_ends: List<Int>,
+  stamps: Stamps,
 }
 
 // A copy of the dragon. Its ink goes up by `ink_step` for each band.
@@ -68,6 +70,11 @@ pub fn paint(scene: Scene, width: Side, height: Side) -> Painting {
     is_outline: scene.is_outline,
     layers,
     band_ends: List.filled_by(bands, band => Int(i128(scene.count) * (band + 1) / bands)),
+    stamps: Stamps.new(
+      frame,
+      scene.is_outline,
+      stamps.useful_levels(frame, scene.count, scene.is_outline),
+    ),
   }
 }
 
@@ -93,7 +100,7 @@ pub fn Painting.strip(self, top: Int, bottom: Int) -> Strip {
   canvas.into_strip()
 }
 
-fn Painting.draw(self, edit canvas: Canvas, layer: Layer) {
+simd fn Painting.draw(self, edit canvas: Canvas, layer: Layer) {
   (lowest, highest) = canvas.heights(layer.shift)
   var band = 0
   dragon.walk(@count, block => {
@@ -106,6 +113,18 @@ fn Painting.draw(self, edit canvas: Canvas, layer: Layer) {
     // All of the block is reached, and has one ink.
     ink = layer.first_ink + layer.ink_step * u8(band)
     corners = Bounds { low: low.plus(layer.shift), high: high.plus(layer.shift) }
+    if @stamps.levels() > 0 {
+      if block.level >= @stamps.levels() or (@is_outline and block.ragged != 0) { return true }
+      corner = Point { x: corners.low.x, y: corners.high.y }
+      var shapes = if @is_outline { block.sea } else { 1 }
+      while shapes != 0 {
+        canvas.stamp(@stamps, block.level, shapes.trailing_zeros(), corner, ink)
+        shapes &= shapes - 1
+      }
+
+      return false
+    }
+
     if block.level > 0 {
       return not canvas.try_to_cover(corners, ink, not @is_outline)
     }
