@@ -155,7 +155,8 @@ fn paint(options: Paint) {
 
   painting = painter.paint(scene, width, height)
   if options.out is some(file) {
-    io.save_or_print(file.path(), add => add(png.encode(painting.picture())))
+    encoded = png.encode(painting, painting.strip_height())
+    io.save_or_print(file.path(), add => encoded.write(add))
   } else {
     io.with_stdout(add => add(blocks.render(painting.picture(), terminal.palette(:output))))
   }

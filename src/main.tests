@@ -1,5 +1,6 @@
 // These tests run the real main on a simulated machine.
 import server/scenarios { CommandResult, read_file_bytes, run_command }
+import ./plain_png
 
 fn with_tool(scene: fn()) { scenarios.run(main, autostart: false, scene) }
 
@@ -70,7 +71,7 @@ test "paint saves a PNG, or says why it can't" with scenarios {
     expect run_command("paint --bits 3 --size 4 -o dragon.png")
       == CommandResult { stderr: "8 points, x from -1 to 1, y from -2 to 1\n" }
     expect read_file_bytes("dragon.png")
-      == png.encode(painter.paint(Scene { count: 8 }, 4, 4).picture())
+      == plain_png.encode(painter.paint(Scene { count: 8 }, 4, 4).picture())
     expect run_command("paint --bits 3 --size 4 -o missing/dragon.png")
       == complained("\"missing/dragon.png\": no such file or folder")
   })

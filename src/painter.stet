@@ -93,6 +93,19 @@ pub fn Painting.picture(self) -> Picture {
   Picture { width, height, pixels, palette: @palette }
 }
 
+// A strip of about this many pixels stays in a core's cache.
+const strip_pixels = 384 * 1024
+
+// There are at least this many strips, so that the cores get even shares.
+const fewest_strips = 16
+
+pub fn Painting.strip_height(self) -> Int {
+  min(
+    strip_pixels / @frame.width() * @frame.pixels_per_cell,
+    @frame.height().ceil_div(fewest_strips),
+  )
+}
+
 // Paints the rows of pixels from `top` up to but not including `bottom`, and the one above them.
 pub fn Painting.strip(self, top: Int, bottom: Int) -> Strip {
   var canvas = Canvas.new(@frame, top, bottom)

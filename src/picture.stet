@@ -23,4 +23,9 @@ pub data Strip { width: Size, top: Int, starts: List<Size>, pixels: List<u8> }
 
 pub fn Strip.start(self, y: Int) -> Size { @starts[y - @top + 1] }
 
+pub fn Strip.bottom(self) -> Int { @top + @starts.size - 1 }
+
+// Returns a row with one pixel before it, and the padding after it.
+pub fn Strip.padded_row(self, y: Int) -> [u8] { @pixels[@start(y) - 1..][..1 + @width + padding] }
+
 pub fn Strip.row(self, y: Int) -> [u8] { @pixels[@start(y)..][..@width] }

@@ -1,34 +1,36 @@
-// Writes a picture as a PNG with a palette. A dragon is mostly flat colour, so it's enough to
-// subtract the row above and compress runs, with DEFLATE's fixed codes (RFC 1951, section 3.2.6).
+// Writes a picture as a PNG with a palette. Its strips are painted and compressed on all cores, and
+// only the compressed ones are kept.
 import crc
-import cursor/low_bits
-import ./picture { Picture }
+import parallel
+import ./deflate { Compressed, Pen, Sums }
+import ./painter { Painting }
 
 const signature: [u8; 8] = [0x89, 'P', 'N', 'G', '\r', '\n', 0x1a, '\n']
-const filter_up: u8 = 2
-const end_of_block = 256
-const shortest_copy = 3
-const longest_copy = 258
-const adler_modulus = 65_521
+const zlib_header: [u8; 2] = [0x78, 0x01]
 
-pub fn encode(painted: Picture) -> List<u8> {
-  require painted.width > 0, painted.height > 0, 1 <= painted.palette.size <= 256
+pub type Png { heading: List<u8>, strips: List<Compressed> }
 
+pub fn encode(painting: Painting, strip_height: Int) -> Png {
+  height = painting.frame.height()
   var header = List<u8>()
-  header.put_be32(u32(painted.width))
-  header.put_be32(u32(painted.height))
+  header.put_be32(u32(painting.frame.width()))
+  header.put_be32(u32(height))
   header.extend([8, 3, 0, 0, 0])  // A pixel is an 8-bit index, and rows aren't interlaced.
 
   var palette = List<u8>()
-  for color in painted.palette { palette.extend([color.red(), color.green(), color.blue()]) }
+  for color in painting.palette { palette.extend([color.red(), color.green(), color.blue()]) }
 
-  var file = List<u8>()
-  file.extend(signature)
-  add_chunk(edit file, "IHDR", header)
-  add_chunk(edit file, "PLTE", palette)
-  add_chunk(edit file, "IDAT", compress(painted))
-  add_chunk(edit file, "IEND", [])
-  file
+  var heading = List<u8>()
+  heading.extend(signature)
+  add_chunk(edit heading, "IHDR", header)
+  add_chunk(edit heading, "PLTE", palette)
+
+  strips = parallel.filled_by(height.ceil_div(strip_height), number => {
+    top = number * strip_height
+    deflate.compress(painting.strip(top, min(top + strip_height, height)))
+  })
+
+  Png { heading, strips }
 }
 
 fn add_chunk(edit file: List<u8>, name: Str, contents: [u8]) {
@@ -38,86 +40,46 @@ fn add_chunk(edit file: List<u8>, name: Str, contents: [u8]) {
   file.put_be32(crc.crc32(crc.crc32(0, name), contents))
 }
 
-// Returns the rows as a zlib stream.
-fn compress(painted: Picture) -> List<u8> {
-  var writer = low_bits.Writer.append_to([0x78, 0x01])
-  writer.put(0b011, 3)  // This is the last block, and it uses the fixed codes.
+// Joins the strips, which end partway through a byte, into one zlib stream. The file is passed to
+// `add` in pieces.
+pub fn Png.write<E>(self, add: fn([u8]) fails E, piece_size: Int = 128 * 1024) {
+  bits = deflate.opening.size + @strips.sum(strip => strip.size) + deflate.closing.size
+  var piece = copy @heading
+  piece.put_be32(u32(zlib_header.size + bits.ceil_div(8) + 4))
 
-  var line = List.filled(1 + painted.width, filter_up), checksum = Adler {}
-  for y in 0..painted.height {
-    line[1..].copy_from(painted.row(y))
-    if y > 0 { subtract(edit line[1..], painted.row(y - 1)) }
-    for_each_run(line, (byte, length) => {
-      put_run(edit writer, byte, length)
-      checksum.add_run(byte, length)
-    })
+  var unchecked = piece.size, check: u32 = 0, sums = Sums {}
+  piece.extend("IDAT")
+  piece.extend(zlib_header)
+  var pen = Pen { at: piece.size }
+  piece.grow_by(8, 0)
+  pen.put(edit piece, deflate.opening.bits, deflate.opening.size)
+  for strip in @strips {
+    if pen.at >= piece_size {
+      check = crc.crc32(check, piece[unchecked..pen.at])
+      add(piece[..pen.at])
+      (unchecked, pen.at) = (0, 0)
+    }
+
+    piece.grow_to(pen.at + strip.size / 8 + 16, 0)
+    pen = join(pen, edit piece, strip)
+    sums = sums.then(strip.sums)
   }
 
-  put_symbol(edit writer, end_of_block)
-  var stream = writer.finish()
-  stream.put_be32(u32((checksum.sum_of_sums << 16) | checksum.sum))
-  stream
+  pen.put(edit piece, deflate.closing.bits, deflate.closing.size)
+  piece.truncate(pen.at + Int(pen.size > 0))
+  piece.put_be32(sums.checksum())
+  piece.put_be32(crc.crc32(check, piece[unchecked..]))
+  add_chunk(edit piece, "IEND", [])
+  add(piece)
 }
 
-// PNG's filters work modulo 256.
-fn subtract(edit row: [u8], above: [u8]) {
-  require row.size == above.size
-
-  for x in 0..row.size { row[x] = row[x] -% above[x] }
-}
-
-fn for_each_run(line: [u8], visit: fn(u8, Int)) {
-  var start = 0
-  while start < line.size {
-    byte = line[start]
-    var end = start + 1
-    while line.le64(end) == u64(byte) * 0x0101_0101_0101_0101 { end += 8 }
-    while line.get(end) == byte { end += 1 }
-    visit(byte, end - start)
-    start = end
-  }
-}
-
-// Writes the byte once, and the rest as copies from one byte back.
-fn put_run(edit writer: low_bits.Writer, byte: u8, length: Int) {
-  put_symbol(edit writer, byte)
-  var left = length - 1
-  while left >= shortest_copy {
-    size = min(left, longest_copy)
-    (symbol, extra, extra_bits) = length_code(size)
-    put_symbol(edit writer, symbol)
-    writer.put(extra, extra_bits)
-    writer.put(0, 5)  // The distance is one.
-    left -= size
+simd fn join(start: Pen, edit out: [u8], strip: Compressed) -> Pen {
+  var pen = start
+  for at in 0..strip.size / 56 {
+    pen.put(edit out, strip.bytes.load_le64(7 * at) % (1 << 56), 56)
   }
 
-  for _ in 0..left { put_symbol(edit writer, byte) }
-}
-
-// Returns a copy's symbol, the number that follows it, and how many bits that number takes.
-fn length_code(size: Int) -> (Int, Int, Int) {
-  if size == longest_copy { return (285, 0, 0) }
-  offset = size - shortest_copy
-  extra_bits = max(u64(offset).bit_width() - 3, 0)
-  (257 + 4 * extra_bits + (offset >> extra_bits), offset % (1 << extra_bits), extra_bits)
-}
-
-fn put_symbol(edit writer: low_bits.Writer, symbol: Int) {
-  (code, size) = match symbol {
-    0..=143 => (0x30 + symbol, 8)
-    144..=255 => (0x190 + symbol - 144, 9)
-    256..=279 => (symbol - 256, 7)
-    else => (0xc0 + symbol - 280, 8)
-  }
-
-  // Unlike everything else, a code is written from its highest bit.
-  writer.put(u16(code).reverse_bits() >> (16 - size), size)
-}
-
-// zlib's checksum (RFC 1950, section 8.2).
-type Adler { sum: Int = 1, sum_of_sums: Int = 0 }
-
-fn Adler.add_run(edit self, byte: u8, length: Int) {
-  @sum_of_sums = (@sum_of_sums + length * @sum + byte * (length * (length + 1) / 2)) % adler_modulus
-  @sum = (@sum + length * byte) % adler_modulus
+  left = strip.size % 56
+  pen.put(edit out, strip.bytes.load_le64(strip.size / 56 * 7) % (u64(1) << left), left)
+  pen
 }
