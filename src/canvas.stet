@@ -92,16 +92,14 @@ pub inline fn Canvas.stamp(
 inline fn paint_word(edit pixels: [u8], word: u64, ink: u8) {
   require pixels.size == width
 
-  for half in 0..2 {
-    bytes = u32.wrap(word >> (32 * half)).le_bytes()
-    var row = [u8(0); 32]
-    for k in 0..32 { row[k] = pixels[32 * half + k] }
-    for k in 0..32 {
-      row[k] = if (bytes[k / 8] & (u8(1) << (k % 8))) == 0 { row[k] } else { ink }
-    }
-
-    for k in 0..32 { pixels[32 * half + k] = row[k] }
+  bytes = word.le_bytes()
+  var row = [u8(0); 64]
+  for k in 0..64 { row[k] = pixels[k] }
+  for k in 0..64 {
+    row[k] = if (bytes[k / 8] & (u8(1) << (k % 8))) == 0 { row[k] } else { ink }
   }
+
+  for k in 0..64 { pixels[k] = row[k] }
 }
 
 // Deals with a group of points that spans at most two pixels each way, if it can do so without

@@ -1,7 +1,7 @@
 // Compresses a strip's rows for a PNG. A dragon is mostly flat colour, so it's enough to subtract
 // the row above and compress runs, with DEFLATE's fixed codes (RFC 1951, section 3.2.6).
 import masks
-import ./picture { Strip }
+import ./picture { Strip, padding }
 
 const filter_up: u8 = 2
 const end_of_block = 256
@@ -40,51 +40,81 @@ fn length_code(size: Int) -> (Int, Int, Int) {
   (257 + 4 * extra_bits + (offset >> extra_bits), offset % (1 << extra_bits), extra_bits)
 }
 
-const no_code = Code { bits: 0, size: 0 }
+// A run of up to this many bytes has a single code.
+const longest_run = 1 + longest_copy
 
-// Copies from one byte back, by size. Those that are too short are empty.
-const copies: List<Code> = List.filled_by(longest_copy + 1, size => {
-  if size < shortest_copy { return no_code }
+// Writes a byte once, and the rest as a copy from one byte back, unless they're too few for that.
+fn run_code(byte: u8, length: Int) -> Code {
+  var code = symbol_code(byte)
+  if length > shortest_copy { return code.then(copy_code(length - 1)) }
+  for _ in 1..length { code = code.then(symbol_code(byte)) }
+  code
+}
+
+fn copy_code(size: Int) -> Code {
   (symbol, extra, extra_bits) = length_code(size)
   symbol_code(symbol).then(Code { bits: u32(extra), size: u8(extra_bits + 5) })
-})
-
-// Each byte, written from none to three times.
-const literals: List<[Code; 4]> = List.filled_by(256, byte => {
-  once = symbol_code(byte)
-  [no_code, once, once.then(once), once.then(once).then(once)]
-})
-
-// Bits that are written into a slice. The last few stay in `word`, and may be in the slice as well.
-pub data Pen { at: Size = 0, word: u64 = 0, size: Int where 0 <= it < 8 = 0 }
-
-// Needs eight bytes of room.
-pub inline fn Pen.put(edit self, edit out: [u8], bits: u64, size: Int) {
-  require 0 <= size <= 56
-
-  word = @word | (bits <<% @size)
-  total = @size + size
-  out.store_le64(@at, word)
-  self = Pen { at: @at + total / 8, word: word >> (total & 56), size: total % 8 }
 }
 
-// Writes the byte once, and the rest as copies. One or two left over are written as themselves.
-inline fn Pen.put_run(edit self, edit out: [u8], byte: u8, length: Int) {
-  var left = length - 1, times = 1
-  if left > longest_copy {
-    @put(edit out, literals[byte][1].bits, literals[byte][1].size)
-    times = 0
-    while left > longest_copy {
-      @put(edit out, longest.bits, longest.size)
-      left -= longest_copy
-    }
+// The codes of runs by length and then by byte, each with its size in its lowest five bits.
+const run_codes: [u32; 256 * (longest_run + 1)] = find_run_codes()
+
+fn find_run_codes() -> [u32; 256 * (longest_run + 1)] {
+  var codes = [u32(0); 256 * (longest_run + 1)]
+  for at in 256..codes.size {
+    code = run_code(u8(at % 256), at / 256)
+    codes[at] = (code.bits << 5) | code.size
   }
 
-  (head, tail) = (literals[byte][times + left * Int(left < shortest_copy)], copies[left])
-  @put(edit out, head.bits | (u64(tail.bits) << head.size), Int(head.size) + tail.size)
+  codes
 }
 
-const longest = copies[longest_copy]
+// Bits that are written into a slice. The last few stay in `word`, and are in the slice as well.
+pub data Pen { at: Int = 0, word: u64 = 0, size: PenSize = 0 }
+
+type PenSize = u64 where it < 8
+
+// Needs eight bytes of room.
+pub inline fn Pen.put(edit self, edit out: [u8], bits: u64, size: u64) {
+  require size <= 56
+
+  word = @word | (bits <<% Int(@size))
+  total = @size + size
+  out.store_le64(@at, word)
+  self = Pen { at: @at + Int(total / 8), word: word >> Int(total & 56), size: total % 8 }
+}
+
+inline fn Pen.put_run(edit self, edit out: [u8], byte: u8, length: u32) {
+  if length > longest_run {
+    self = put_long_run(self, edit out, byte, length)
+  } else {
+    code = run_codes[256 * Int(length) + byte]
+    @put(edit out, code >> 5, code % 32)
+  }
+}
+
+const full_copy = copy_code(longest_copy)
+
+inline fn put_long_run(start: Pen, edit out: [u8], byte: u8, length: u32) -> Pen {
+  var pen = start
+  literal = run_codes[256 + Int(byte)]
+  pen.put(edit out, literal >> 5, literal % 32)
+
+  // The copies go four at a time.
+  two = u64(full_copy.bits) | (u64(full_copy.bits) << full_copy.size)
+  four = two | (two << (2 * full_copy.size))
+  var copies = (length - 1) / longest_copy
+  while copies > 0 {
+    size = min(copies, 4) * full_copy.size
+    pen.put(edit out, four & ((u64(1) << Int(size)) - 1), size)
+    copies -= min(copies, 4)
+  }
+
+  // What's left is a run without its first byte.
+  rest = run_codes[256 * Int((length - 1) % longest_copy + 1) + byte]
+  pen.put(edit out, (rest >> 5) >> Int(literal % 32), rest % 32 - literal % 32)
+  pen
+}
 
 // What some bytes add to zlib's checksum (RFC 1950, section 8.2). In `weighted`, the last byte
 // counts once, the one before it twice, and so on.
@@ -103,73 +133,81 @@ pub fn Sums.checksum(self) -> u32 {
   u32((all.weighted << 16) | all.plain)
 }
 
-// The first `size` bits of `bytes`, which has eight spare bytes after them.
+// The first `size` bits of `bytes`, and then at least eight bytes of zeros.
 pub data Compressed { bytes: List<u8>, size: Int, sums: Sums }
 
-pub simd fn compress(strip: Strip) -> Compressed {
+pub fn compress(strip: Strip) -> Compressed {
   var bytes = List<u8>(), pen = Pen {}, sums = Sums {}
-  var changes = List.filled(strip.width / 64 + 1, Changes { x: 0, mask: 0 })
+  var differences = List.filled(strip.width.round_up(64), u8(0))
+  var changes = List.filled(differences.size / 64, Changes { x: 0, mask: 0 })
   for y in strip.top..strip.bottom() {
+    count = if strip.start(y) == strip.start(y - 1) {
+      // The row is all one run of zeros.
+      (differences[0], changes[0].mask) = (0, 1)
+      1
+    } else {
+      subtract(strip.padded_row(y), strip.padded_row(y - 1), edit differences, edit changes)
+    }
+
     // No byte takes more than nine bits.
     bytes.grow_to(pen.at + 9 * strip.width / 8 + 24, 0)
-
-    (row, above) = (strip.padded_row(y), strip.padded_row(y - 1))
-    count = if strip.start(y) == strip.start(y - 1) {
-      0
-    } else {
-      find_changes(row, above, strip.width, edit changes)
-    }
-
-    // The filter's own byte comes before the row, and may run on into it.
-    var start = -1, byte = filter_up, plain = 0, moment = 0
-    first = row[1] -% above[1]
-    changes[0] = Changes {
-      x: 0,
-      mask: ((if count == 0 { 0 } else { changes[0].mask }) & ~u64(1)) | u64(first != filter_up),
-    }
-
-    for change in changes[..max(count, 1)] {
-      var mask = change.mask
-      while mask != 0 {
-        end = change.x + mask.trailing_zeros()
-        mask = masks.clear_first_set_bit(mask)
-        pen.put_run(edit bytes, byte, end - start)
-        total = Int(byte) * (end - start)
-        plain += total
-        moment += total * (start + end)
-        (start, byte) = (end, row[end + 1] -% above[end + 1])
-      }
-    }
-
-    pen.put_run(edit bytes, byte, strip.width - start)
-    total = Int(byte) * (strip.width - start)
-    plain += total
-    moment += total * (start + strip.width)
-    sums = sums.then(Sums {
-      size: strip.width + 1,
-      plain,
-      weighted: ((2 * strip.width + 1) * plain - moment) / 2,
-    })
+    sums = sums.then(put_row(edit pen, edit bytes, differences[..strip.width], changes[..count]))
   }
 
-  Compressed { bytes, size: 8 * pen.at + pen.size, sums }
+  Compressed { bytes, size: 8 * pen.at + Int(pen.size), sums }
 }
 
 // Which of the 64 pixels from x start a run.
-data Changes { x: u16, mask: u64 }
+data Changes { mask: u64, x: u16 }
 
-// Lists the first 64 pixels, and any others where runs start. Returns how many it listed.
-inline fn find_changes(row: [u8], above: [u8], width: Int, edit changes: [Changes]) -> Int {
+// Lists the changes in the first 64 pixels, and in any others that have some. Returns how many.
+simd fn subtract(row: [u8], above: [u8], edit differences: [u8], edit changes: [Changes]) -> Int {
+  width = row.size - 1 - padding
   var count = 0
   for x in 0..width by 64 {
     (now, before) = (row[x..x + 65], above[x..x + 65])
-    mask = masks.bitmask_x64(k => now[k + 1] -% before[k + 1] != now[k] -% before[k])
+    edit part = differences[x..x + 64]
+    var here = [u8(0); 64]
+    for k in 0..64 { here[k] = now[k + 1] -% before[k + 1] }
+    mask = masks.bitmask_x64(k => here[k] != now[k] -% before[k])
+    for k in 0..64 { part[k] = here[k] }
     changes[count] = Changes { x: u16(x), mask }
-    count += Int((mask != 0) | (x == 0))
+    count += Int((mask | u64(x == 0)) != 0)
   }
+
+  // The filter's own byte comes before the row, and may run on into it.
+  changes[0].mask = (changes[0].mask & ~u64(1)) | u64(differences[0] != filter_up)
 
   // The padding isn't a run.
   edit last = changes[count - 1]
   if width - last.x < 64 { last.mask &= (u64(1) << (width - last.x)) - 1 }
   count
+}
+
+// Positions here count the filter's byte, so each is one more than its x.
+simd fn put_row(edit kept_pen: Pen, edit out: [u8], differences: [u8], changes: [Changes]) -> Sums {
+  var pen = kept_pen, start: u32 = 0, byte = filter_up, plain = 0, moment = 0
+  for change in changes {
+    var mask = change.mask
+    while mask != 0 {
+      x = Int(change.x) + mask.trailing_zeros()
+      mask = masks.clear_first_set_bit(mask)
+      end = u32(x + 1)
+      pen.put_run(edit out, byte, end - start)
+      total = Int(byte) * Int(end - start)
+      plain += total
+      moment += total * (Int(start) + end)
+      (start, byte) = (end, differences[x])
+    }
+  }
+
+  size = differences.size + 1
+  pen.put_run(edit out, byte, u32(size - start))
+  total = Int(byte) * (size - start)
+  plain += total
+  moment += total * (start + size)
+  kept_pen = pen
+
+  // The mean weight of a run's bytes is size + 1/2 - (start + end) / 2.
+  Sums { size, plain, weighted: ((2 * size + 1) * plain - moment) / 2 }
 }

@@ -60,7 +60,7 @@ pub fn Png.write<E>(self, add: fn([u8]) fails E, piece_size: Int = 128 * 1024) {
       (unchecked, pen.at) = (0, 0)
     }
 
-    piece.grow_to(pen.at + strip.size / 8 + 16, 0)
+    piece.grow_to(pen.at + strip.size / 8 + 24, 0)
     pen = join(pen, edit piece, strip)
     sums = sums.then(strip.sums)
   }
@@ -73,13 +73,19 @@ pub fn Png.write<E>(self, add: fn([u8]) fails E, piece_size: Int = 128 * 1024) {
   add(piece)
 }
 
+// Each word that's written is the same eight bytes moved up, with the top of those before them.
 simd fn join(start: Pen, edit out: [u8], strip: Compressed) -> Pen {
-  var pen = start
-  for at in 0..strip.size / 56 {
-    pen.put(edit out, strip.bytes.load_le64(7 * at) % (1 << 56), 56)
+  shift = Int(start.size)
+  words = strip.size / 64
+  from = strip.bytes[..8 * words + 8]
+  edit to = out[start.at..start.at + 8 * words + 16]
+  to.store_le64(0, start.word | (from.load_le64(0) <<% shift))
+  for at in 0..words {
+    below = (from.load_le64(8 * at) >> 1) >> (63 - shift)
+    to.store_le64(8 * at + 8, (from.load_le64(8 * at + 8) <<% shift) | below)
   }
 
-  left = strip.size % 56
-  pen.put(edit out, strip.bytes.load_le64(strip.size / 56 * 7) % (u64(1) << left), left)
-  pen
+  to.store_le64(8 * words + 8, (from.load_le64(8 * words) >> 1) >> (63 - shift))
+  end = shift + strip.size
+  Pen { at: start.at + end / 8, word: to[end / 8], size: u64(end % 8) }
 }
