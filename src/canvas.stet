@@ -51,12 +51,15 @@ inline fn Canvas.place(self, column: Int, row: Int) -> Int {
   @line_start(first_cell_line + row - @first_row) + @frame.pixel(column)
 }
 
-// Returns the lowest and the highest y that a shift would bring onto the canvas.
-pub fn Canvas.heights(self, shift: Point) -> (i128, i128) {
+// Returns the lowest and the highest y that a shift would bring onto the canvas. No dragon comes
+// near the ends of an Int's range, so a height beyond them is as good as the end.
+pub fn Canvas.heights(self, shift: Point) -> (Int, Int) {
   top = i128(@frame.bounds.high.y) - shift.y
+  lowest = top - i128(@end_row) * @frame.points_per_cell + 1
+  highest = top - i128(@first_row) * @frame.points_per_cell
   (
-    top - i128(@end_row) * @frame.points_per_cell + 1,
-    top - i128(@first_row) * @frame.points_per_cell,
+    Int(lowest.clamp(Int.min_value(), Int.max_value())),
+    Int(highest.clamp(Int.min_value(), Int.max_value())),
   )
 }
 
@@ -65,27 +68,43 @@ pub fn Canvas.plot(edit self, point: Point, ink: u8) {
   @pixels[@place(column, row)..][..@frame.dot_size()].fill(ink)
 }
 
-// Stamps a block whose bounds have this top left corner.
+// Stamps a block whose bounds have this top left corner. `shapes` has a bit for each of its stamps.
 pub inline fn Canvas.stamp(
   edit self,
   stamps: Stamps,
   level: Level,
-  shape: Int,
+  shapes: u8,
   corner: Point,
   ink: u8,
 ) {
   (column, row) = @frame.cell(corner)
   (across, down) = @frame.phase(corner)
-  words = stamps.column(level, shape, across)
   scale = Int(@frame.points_per_cell)
-
   first = max(row, @first_row)
-  end = min(words.size, (@end_row - row) * scale - down)
-  var word = (first - row + 1) * scale - 1 - down, at = @place(column, first)
-  while word < end {
-    paint_word(edit @pixels[at..at + width], words[word], ink)
-    word += scale
-    at += @stride
+  start = (first - row + 1) * scale - 1 - down
+  end = (@end_row - row) * scale - down
+
+  var left = shapes
+  while left != 0 {
+    words = stamps.column(level, left.trailing_zeros(), across).first_items(end)
+    paint_words(edit @pixels[@place(column, first)..], @stride, words, start, scale, ink)
+    left &= left - 1
+  }
+}
+
+simd fn paint_words(
+  edit pixels: [u8],
+  stride: Size,
+  words: [u64],
+  start: Size,
+  step: Size,
+  ink: u8,
+) {
+  var word: Int = start, at: Int = 0
+  while word < words.size {
+    paint_word(edit pixels[at..at + width], words[word], ink)
+    word += step
+    at += stride
   }
 }
 
@@ -102,10 +121,12 @@ inline fn paint_word(edit pixels: [u8], word: u64, ink: u8) {
   for k in 0..64 { pixels[k] = row[k] }
 }
 
-// Deals with a group of points that spans at most two pixels each way, if it can do so without
-// knowing where they are. Returns whether it could. It helps if they touch every side of the
-// bounds.
-pub inline fn Canvas.try_to_cover(edit self, bounds: Bounds, ink: u8, touches_sides: Bool) -> Bool {
+// What's known of a group of points within some bounds.
+pub type Known = nothing | has_a_point | touches_each_side
+
+// Paints a group of points, if its bounds are so small that it doesn't matter just where they are.
+// Returns whether it did, or found that they were painted already.
+pub inline fn Canvas.try_to_cover(edit self, bounds: Bounds, ink: u8, known: Known) -> Bool {
   if @frame.points_per_cell == 1 { return false }
   (left, bottom) = @frame.cell(bounds.low)
   (right, top) = @frame.cell(bounds.high)
@@ -114,7 +135,13 @@ pub inline fn Canvas.try_to_cover(edit self, bounds: Bounds, ink: u8, touches_si
   upper = @place(left, max(top, @first_row))
   lower = @place(left, min(bottom, @end_row - 1))
   corners = [upper, upper + right - left, lower, lower + right - left]
-  if touches_sides and (left == right or top == bottom) {
+  covers_all = match known {
+    :nothing => false
+    :has_a_point => left == right and top == bottom
+    :touches_each_side => left == right or top == bottom
+  }
+
+  if covers_all {
     for corner in corners { @pixels[corner] = ink }
     return true
   }

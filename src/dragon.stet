@@ -25,7 +25,7 @@ pub fn Bounds.checked_moved(self, offset: Point) -> Bounds? {
 // Returns how many points lie along the longer side.
 pub fn Bounds.length(self) -> i128 { max(i128(@high.x) - @low.x, i128(@high.y) - @low.y) + 1 }
 
-fn Bounds.moved(self, offset: Point) -> Bounds {
+pub inline fn Bounds.moved(self, offset: Point) -> Bounds {
   Bounds { low: @low.plus(offset), high: @high.plus(offset) }
 }
 

@@ -1,7 +1,7 @@
 // Paints dragons. The colour follows the count, which shows the smaller dragons inside each one.
 import colors { Color }
-import ./canvas { Canvas }
-import ./dragon { Bounds, Count }
+import ./canvas { Canvas, Known }
+import ./dragon { Block, Bounds, Count }
 import ./frame { Frame, Side }
 import ./picture { Picture, Strip }
 import ./point { Point, origin }
@@ -88,8 +88,12 @@ fn bounds_of_copies(unshifted: Bounds, shifts: [Point]) -> Bounds {
 pub fn Painting.picture(self) -> Picture {
   (width, height) = (@frame.width(), @frame.height())
   var pixels = List.filled(width * height, picture.background)
-  strip = @strip(0, height)
-  for y in 0..height { pixels.chunk(y, width).copy_from(strip.row(y)) }
+  pixels.parallel_chunks(width * @strip_height(), (start, edit part) => {
+    top = start / width
+    strip = @strip(top, top + part.size / width)
+    for y in top..strip.bottom() { part.chunk(y - top, width).copy_from(strip.row(y)) }
+  })
+
   Picture { width, height, pixels, palette: @palette }
 }
 
@@ -97,9 +101,15 @@ pub fn Painting.picture(self) -> Picture {
 const strip_pixels = 384 * 1024
 
 // There are at least this many strips, so that the cores get even shares.
-const fewest_strips = 16
+const fewest_strips = 12
+
+// Up to this many pixels are stamped in less time than it takes to start a thread.
+const few_pixels = 64 * 1024
 
 pub fn Painting.strip_height(self) -> Int {
+  is_quick = @stamps.levels() > 0 or @frame.points_per_cell == 1
+  if is_quick and @frame.width() * @frame.height() <= few_pixels { return @frame.height() }
+
   min(
     strip_pixels / @frame.width() * @frame.pixels_per_cell,
     @frame.height().ceil_div(fewest_strips),
@@ -109,44 +119,60 @@ pub fn Painting.strip_height(self) -> Int {
 // Paints the rows of pixels from `top` up to but not including `bottom`, and the one above them.
 pub fn Painting.strip(self, top: Int, bottom: Int) -> Strip {
   var canvas = Canvas.new(@frame, top, bottom)
-  for layer in @layers { @draw(edit canvas, layer) }
+  for layer in @layers {
+    if @stamps.levels() > 0 { @stamp(edit canvas, layer) } else { @plot(edit canvas, layer) }
+  }
+
   canvas.into_strip()
 }
 
-simd fn Painting.draw(self, edit canvas: Canvas, layer: Layer) {
-  (lowest, highest) = canvas.heights(layer.shift)
-  var band = 0
-  dragon.walk(@count, block => {
+simd fn Painting.stamp(self, edit canvas: Canvas, layer: Layer) {
+  @walk(canvas.heights(layer.shift), layer, (block, ink) => {
+    if block.level >= @stamps.levels() or (@is_outline and block.ragged != 0) { return true }
+
     Bounds { low, high } = block.bounds()
-    if high.y < lowest or low.y > highest or (@is_outline and block.is_inland()) { return false }
+    corner = Point { x: low.x, y: high.y }.plus(layer.shift)
+    canvas.stamp(@stamps, block.level, if @is_outline { block.sea } else { 1 }, corner, ink)
+    false
+  })
+}
 
-    while @band_ends[band] <= block.first { band += 1 }
-    if ((@band_ends[band] - block.first) >> block.level) == 0 { return true }
-
-    // All of the block is reached, and has one ink.
-    ink = layer.first_ink + layer.ink_step * u8(band)
-    corners = Bounds { low: low.plus(layer.shift), high: high.plus(layer.shift) }
-    if @stamps.levels() > 0 {
-      if block.level >= @stamps.levels() or (@is_outline and block.ragged != 0) { return true }
-      corner = Point { x: corners.low.x, y: corners.high.y }
-      var shapes = if @is_outline { block.sea } else { 1 }
-      while shapes != 0 {
-        canvas.stamp(@stamps, block.level, shapes.trailing_zeros(), corner, ink)
-        shapes &= shapes - 1
+// This is for scales that are too large or too small for stamps.
+simd fn Painting.plot(self, edit canvas: Canvas, layer: Layer) {
+  @walk(canvas.heights(layer.shift), layer, (block, ink) => {
+    if block.level > 0 {
+      // Above a single point, a block has some points beside each of its six neighbours.
+      known: Known = if not @is_outline {
+        :touches_each_side
+      } else if block.sea != 0 {
+        :has_a_point
+      } else {
+        :nothing
       }
 
-      return false
-    }
-
-    if block.level > 0 {
-      return not canvas.try_to_cover(corners, ink, not @is_outline)
+      return not canvas.try_to_cover(block.bounds().moved(layer.shift), ink, known)
     }
 
     if not @is_outline or (block.sea & dragon.sides_of_a_point) != 0 {
-      canvas.plot(corners.low, ink)
+      canvas.plot(block.center.plus(layer.shift), ink)
     }
 
     false
+  })
+}
+
+// Like `dragon.walk`, but only shows whole blocks that have one ink, and may have something to
+// paint between the two heights.
+inline fn Painting.walk(self, heights: (Int, Int), layer: Layer, visit: fn(Block, u8) -> Bool) {
+  var band = 0
+  dragon.walk(@count, block => {
+    Bounds { low, high } = dragon.block_bounds[block.level]
+    if block.center.y + high.y < heights.0 or block.center.y + low.y > heights.1 { return false }
+    if @is_outline and block.is_inland() { return false }
+
+    while @band_ends[band] <= block.first { band += 1 }
+    if ((@band_ends[band] - block.first) >> block.level) == 0 { return true }
+    visit(block, layer.first_ink + layer.ink_step * u8(band))
   })
 }
 
