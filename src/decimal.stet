@@ -1,8 +1,6 @@
-// Reads and writes whole numbers eight digits at a time, with no branch on their length. Both may
+// Reads and writes whole numbers several digits at a time, with no branch on their length. Both may
 // touch bytes beside the number, so they need room around it.
 import masks
-
-const eight_zeros: u64 = 0x3030_3030_3030_3030
 
 // Any number of up to this many digits fits in an Int.
 const most_digits = 18
@@ -56,22 +54,20 @@ pub inline fn write(edit out: [u8], number: Int) -> Int {
 
   // Zeros on the right make every number 19 digits long.
   padded = magnitude * powers_of_ten[19 - size]
-  (high, low) = (padded / 100_000_000, padded % 100_000_000)
-  out.store_le32(start, u32(characters_of(high / 100_000_000) >> 40))
-  out.store_le64(start + 3, characters_of(high % 100_000_000))
-  out.store_le64(start + 11, characters_of(low))
+  (high, middle, low) =
+    (padded / 10_000_000_000_000_000, padded / 100_000_000 % 100_000_000, padded % 100_000_000)
+  out.store_le32(start, four_digits[Int(high)] >> 8)
+  write_eight(edit out[start + 3..start + 11], u32(middle))
+  write_eight(edit out[start + 11..start + 19], u32(low))
   start + size
 }
 
 const powers_of_ten: List<u64> = List.filled_by(20, power => u64(10).pow(power))
 
-// Halves eight digits three times, dividing all the parts at once by multiplying.
-inline fn characters_of(number: u64) -> u64 {
-  require number < 100_000_000
+const four_digits: List<u32> =
+  List.filled_by(10_000, number => number.zero_pad(4).bytes.load_le32(0))
 
-  fours = (number / 10_000) | ((number % 10_000) << 32)
-  hundreds = ((fours * 10_486) >> 20) & 0x0000_007f_0000_007f
-  pairs = hundreds | ((fours -% 100 * hundreds) <<% 16)
-  tens = ((pairs *% 103) >> 10) & 0x000f_000f_000f_000f
-  tens | ((pairs -% 10 * tens) <<% 8) | eight_zeros
+inline fn write_eight(edit out: [u8], number: u32) {
+  out.store_le32(0, four_digits[number / 10_000])
+  out.store_le32(4, four_digits[number % 10_000])
 }

@@ -34,9 +34,9 @@ test "so are those beside a power of ten or two, and the ends of the range" {
   expect_plain(Int.max_value())
 }
 
-test "every four digits are written, in either half of a word" {
+test "every four digits are written, in either half of eight" {
   for four in 0..10_000 {
-    expect characters_of(u64(10_001 * four)).le_bytes()[..] == four.zero_pad(4).repeat(2).bytes
+    expect written(100_000_000 + 10_001 * four) == ("1" + four.zero_pad(4).repeat(2)).bytes
   }
 }
 

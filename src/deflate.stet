@@ -56,14 +56,18 @@ fn copy_code(size: Int) -> Code {
   symbol_code(symbol).then(Code { bits: u32(extra), size: u8(extra_bits + 5) })
 }
 
-// The codes of runs by length and then by byte, each with its size in its lowest five bits.
+// The codes of runs by byte and then by length, each with its size in its lowest five bits.
 const run_codes: [u32; 256 * (longest_run + 1)] = find_run_codes()
+
+inline fn run_index(byte: u8, length: u32) -> Int { (longest_run + 1) * Int(byte) + length }
 
 fn find_run_codes() -> [u32; 256 * (longest_run + 1)] {
   var codes = [u32(0); 256 * (longest_run + 1)]
-  for at in 256..codes.size {
-    code = run_code(u8(at % 256), at / 256)
-    codes[at] = (code.bits << 5) | code.size
+  for byte in 0..256 {
+    for length in 1..=longest_run {
+      code = run_code(u8(byte), length)
+      codes[run_index(u8(byte), u32(length))] = (code.bits << 5) | code.size
+    }
   }
 
   codes
@@ -88,7 +92,7 @@ inline fn Pen.put_run(edit self, edit out: [u8], byte: u8, length: u32) {
   if length > longest_run {
     self = put_long_run(self, edit out, byte, length)
   } else {
-    code = run_codes[256 * Int(length) + byte]
+    code = run_codes[run_index(byte, length)]
     @put(edit out, code >> 5, code % 32)
   }
 }
@@ -97,7 +101,7 @@ const full_copy = copy_code(longest_copy)
 
 inline fn put_long_run(start: Pen, edit out: [u8], byte: u8, length: u32) -> Pen {
   var pen = start
-  literal = run_codes[256 + Int(byte)]
+  literal = run_codes[run_index(byte, 1)]
   pen.put(edit out, literal >> 5, literal % 32)
 
   // The copies go four at a time.
@@ -111,7 +115,7 @@ inline fn put_long_run(start: Pen, edit out: [u8], byte: u8, length: u32) -> Pen
   }
 
   // What's left is a run without its first byte.
-  rest = run_codes[256 * Int((length - 1) % longest_copy + 1) + byte]
+  rest = run_codes[run_index(byte, (length - 1) % longest_copy + 1)]
   pen.put(edit out, (rest >> 5) >> Int(literal % 32), rest % 32 - literal % 32)
   pen
 }

@@ -231,24 +231,37 @@ inline fn write_bits(edit out: [u8], string: Short) -> Int {
   high_size + low_size
 }
 
-// The parts of six bytes are small enough to work out x and y together, in the halves of an Int.
+// A byte's point is its low half's, less four times its high half's. The coordinates are looked up
+// for all the halves at once, each with a bias that keeps it from being negative.
 inline fn point_of(string: Short) -> Point? {
-  var x = i128(0), y = i128(0)
-  for part in reverse 0..3 {
-    var both = 0
-    for place in reverse 6 * part..min(6 * part + 6, 16) {
-      both = (both <<% 4) +% packed_points[string[place]]
-    }
-
-    part_x = i32.wrap(both)
-    x = (x << 24) + part_x
-    y = (y << 24) + ((both -% Int(part_x)) >> 32)
-  }
-
-  Point { x: try Int.of(x), y: try Int.of(y) }
+  var xs = [u8(0); 16], ys = [u8(0); 16]
+  for k in 0..16 { xs[k] = low_xs[string[k] % 16] + high_xs[string[k] / 16] }
+  for k in 0..16 { ys[k] = low_ys[string[k] % 16] + high_ys[string[k] / 16] }
+  Point { x: try coordinate(xs), y: try coordinate(ys) }
 }
 
-const packed_points: List<Int> = List.filled_by(256, byte => {
-  point = digit.point_of(u8(byte))
-  point.x + (point.y << 32)
-})
+const low_bias = 2
+const high_bias = 12
+
+const low_xs: [u8; 16] = halves(half => digit.point_of(half).x + low_bias)
+const low_ys: [u8; 16] = halves(half => digit.point_of(half).y + low_bias)
+const high_xs: [u8; 16] = halves(half => digit.point_of(16 * half).x + high_bias)
+const high_ys: [u8; 16] = halves(half => digit.point_of(16 * half).y + high_bias)
+
+fn halves(value: fn(u8) -> Int) -> [u8; 16] {
+  var values = [u8(0); 16]
+  for half in 0..16 { values[half] = u8(value(u8(half))) }
+  values
+}
+
+inline fn coordinate(digits: [u8; 16]) -> Int? {
+  bias = i128(low_bias + high_bias) * 0x1111_1111_1111_1111
+  Int.of((i128(weighed(digits[..].load_le64(8))) << 32) + weighed(digits[..].load_le64(0)) - bias)
+}
+
+// Adds up eight bytes, each worth 16 times the one before.
+inline fn weighed(bytes: u64) -> u64 {
+  pairs = (bytes & 0x00ff_00ff_00ff_00ff) + ((bytes >> 4) & 0x0ff0_0ff0_0ff0_0ff0)
+  fours = (pairs & 0x0000_ffff_0000_ffff) + ((pairs >> 8) & 0x00ff_ff00_00ff_ff00)
+  (fours & 0xffff_ffff) + ((fours >> 32) << 16)
+}
