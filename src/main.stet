@@ -98,7 +98,7 @@ fn calc_lines(calculator: Calculator, only: Form?) -> u8 {
 }
 
 // Input is read, and long answers are written, this many bytes at a time, at most.
-const piece_size = 256 * 1024
+const piece_size = 128 * 1024
 
 type Input {
   piece: List<u8> = List.filled(piece_size, 0),
