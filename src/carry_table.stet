@@ -3,9 +3,11 @@
 // What a carry and two bytes give depends only on the total of their three points. So each has an
 // offset into a grid of totals, and the three offsets add up to the place of their step. That keeps
 // the tables small enough for the processor's nearest cache.
+part proofs/carry_table
+
 import ./bits { Bits }
 import ./digit
-import ./meaning { Exact }
+import ./meaning { Exact, after_digit, byte_value, exact, value_of, value_under }
 import ./point { Point }
 
 pub table Operation | sign: Int {
@@ -24,7 +26,7 @@ const carry_corner = Point { x: -2, y: -2 }
 type Offset = u16 where it <= 26 * stride + 28
 
 // A carry is a point whose coordinates are from -2 to 2, and is kept as its offset.
-pub type Carry = u16 where it <= 4 * stride + 4
+pub type Carry = u16 where it <= 4 * stride + 4 and it % stride <= 4
 
 pub const no_carry: Carry = 2 * stride + 2
 
@@ -90,6 +92,8 @@ pub inline fn CarryTable.step(
   right: u8,
   edit carry: Carry,
 ) -> u8 {
+  claim is_right_step(Step { byte: result, carry }, operation, left, right, old carry)
+
   place = Int(@offsets[0][left]) + @offsets[Int(operation)][right] + carry
   carry = @carries[place]
   @bytes[place]
@@ -119,22 +123,49 @@ pub inline fn CarryTable.convert(self, digits: DigitsOffset, edit carry: Carry) 
 // Returns left + right or left - right. It works in left's own memory, and stops once the right
 // side and the carry have run out, so a short string is quick to add to a long one.
 pub fn CarryTable.apply(self, operation: Operation, take left: Bits, right: Bits) -> Bits {
-  tested claim result.value() == combined(operation, (old left).value(), right.value())
-  tested claim never panics
+  claim result.value() == combined(operation, (old left).value(), right.value())
+  claim terminates
+  claim never panics
 
+  spec goal = combined(operation, left.value(), right.value())
   var bytes = left.into_bytes(), carry: Carry = no_carry
+  spec unpadded = bytes
   bytes.grow_to(right.bytes.size, 0)
-  for at, other in right.bytes { bytes[at] = @step(operation, bytes[at], other, edit carry) }
+  proof padding_adds_nothing(unpadded, bytes)
+
+  for at, other in right.bytes {
+    invariant outcome(operation, bytes, right.bytes, at, carry) == goal
+
+    spec before = carry
+    byte = @step(operation, bytes[at], other, edit carry)
+    proof a_step_keeps_the_outcome(operation, bytes, right.bytes, at, before, other, Step {
+      byte,
+      carry,
+    })
+
+    bytes[at] = byte
+  }
 
   var at = right.bytes.size
   while at < bytes.size and carry != no_carry {
-    bytes[at] = @step(operation, bytes[at], 0, edit carry)
+    decreases bytes.size - at
+    invariant outcome(operation, bytes, right.bytes, at, carry) == goal
+
+    spec before = carry
+    byte = @step(operation, bytes[at], 0, edit carry)
+    proof a_step_keeps_the_outcome(operation, bytes, right.bytes, at, before, 0, Step {
+      byte,
+      carry,
+    })
+
+    bytes[at] = byte
     at += 1
   }
 
   // A carry is a point, so the last one's own string goes on top. That's why a sum always ends,
   // where carrying 110 from column to column would go on for ever in 11 + 111.
   top = Bits.of(point_of(carry))
+  proof the_last_carry_goes_on_top(operation, bytes, right.bytes, at, carry, top)
   bytes.extend(top.bytes)
   Bits.of_bytes(bytes)
 }
@@ -145,4 +176,12 @@ pub spec fn combined(operation: Operation, left: Exact, right: Exact) -> Exact {
     :add => Exact { x: left.x + right.x, y: left.y + right.y }
     :subtract => Exact { x: left.x - right.x, y: left.y - right.y }
   }
+}
+
+spec fn is_right_step(step: Step, operation: Operation, left: u8, right: u8, carry: Carry) -> Bool {
+  after_digit(exact(point_of(step.carry)), step.byte) == combined(
+    :add,
+    combined(operation, byte_value(left), byte_value(right)),
+    exact(point_of(carry)),
+  )
 }
