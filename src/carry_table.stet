@@ -149,6 +149,8 @@ pub fn CarryTable.apply(self, operation: Operation, take left: Bits, right: Bits
   var at = right.bytes.size
   while at < bytes.size and carry != no_carry {
     decreases bytes.size - at
+
+    // The same holds once the right side has run out.
     invariant outcome(operation, bytes, right.bytes, at, carry) == goal
 
     spec before = carry

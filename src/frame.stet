@@ -2,7 +2,7 @@
 import ./dragon { Bounds }
 import ./point { Point }
 
-// The most pixels that a picture may have each way. The largest picture takes a gigabyte.
+// The most pixels that a picture may have each way. Drawn as text, the largest takes gigabytes.
 pub type Side = Int where 2 <= it <= 32_768
 
 // The bounds are divided into square cells from the top left. Either a cell has several points and

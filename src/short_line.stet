@@ -3,7 +3,6 @@
 //
 // Every string takes all sixteen bytes, since a loop of varying length would cost more in
 // mispredicted branches than it saved.
-import hint
 import masks
 import ./answer { Form }
 import ./bit_text
@@ -95,6 +94,7 @@ inline fn ShortLines.read_line(edit self, text: [u8], edit at: Int) -> Bool {
       @sums.push(Sum { operation: Operation.all[Int(sign == '-')], total, term })
     }
 
+    // This tests for + and - with one branch, since which of them comes next can't be predicted.
     sign = next_character(text, edit at)
     if ((sign -% '+') & ~u8('-' - '+')) != 0 {
       return sign == '\n' or (sign == '\r' and next_character(text, edit at) == '\n')
@@ -170,7 +170,6 @@ simd fn convert_points(tables: CarryTable, conversions: [Conversion], edit terms
 }
 
 fn add_up(tables: CarryTable, sums: [Sum], edit terms: [Term]) {
-  hint.no_inline()
   for sum in sums {
     terms.edit_two(sum.total, sum.term, (edit total, edit term) => {
       var carry: Carry = no_carry
