@@ -65,3 +65,10 @@ assert shape(painted()) == shape(coast(dragon(18)))
 paint("--bits", "12", "--size", "200", "--outline", "--shift", "(30, -7)", "--shift", "-1100")
 shore = coast(dragon(12))
 assert shape(painted()) == shape({point + shift for point in shore for shift in (30 - 7j, -2)})
+
+# The largest counts take no longer than their pixels do, and a coast lies within its dragon.
+for count in (2 ** 62, 2 ** 63 - 1):
+    paint("--count", str(count), "--size", "300")
+    land = painted()
+    paint("--count", str(count), "--size", "300", "--outline")
+    assert coast(land) <= painted() < land
