@@ -3,6 +3,9 @@
 ## Open questions
 - SPEC.md doesn't say when a point is "too large to show as coordinates". Here that's when either
   coordinate doesn't fit in a signed 64-bit integer. Bit strings have no limit.
+- Is "counting upwards through the bit patterns and plotting each point" a method, or what the picture
+  shows? Here it's what the picture shows. Counting goes by whole blocks, and leaves the same pixels.
+  Adding by table is taken as a method, so every sum goes a carry and two bytes at a time.
 
 ## Rules that must always hold
 1. A point that I convert to bits and back is the same point, and no two strings name one point,
@@ -16,7 +19,8 @@
 6. Strings of millions of bits, and pictures of millions of points, take seconds at most.
 
 ## Other rules
-- `calc` skips blank lines, and carries on after a line with a mistake.
+- `calc` skips blank lines, and carries on after a line with a mistake. It answers each line as
+  soon as it has arrived, and drops a byte-order mark at the start of its input.
 - The exit code is 1 for a mistake in an expression, a shift that's too large, or a picture or input
   that can't be written or read. It's 2 for a bad command line.
 - An answer that's too large for coordinates still has its bits, so `calc` prints those, says so and
@@ -25,8 +29,8 @@
   dragon beyond them.
 - A point is on the coast if the one to its left or right, or above or below it, isn't reached.
   Diagonals don't count.
-- `--bits` goes up to 62, and `--count` up to 2^63 - 1, though time grows with the count. `--size` is
-  from 2 to 32,768, at which a picture takes up to a gigabyte of memory.
+- `--bits` goes up to 62, and `--count` up to 2^63 - 1. `--size` is from 2 to 32,768, at which a
+  picture that's drawn as text takes up to about two gigabytes of memory. A PNG takes far less.
 - A picture has x to the right and y upwards, and is cropped to its dragons. Its scale is a whole
   number of points to a pixel, or of pixels to a point. Where points share a pixel, the last one wins.
 - Later shifts cover earlier ones, and hues repeat after seven. The shadow is left out if a shift is
