@@ -1,6 +1,6 @@
 // Bit strings in base i - 1, of any length.
 import ./digit
-import ./meaning { Exact, exact, value_of, value_under }
+import ./meaning { Exact, exact, fits, value_of, value_under }
 import ./point { Point, origin }
 
 // The bytes are stored lowest first, and zero has none.
@@ -72,10 +72,6 @@ pub fn Bits.point(self) -> Point? {
   }
 
   point
-}
-
-spec fn fits(value: Exact) -> Bool {
-  -(1 << 63) <= value.x < 1 << 63 and -(1 << 63) <= value.y < 1 << 63
 }
 
 pub proof fn a_point_comes_back(point: Point) { claim Bits.of(point).point() == point }

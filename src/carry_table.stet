@@ -32,7 +32,7 @@ pub const no_carry: Carry = 2 * stride + 2
 
 const step_count = 2 * (26 * stride + 28) + 4 * stride + 4 + 1
 
-data Step { byte: u8, carry: Carry }
+pub data Step { byte: u8, carry: Carry }
 
 // The offsets are listed by operation and then by byte.
 pub type CarryTable {
@@ -84,6 +84,8 @@ fn point_of(carry: Carry) -> Point {
   Point { x: Int(carry) / stride + carry_corner.x, y: Int(carry) % stride + carry_corner.y }
 }
 
+pub spec fn carried(carry: Carry) -> Exact { exact(point_of(carry)) }
+
 // Returns the result's byte for one column of a sum or a difference, and updates the carry.
 pub inline fn CarryTable.step(
   self,
@@ -102,19 +104,29 @@ pub inline fn CarryTable.step(
 // The same steps convert a point, whose columns are a digit in base 16 from each coordinate.
 pub type DigitsOffset = u16 where it <= 41 * stride + 43
 
+// The two digits that an offset stands for.
+pub spec fn digits_at(offset: DigitsOffset) -> Exact {
+  Exact { x: offset / stride + 2 * byte_corner.x, y: offset % stride + 2 * byte_corner.y }
+}
+
 pub inline fn digits_offset(x: u8, y: u8) -> DigitsOffset {
   require x < 16, y < 16
+  claim digits_at(result) == Exact { x, y }
 
   stride * u16(x) + u16(y) + top_digits_offset(0, 0)
 }
 
 pub inline fn top_digits_offset(x: Int, y: Int) -> DigitsOffset {
   require -8 <= x < 8, -8 <= y < 8
+  claim digits_at(result) == Exact { x, y }
 
   DigitsOffset(stride * (x - 2 * byte_corner.x) + y - 2 * byte_corner.y)
 }
 
 pub inline fn CarryTable.convert(self, digits: DigitsOffset, edit carry: Carry) -> u8 {
+  proved require digits_at(digits).y < 16
+  claim after_digit(carried(carry), result) == combined(:add, digits_at(digits), carried(old carry))
+
   place = Int(digits) + carry
   carry = @carries[place]
   @bytes[place]

@@ -7,6 +7,11 @@ pub spec data Exact { x: Int, y: Int }
 
 pub spec fn exact(point: Point) -> Exact { Exact { x: point.x, y: point.y } }
 
+// Coordinates can be shown if they're signed 64-bit integers.
+pub spec fn fits(value: Exact) -> Bool {
+  -(1 << 63) <= value.x < 1 << 63 and -(1 << 63) <= value.y < 1 << 63
+}
+
 // Writing a bit after a string multiplies the string by i - 1, and adds the bit.
 pub spec fn after_bit(above: Exact, bit: Int) -> Exact {
   Exact { x: bit - above.x - above.y, y: above.x - above.y }

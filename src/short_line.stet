@@ -1,18 +1,12 @@
 // A quick way to answer the commonest lines: terms joined by + and -, with no groups, whose strings
 // and totals fit in 128 bits. It gives up on anything else, and leaves that to the calculator.
-//
-// Every string takes all sixteen bytes, since a loop of varying length would cost more in
-// mispredicted branches than it saved.
 import masks
 import ./answer { Form }
 import ./bit_text
-import ./carry_table { Carry, CarryTable, DigitsOffset, Operation, no_carry }
+import ./carry_table { CarryTable, Operation }
 import ./decimal
-import ./digit
 import ./point { Point }
-
-// The bytes of a string, lowest first.
-type Short = [u8; 16]
+import ./short_bits { Short }
 
 // There have to be this many bytes before a line, and after its LF.
 pub const padding = 128
@@ -143,41 +137,18 @@ const lowest_ones: List<(u64, u64)> = List.filled_by(
   size => (u64((i128(1) << min(size, 64)) - 1), u64((i128(1) << max(size - 64, 0)) - 1)),
 )
 
-// Takes the coordinates a digit in base 16 at a time. Only the highest digits have signs.
 simd fn convert_points(tables: CarryTable, conversions: [Conversion], edit terms: [Term]) {
   for conversion in conversions {
-    Point { x, y } = conversion.point
-    (x_bytes, y_bytes) = (u64.wrap(x).le_bytes(), u64.wrap(y).le_bytes())
-    var lower = [DigitsOffset(0); 8], upper = [DigitsOffset(0); 8]
-    for k in 0..8 {
-      lower[k] = carry_table.digits_offset(x_bytes[k] % 16, y_bytes[k] % 16)
-    }
-
-    for k in 0..8 {
-      upper[k] = carry_table.digits_offset(x_bytes[k] / 16, y_bytes[k] / 16)
-    }
-
     edit term = terms[conversion.term]
-    var carry: Carry = no_carry
-    for k in 0..8 {
-      term.string[2 * k] = tables.convert(lower[k], edit carry)
-      offset = if k < 7 { upper[k] } else { carry_table.top_digits_offset(x >> 60, y >> 60) }
-      term.string[2 * k + 1] = tables.convert(offset, edit carry)
-    }
-
-    term.is_spoiled |= carry != no_carry
+    term.is_spoiled |= not short_bits.convert(tables, conversion.point, edit term.string)
   }
 }
 
 fn add_up(tables: CarryTable, sums: [Sum], edit terms: [Term]) {
   for sum in sums {
     terms.edit_two(sum.total, sum.term, (edit total, edit term) => {
-      var carry: Carry = no_carry
-      for k in 0..16 {
-        total.string[k] = tables.step(sum.operation, total.string[k], term.string[k], edit carry)
-      }
-
-      total.is_spoiled |= term.is_spoiled | (carry != no_carry)
+      is_short = short_bits.apply(tables, sum.operation, edit total.string, term.string)
+      total.is_spoiled |= term.is_spoiled | (not is_short)
     })
   }
 }
@@ -207,7 +178,7 @@ inline fn write_line(edit out: [u8], total: Short, only: Form?) -> Int? {
   }
 
   if only != :bits {
-    point = try point_of(total)
+    point = try short_bits.point_of(total)
     out[end] = '('
     end += 1 + decimal.write(edit out[end + 1..], point.x)
     out[end..end + 2].copy_from(", ")
@@ -228,39 +199,4 @@ inline fn write_bits(edit out: [u8], string: Short) -> Int {
   bit_text.unpack_word(edit out[..64], high <<% ((64 - high_size) % 64))
   bit_text.unpack_word(edit out[high_size..high_size + 64], low <<% (64 - low_size))
   high_size + low_size
-}
-
-// A byte's point is its low half's, less four times its high half's. The coordinates are looked up
-// for all the halves at once, each with a bias that keeps it from being negative.
-inline fn point_of(string: Short) -> Point? {
-  var xs = [u8(0); 16], ys = [u8(0); 16]
-  for k in 0..16 { xs[k] = low_xs[string[k] % 16] + high_xs[string[k] / 16] }
-  for k in 0..16 { ys[k] = low_ys[string[k] % 16] + high_ys[string[k] / 16] }
-  Point { x: try coordinate(xs), y: try coordinate(ys) }
-}
-
-const low_bias = 2
-const high_bias = 12
-
-const low_xs: [u8; 16] = halves(half => digit.point_of(half).x + low_bias)
-const low_ys: [u8; 16] = halves(half => digit.point_of(half).y + low_bias)
-const high_xs: [u8; 16] = halves(half => digit.point_of(16 * half).x + high_bias)
-const high_ys: [u8; 16] = halves(half => digit.point_of(16 * half).y + high_bias)
-
-fn halves(value: fn(u8) -> Int) -> [u8; 16] {
-  var values = [u8(0); 16]
-  for half in 0..16 { values[half] = u8(value(u8(half))) }
-  values
-}
-
-inline fn coordinate(digits: [u8; 16]) -> Int? {
-  bias = i128(low_bias + high_bias) * 0x1111_1111_1111_1111
-  Int.of((i128(weighed(digits[..].load_le64(8))) << 32) + weighed(digits[..].load_le64(0)) - bias)
-}
-
-// Adds up eight bytes, each worth 16 times the one before.
-inline fn weighed(bytes: u64) -> u64 {
-  pairs = (bytes & 0x00ff_00ff_00ff_00ff) + ((bytes >> 4) & 0x0ff0_0ff0_0ff0_0ff0)
-  fours = (pairs & 0x0000_ffff_0000_ffff) + ((pairs >> 8) & 0x00ff_ff00_00ff_ff00)
-  (fours & 0xffff_ffff) + ((fours >> 32) << 16)
 }

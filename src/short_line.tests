@@ -1,5 +1,4 @@
 import sim
-import ./bits { Bits }
 import ./calculator { Calculator }
 
 const ready = Calculator.new()
@@ -56,20 +55,4 @@ test "so it is for any text" (picks: List<u8>) {
   words = ["0", "1", "(1,2)", "(", ")", ",", "+", "-", " ", "9", "\r", "\t"]
   line = picks.first_items(7).map(pick => words[Int(pick) % words.size].text()).join("")
   if quick_answer(line, none) is some(text) { expect text == plain_answer(line, none) }
-}
-
-test "any sixteen bytes have the coordinates that they do as a Bits" (string: Short) {
-  expect point_of(string) == Bits.of_bytes(copy string[..]).point()
-}
-
-test "so do those at the ends of the range, and a step past them" {
-  ends = [Int.min_value(), 0, Int.max_value()]
-  end = Bits.of(Point { x: each(ends), y: each(ends) })
-  step = Bits.of(Point { x: each(-1, 0, 1), y: each(-1, 0, 1) })
-  bits = ready.tables.apply(:add, end, step)
-  if bits.bytes.size > 16 { return }
-
-  var string = [u8(0); 16]
-  string[..bits.bytes.size].copy_from(bits.bytes)
-  expect point_of(string) == bits.point()
 }

@@ -2,7 +2,13 @@
 part of carry_table
 
 // What the answer will be worth, if the bytes below `at` are finished.
-spec fn outcome(operation: Operation, left: [u8], right: [u8], at: Size, carry: Carry) -> Exact {
+pub spec fn outcome(
+  operation: Operation,
+  left: [u8],
+  right: [u8],
+  at: Size,
+  carry: Carry,
+) -> Exact {
   value_under(left[..min(at, left.size)], still_to_do(operation, left, right, at, carry))
 }
 
@@ -32,7 +38,7 @@ proof fn padding_adds_nothing(bytes: [u8], padded: [u8]) {
   }
 }
 
-proof fn a_step_keeps_the_outcome(
+pub proof fn a_step_keeps_the_outcome(
   operation: Operation,
   left: [u8],
   right: [u8],
