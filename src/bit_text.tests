@@ -49,6 +49,11 @@ test "one step past either end of the range is too large" {
 test "text that's written in pieces is the same text" (bytes: List<u8>, spare: u8) {
   bits = Bits.of_bytes(bytes)
   var buffer = List.filled(64 + Int(spare), u8(0)), text = List<u8>()
-  write(bits, edit buffer, piece => text.extend(piece))
+  loop {
+    size = write_piece(bits, text.size, edit buffer)
+    if size == 0 { break }
+    text.extend(buffer[..size])
+  }
+
   expect text == format(bits).bytes
 }

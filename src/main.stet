@@ -10,6 +10,7 @@ import ./blocks
 import ./calculator { Calculator }
 import ./dragon { Count }
 import ./frame { Frame, Side }
+import ./notation
 import ./painter { Scene }
 import ./png
 import ./point { Point, origin }
@@ -128,7 +129,15 @@ type Output { piece: List<u8> = List.filled(piece_size, 0), lines: Int = 0, exit
 
 fn Output.print(edit self, replies: Replies) {
   if replies.first_bits is some(bits) {
-    bit_text.write(bits, edit @piece, text => Stdout.write(text))
+    var written: Size = 0
+    loop {
+      invariant written <= notation.string_for(bits.value()).size
+
+      size = bit_text.write_piece(bits, written, edit @piece)
+      if size == 0 { break }
+      Stdout.write(@piece[..size])
+      written += size
+    }
   }
 
   var printed = 0

@@ -5,6 +5,8 @@ import ./point { Point }
 // A grid point whose coordinates have no limit.
 pub spec data Exact { x: Int, y: Int }
 
+pub spec fn zero() -> Exact { Exact { x: 0, y: 0 } }
+
 pub spec fn exact(point: Point) -> Exact { Exact { x: point.x, y: point.y } }
 
 // Coordinates can be shown if they're signed 64-bit integers.
