@@ -31,11 +31,9 @@ pub fn Splitter.finish(edit self) -> Batch? {
   Batch { first: @take_line(), others: padded([]) }
 }
 
-const byte_order_mark = "\u{feff}"
-
 fn Splitter.take_line(edit self) -> Line {
   var line = replace(edit @unfinished, Line.new())
-  if not @has_given_a_line { line.drop_prefix(byte_order_mark) }
+  if not @has_given_a_line { line.drop_byte_order_mark() }
   @has_given_a_line = true
   line
 }

@@ -1,22 +1,31 @@
 // A line that arrives in pieces. Its long bit strings are packed as they come, which takes an
 // eighth of the memory, and each leaves a short stand-in in the text.
+part proofs/line
+
 import ./bit_text
 import ./bits { Bits }
 import ./calculator { Calculator, Mistake }
+import ./notation { are_bits, is_bit }
 import ./packer { Packer }
+import ./stand_in {
+  LongString, Typed, are_packed, byte_stands_for, is_packed, is_stand_in, stands_for,
+}
 
-// A long string may turn out to be part of a coordinate. So its stand-in is its last 20 digits,
-// after a 1 if any earlier digit is a 1, or else a 0. That's the same number, or both are too
-// large.
-const stand_in_size = 21
+pub type Line {
+  text: List<u8> = [],
+  strings: List<LongString> = [],
+  original: ProofOnly<Typed> = proof_only(Typed { text: [], places: [0] }),
+}
+  claim are_packed(@strings, @text, @original, 0)
 
-// `at` is where its stand-in starts.
-type LongString { at: Size, size: Int, packer: Packer }
+// All that the line has been given.
+pub spec fn Line.typed(self) -> [u8] { @original.text }
 
-// While `is_packing`, the last string may have more to come.
-pub type Line { text: List<u8> = [], strings: List<LongString> = [], is_packing: Bool = false }
+pub fn Line.new() -> Line {
+  claim result.typed().is_empty()
 
-pub fn Line.new() -> Line { Line {} }
+  Line {}
+}
 
 pub fn Line.is_empty(self) -> Bool { @text.is_empty() }
 
@@ -24,16 +33,25 @@ pub fn Line.is_blank(self) -> Bool { @text.trim().is_empty() }
 
 // Takes the piece up to its first LF, and returns where that is, or else the piece's size.
 pub fn Line.add(edit self, piece: [u8]) -> Size {
+  claim result == piece.find_or_end('\n')
+  claim @typed() == (old self).typed() + piece[..result]
+  claim terminates
+  claim never panics
+
   var at = 0
   while at < piece.size and piece[at] != '\n' {
-    if @is_packing {
+    decreases piece.size - at
+    invariant 0 <= at <= piece.size and every k in 0..at { piece[k] != '\n' }
+    invariant @typed() == (old self).typed() + piece[..at]
+
+    if @is_packing() and piece[at] is '0' | '1' {
       at += @pack(piece[at..])
-      @is_packing = at == piece.size
     } else if at + 64 <= piece.size and packer.is_word(piece[at..at + 64]) {
-      @start_string()
+      @start_string(piece[at..at + 64])
+      at += 64
     } else {
       block = piece[at..].first_items(64).cut('\n').0
-      @text.extend(block)
+      @add_text(block)
       at += block.size
     }
   }
@@ -41,47 +59,93 @@ pub fn Line.add(edit self, piece: [u8]) -> Size {
   at
 }
 
+// Returns whether the last string may have more to come.
+fn Line.is_packing(self) -> Bool {
+  @strings.last() is some(string) and string.at + stand_in.size == @text.size
+}
+
+fn Line.add_text(edit self, block: [u8]) {
+  proved require block.size > 0, not (@is_packing() and is_bit(block[0]))
+  claim @typed() == (old self).typed() + block
+  claim @text == old @text + block and @strings.size == old @strings.size
+  claim every i in 0..@strings.size { @strings[i].at == (old @strings)[i].at }
+
+  proof text_is_added(@strings, @text, @original, block)
+  @text.extend(block)
+  @original = proof_only(with_text(@original, block))
+}
+
 // The string may have begun in the text.
-fn Line.start_string(edit self) {
+fn Line.start_string(edit self, word: [u8]) {
+  proved require word.size == 64, are_bits(word), not @is_packing()
+  claim @typed() == (old self).typed() + word
+
   start = @text.find_last_where(character => character is not '0' | '1').map(at => at + 1) else 0
-  digits = @text.split_off(start)
-  @text.grow_by(stand_in_size, '0')
-  @strings.push(LongString { at: start, size: 0, packer: Packer.new() })
-  _ = @pack(digits)
-  @is_packing = true
+  prove every k in start..@text.size { is_bit(@text[k]) }
+  prove every i in 0..@strings.size { @strings[i].at + stand_in.size < start }
+  proof stand_in.plain_bytes_keep_their_places(@text, @original, start, @text.size)
+  proof text_is_dropped(@strings, @text, @original, start)
+  var digits = @text.split_off(start)
+  @original = proof_only(up_to(@original, start))
+  digits.extend(word)
+
+  // Its first digits stand in for themselves.
+  first = digits[..stand_in.size]
+  @add_text(first)
+  var string = LongString { at: start, size: stand_in.size, packer: Packer.new() }
+  _ = string.packer.add(first)
+  prove string.packer.text == first
+  prove is_stand_in(@text, start)
+  proof a_string_is_started(@strings, @text, @original, string)
+  @strings.push(string)
+  _ = @pack(digits[stand_in.size..])
 }
 
 // Adds to the last string, and keeps its stand-in up to date. Returns how much it took.
 fn Line.pack(edit self, text: [u8]) -> Size {
+  proved require @is_packing()
+  claim result <= text.size and @typed() == (old self).typed() + text[..result]
+  claim are_bits(text[..result]) and (result == text.size or not is_bit(text[result]))
+
   edit string = @strings.last() else panic("a string has been started")
   size = string.packer.add(text)
   string.size += size
-
-  edit stand_in = @text[string.at..]
-  new = text[..size].last_items(stand_in_size - 1)
-  if stand_in[0] == '1' or stand_in[..new.size + 1].has('1') or text[..size - new.size].has('1') {
-    stand_in[0] = '1'
-  }
-
-  stand_in[1..].rotate_left(new.size)
-  stand_in[stand_in_size - new.size..].copy_from(new)
+  stand_in.advance(edit @text[string.at..], text[..size])
+  proof bits_are_added(old @strings, old @text, @original, text[..size], @strings, @text)
+  @original = proof_only(with_bits(@original, text[..size]))
   size
 }
 
-pub fn Line.drop_prefix(edit self, prefix: Str) {
-  if not @text.starts_with(prefix) { return }
-  @text.remove_range(0, prefix.size)
-  for edit string in @strings { string.at -= prefix.size }
+const byte_order_mark: [u8; 3] = [0xef, 0xbb, 0xbf]
+
+pub fn Line.drop_byte_order_mark(edit self) {
+  spec typed = (old self).typed()
+  claim @typed() == if typed.starts_with([0xef, 0xbb, 0xbf]) { typed[3..] } else { typed }
+
+  proof the_mark_stands_for_itself(@text, @original)
+  if not @text.starts_with(byte_order_mark) { return }
+  @text.remove_range(0, byte_order_mark.size)
+  for edit string in @strings { string.at -= byte_order_mark.size }
+  proof the_mark_is_dropped(old @strings, old @text, @original, @strings)
+  @original = proof_only(without_mark(@original))
 }
 
 pub fn Line.drop_carriage_return(edit self) {
-  if @text.last() == '\r' { @text.pop() }
+  spec typed = (old self).typed()
+  claim @typed() == if typed.last() == '\r' { typed[..typed.size - 1] } else { typed }
+
+  prove @text.is_empty()
+    or byte_stands_for(@text, @text.size - 1, typed, @original.places[@text.size - 1], typed.size)
+  if @text.last() != '\r' { return }
+  proof text_is_dropped(@strings, @text, @original, @text.size - 1)
+  @original = proof_only(up_to(@original, @text.size - 1))
+  @text.pop()
 }
 
 pub fn Line.evaluate(take self, calculator: Calculator) -> Bits {
   var strings = take @strings
   calculator.evaluate_with(@text, (start, end) => {
-    if end - start == stand_in_size {
+    if end - start == stand_in.size {
       next = strings.partition_point(string => string.at < start)
       if edit strings.get(next) is some(string) and string.at == start {
         return replace(edit string.packer, Packer.new()).into_bits()
@@ -91,7 +155,7 @@ pub fn Line.evaluate(take self, calculator: Calculator) -> Bits {
     bit_text.parse(@text[start..end])
   }) catch e {
     hidden =
-      strings.sum(string => if string.at < e.column - 1 { string.size - stand_in_size } else { 0 })
+      strings.sum(string => if string.at < e.column - 1 { string.size - stand_in.size } else { 0 })
     fail Mistake { ..e, column: e.column + hidden }
   }
 }

@@ -1,0 +1,204 @@
+// Why each change to a line leaves it standing for what was typed.
+part of line
+
+spec fn with_text(typed: Typed, block: [u8]) -> Typed {
+  end = typed.text.size
+  Typed {
+    text: typed.text + block,
+    places: typed.places + range_list(end + 1, end + block.size + 1),
+  }
+}
+
+proof fn text_is_added(strings: [LongString], text: [u8], typed: Typed, block: [u8]) {
+  require are_packed(strings, text, typed, 0), block.size > 0
+  require every i in 0..strings.size {
+    strings[i].at + stand_in.size < text.size or not is_bit(block[0])
+  }
+
+  spec after = with_text(typed, block)
+  claim are_packed(strings, text + block, after, 0)
+
+  prove every i in 0..strings.size { is_stand_in(text + block, strings[i].at) }
+  prove every at in 0..text.size {
+    byte_stands_for(text + block, at, after.text, after.places[at], after.places[at + 1])
+  } by {
+    prove byte_stands_for(text, at, typed.text, typed.places[at], typed.places[at + 1])
+  }
+
+  prove stands_for(text + block, after)
+}
+
+spec fn up_to(typed: Typed, end: Int) -> Typed {
+  require 0 <= end < typed.places.size, 0 <= typed.places[end] <= typed.text.size
+
+  Typed { text: typed.text[..typed.places[end]], places: typed.places[..end + 1] }
+}
+
+proof fn text_is_dropped(strings: [LongString], text: [u8], typed: Typed, end: Int) {
+  require are_packed(strings, text, typed, 0), 0 <= end <= text.size
+  require every i in 0..strings.size { strings[i].at + stand_in.size <= end }
+
+  spec after = up_to(typed, end)
+  claim are_packed(strings, text[..end], after, 0)
+
+  stand_in.places_rise(text, typed, end)
+  prove every i in 0..strings.size { is_stand_in(text[..end], strings[i].at) }
+  prove every at in 0..end {
+    byte_stands_for(text[..end], at, after.text, after.places[at], after.places[at + 1])
+  } by {
+    prove byte_stands_for(text, at, typed.text, typed.places[at], typed.places[at + 1])
+  }
+
+  prove stands_for(text[..end], after)
+}
+
+proof fn a_string_is_started(strings: [LongString], text: [u8], typed: Typed, string: LongString) {
+  require are_packed(strings, text, typed, 0), is_stand_in(text, string.at)
+  require every i in 0..strings.size { strings[i].at < string.at }
+  require string.size == stand_in.size,
+    string.packer.text == text[string.at..string.at + stand_in.size]
+  claim are_packed(strings + [string], text, typed, 0)
+
+  stand_in.plain_bytes_keep_their_places(text, typed, string.at, string.at + stand_in.size)
+  prove is_packed(string, typed)
+  prove every i in 0..strings.size { (strings + [string])[i].at == strings[i].at }
+}
+
+// The last stand-in's first byte stands for more, and the others for later bits.
+spec fn with_bits(typed: Typed, bits: [u8]) -> Typed {
+  require typed.places.size > stand_in.size
+
+  end = typed.text.size + bits.size
+  Typed {
+    text: typed.text + bits,
+    places: typed.places[..typed.places.size - stand_in.size]
+      + range_list(end + 1 - stand_in.size, end + 1),
+  }
+}
+
+proof fn bits_are_added(
+  strings: [LongString],
+  text: [u8],
+  typed: Typed,
+  bits: [u8],
+  new_strings: [LongString],
+  new_text: [u8],
+) {
+  spec (last, start) = (strings.size - 1, text.size - stand_in.size)
+
+  require are_packed(strings, text, typed, 0), are_bits(bits), last >= 0, strings[last].at == start
+  require new_strings.size == strings.size,
+    every i in 0..last { identical(new_strings[i], strings[i]) }
+  require new_strings[last].at == start, new_strings[last].size == strings[last].size + bits.size
+  require new_strings[last].packer.text == strings[last].packer.text + bits
+  require new_text.size == text.size, every k in 0..start { new_text[k] == text[k] }
+  require stand_in.is_advanced(new_text[start..], text[start..] + bits)
+
+  claim are_packed(new_strings, new_text, with_bits(typed, bits), 0)
+
+  after = with_bits(typed, bits)
+  stand_in.places_rise(text, typed, start)
+  prove is_stand_in(text, start)
+  prove every at in start + 1..text.size { typed.places[at + 1] == typed.places[at] + 1 }
+  stand_in.plain_bytes_keep_their_places(text, typed, start + 1, text.size)
+  prove every k in start + 1..text.size {
+    new_text[k] == (text[start..] + bits)[bits.size + k - start]
+  } by {
+    prove new_text[k] == new_text[start..][k - start]
+  }
+
+  prove is_stand_in(new_text, start)
+  prove every i in 0..last { strings[i].at + stand_in.size < start }
+  prove every i in 0..strings.size { is_stand_in(new_text, strings[i].at) }
+  prove every at in 0..start {
+    byte_stands_for(new_text, at, after.text, after.places[at], after.places[at + 1])
+  } by {
+    prove byte_stands_for(text, at, typed.text, typed.places[at], typed.places[at + 1])
+  }
+
+  joined = text[start..] + bits
+  prove after.text[typed.places[start + 1]..] == joined[1..]
+  prove byte_stands_for(text, start, typed.text, typed.places[start], typed.places[start + 1])
+  first_byte_takes_more(after.text, typed.places[start], typed.places[start + 1], joined, bits.size)
+  prove byte_stands_for(new_text, start, after.text, after.places[start], after.places[start + 1])
+  prove every at in start + 1..text.size {
+    byte_stands_for(new_text, at, after.text, after.places[at], after.places[at + 1])
+  }
+
+  prove stands_for(new_text, after)
+  prove is_packed(strings[last], typed)
+  prove is_packed(new_strings[last], after)
+  prove every i in 0..last { is_packed(strings[i], after) }
+  prove every i in 0..strings.size { new_strings[i].at == strings[i].at }
+}
+
+proof fn first_byte_takes_more(typed: [u8], from: Int, to: Int, joined: [u8], more: Int) {
+  require 0 <= from < to <= typed.size, 0 <= more < joined.size, typed[to..] == joined[1..]
+  require (joined[0] == '1') == any k in from..to { typed[k] == '1' }
+  claim (any k in 0..=more { joined[k] == '1' }) == any k in from..to + more { typed[k] == '1' }
+
+  prove every k in 1..=more { joined[k] == typed[to + k - 1] }
+  prove every k in to..to + more { typed[k] == joined[k - to + 1] }
+}
+
+proof fn the_mark_stands_for_itself(text: [u8], typed: Typed) {
+  require stands_for(text, typed)
+  claim text.starts_with(byte_order_mark) == typed.text.starts_with(byte_order_mark)
+  claim if text.starts_with(byte_order_mark) { typed.places[3] == 3 }
+
+  prove every at in 0..min(3, text.size) {
+    byte_stands_for(text, at, typed.text, typed.places[at], typed.places[at + 1])
+  }
+
+  prove if text.size > 0 and (text[0] == 0xef or typed.text[0] == 0xef) {
+    typed.places[1] == 1 and typed.text[0] == text[0]
+  }
+
+  prove if text.size > 1 and text[0] == 0xef and (text[1] == 0xbb or typed.text[1] == 0xbb) {
+    typed.places[2] == 2 and typed.text[1] == text[1]
+  }
+}
+
+spec fn without_mark(typed: Typed) -> Typed {
+  require typed.text.size >= 3, typed.places.size > 3
+
+  Typed { text: typed.text[3..], places: typed.places[3..].map(place => place - 3) }
+}
+
+proof fn the_mark_is_dropped(strings: [LongString], text: [u8], typed: Typed, moved: [LongString]) {
+  require are_packed(strings, text, typed, 0),
+    text.starts_with(byte_order_mark),
+    typed.places[3] == 3
+  require moved.size == strings.size
+  require every i in 0..strings.size {
+    moved[i].at == strings[i].at - 3
+      and moved[i].size == strings[i].size
+      and moved[i].packer.text == strings[i].packer.text
+  }
+
+  claim are_packed(moved, text[3..], without_mark(typed), 0)
+
+  after = without_mark(typed)
+  prove every at in 4..=text.size { typed.places[at] > 3 } by {
+    stand_in.places_rise(text, typed, at)
+  }
+
+  prove every at in 0..=text.size - 3 { after.places[at] == typed.places[at + 3] - 3 }
+  prove every at in 3..text.size {
+    if is_stand_in(text, at) { is_stand_in(text[3..], at - 3) }
+  }
+
+  prove every at in 0..text.size - 3 {
+    byte_stands_for(text[3..], at, after.text, after.places[at], after.places[at + 1])
+  } by {
+    prove byte_stands_for(text, at + 3, typed.text, typed.places[at + 3], typed.places[at + 4])
+    prove every k in typed.places[at + 3]..typed.places[at + 4] {
+      typed.text[k] == after.text[k - 3]
+    }
+  }
+
+  prove stands_for(text[3..], after)
+  prove every i in 0..strings.size { is_packed(moved[i], after) } by {
+    prove is_packed(strings[i], typed)
+  }
+}
