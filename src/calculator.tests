@@ -1,4 +1,5 @@
 import big { Integer }
+import ./bit_text
 import ./plain { BigPoint }
 
 const calculator = Calculator.new()

@@ -2,9 +2,9 @@
 // eighth of the memory, and each leaves a short stand-in in the text.
 part proofs/line
 
-import ./bit_text
 import ./bits { Bits }
 import ./calculator { Calculator, Mistake }
+import ./grammar { value_of_line }
 import ./notation { are_bits, is_bit }
 import ./packer { Packer }
 import ./stand_in {
@@ -143,19 +143,24 @@ pub fn Line.drop_carriage_return(edit self) {
 }
 
 pub fn Line.evaluate(take self, calculator: Calculator) -> Bits {
-  var strings = take @strings
-  calculator.evaluate_with(@text, (start, end) => {
-    if end - start == stand_in.size {
-      next = strings.partition_point(string => string.at < start)
-      if edit strings.get(next) is some(string) and string.at == start {
-        return replace(edit string.packer, Packer.new()).into_bits()
-      }
-    }
+  claim succeeds == (value_of_line(@typed()) is not none)
+  claim if succeeds { value_of_line(@typed()) == result.value() }
+  claim terminates
+  claim never panics except [typed_column]
 
-    bit_text.parse(@text[start..end])
-  }) catch e {
-    hidden =
-      strings.sum(string => if string.at < e.column - 1 { string.size - stand_in.size } else { 0 })
-    fail Mistake { ..e, column: e.column + hidden }
+  Line { text, strings, original } = take self
+  var left = strings
+  calculator.evaluate_with(text, edit left, original) catch e {
+    fail Mistake { ..e, column: typed_column(left, e.column) }
   }
+}
+
+// Counts the digits that stand-ins hide. No line is long enough for that to overflow.
+fn typed_column(strings: [LongString], column: Int) -> Int {
+  var typed = column
+  for string in strings {
+    if string.at < column - 1 { typed += string.size - stand_in.size }
+  }
+
+  typed
 }

@@ -1,4 +1,6 @@
 // batch.tests tries generated lines.
+import ./bit_text
+
 const ready = Calculator.new()
 
 fn outcome(text: Str, piece_size: Int) -> Text {

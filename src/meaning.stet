@@ -9,6 +9,10 @@ pub spec fn zero() -> Exact { Exact { x: 0, y: 0 } }
 
 pub spec fn exact(point: Point) -> Exact { Exact { x: point.x, y: point.y } }
 
+pub spec fn plus(a: Exact, b: Exact) -> Exact { Exact { x: a.x + b.x, y: a.y + b.y } }
+
+pub spec fn opposite(value: Exact) -> Exact { Exact { x: -value.x, y: -value.y } }
+
 // Coordinates can be shown if they're signed 64-bit integers.
 pub spec fn fits(value: Exact) -> Bool {
   -(1 << 63) <= value.x < 1 << 63 and -(1 << 63) <= value.y < 1 << 63

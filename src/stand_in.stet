@@ -3,6 +3,11 @@
 // A long string may turn out to be part of a coordinate. So its stand-in is its last 20 digits,
 // after a 1 if any earlier digit is a 1, or else a 0. That's the same number, or both are too
 // large.
+part proofs/stand_in
+
+import ./bit_text
+import ./bits { Bits }
+import ./grammar { after_blanks, after_digits, is_blank, is_digit }
 import ./notation { are_bits, is_bit }
 import ./packer { Packer }
 
@@ -13,6 +18,9 @@ pub data LongString { at: Size, size: Int, packer: Packer }
 
 // What was typed, and the place in it of each byte of the shortened text, and of that text's end.
 pub spec data Typed { text: List<u8>, places: List<Int> }
+
+// A text that has no stand-ins.
+pub spec fn as_typed(text: [u8]) -> Typed { Typed { text, places: range_list(0, text.size + 1) } }
 
 // Each byte stands for itself, except that a stand-in's first may stand for many bits.
 pub spec fn stands_for(text: [u8], typed: Typed) -> Bool {
@@ -61,25 +69,6 @@ pub spec fn is_packed(string: LongString, typed: Typed) -> Bool {
     and appears_at(typed.text, string.packer.text, typed.places[string.at])
 }
 
-// Bytes that stand for themselves take as much room as they did.
-pub proof fn plain_bytes_keep_their_places(text: [u8], typed: Typed, start: Int, end: Int) {
-  require stands_for(text, typed), 0 <= start <= end <= text.size
-  require every at in start..end { typed.places[at + 1] == typed.places[at] + 1 }
-  claim every at in start..=end { typed.places[at] == typed.places[start] + at - start }
-  claim typed.text[typed.places[start]..typed.places[end]] == text[start..end]
-  decreases end - start
-
-  if start < end { plain_bytes_keep_their_places(text, typed, start, end - 1) }
-}
-
-pub proof fn places_rise(text: [u8], typed: Typed, end: Int) {
-  require stands_for(text, typed), 0 <= end <= text.size
-  claim every at in 0..end { typed.places[at] < typed.places[end] }
-  decreases end
-
-  if end > 0 { places_rise(text, typed, end - 1) }
-}
-
 // Brings a stand-in up to date with more of its string's bits.
 pub fn advance(edit stand_in: [u8], bits: [u8]) {
   require stand_in.size == size
@@ -100,4 +89,52 @@ pub spec fn is_advanced(stand_in: [u8], bits: [u8]) -> Bool {
     and (every k in 1..size { stand_in[k] == bits[bits.size - size + k] })
     and is_bit(stand_in[0])
     and (stand_in[0] == '1') == any k in 0..=bits.size - size { bits[k] == '1' }
+}
+
+// Returns none unless a run of digits is a bit string. If it's a stand-in, its string is used up.
+pub fn take_bits(
+  edit strings: [LongString],
+  text: [u8],
+  start: Size,
+  end: Size,
+  typed: ProofOnly<Typed>,
+) -> Bits? {
+  require start < end <= text.size
+  proved require are_packed(strings, text, typed, start), end == after_digits(text, start)
+  proved require start == 0 or not is_digit(text[start - 1])
+  claim are_packed(strings, text, typed, end)
+  claim (result is not none) == (grammar.bit_string(typed.text, typed.places[start]) is not none)
+  claim if result is some(bits) {
+    grammar.bit_string(typed.text, typed.places[start])
+      == grammar.Reading { value: bits.value(), end: typed.places[end] }
+  }
+
+  proof digits_end_alike(text, typed, start)
+  proof places_rise(text, typed, end)
+  proof bits_are_alike(text, typed, start, end)
+  spec run = typed.text[typed.places[start]..typed.places[end]]
+  if end - start == size {
+    next = strings.partition_point(string => string.at < start)
+    if edit strings.get(next) is some(string) and string.at == start {
+      prove is_packed(string, typed) and string.packer.text == run
+      bits = replace(edit string.packer, Packer.new()).into_bits()
+      prove every i in 0..strings.size { strings[i].at == (old strings)[i].at }
+      return bits
+    }
+  }
+
+  prove every i in 0..strings.size { strings[i].at != start or end - start != size }
+  prove if are_bits(text[start..end]) { run == text[start..end] } by {
+    prove every k in start..end { is_bit(text[k]) } by {
+      prove text[k] == text[start..end][k - start]
+    }
+
+    prove every i in 0..strings.size { not (start <= strings[i].at < end) } by {
+      prove is_stand_in(text, strings[i].at)
+    }
+
+    plain_bytes_keep_their_places(text, typed, start, end)
+  }
+
+  bit_text.parse(text[start..end])
 }
