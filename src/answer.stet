@@ -1,6 +1,8 @@
 // The ways to show a total.
 import ./bit_text
 import ./bits { Bits }
+import ./notation { string_for }
+import ./reply
 
 pub type Form = bits | point
 
@@ -14,12 +16,21 @@ TooLarge is Shown {
 
 // Shows both forms, unless only one is wanted.
 pub fn text(total: Bits, only: Form?) -> Text {
+  claim succeeds == (reply.shown(total.value(), only) is not none)
+  claim if succeeds { reply.shown(total.value(), only) == result.bytes }
+  claim terminates
+  claim never panics
+
   rest = after_bits(total, only)
   if only == :point { rest } else { bit_text.format(total) + rest }
 }
 
 // Returns all of the answer but its bits.
 pub fn after_bits(total: Bits, only: Form?) -> Text {
+  spec bits = if only == :point { [] } else { string_for(total.value()) }
+  claim succeeds == (reply.shown(total.value(), only) is not none)
+  claim if succeeds { reply.shown(total.value(), only) == bits + result }
+
   match only {
     some(:bits) => ""
     some(:point) => "{total.point() else fail TooLarge {}}"
