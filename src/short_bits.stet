@@ -1,16 +1,110 @@
-// Bit strings of up to 128 bits: the conversions and sums of the quick way for short lines.
+// Bit strings of up to 128 bits: how the quick way for short lines reads, converts, adds and writes
+// them.
 //
 // Every string takes all sixteen bytes, since a loop of varying length would cost more in
 // mispredicted branches than it saved.
 part proofs/short_bits
 
+import masks
+import ./bit_text { character_of, has_one }
 import ./carry_table { Carry, CarryTable, DigitsOffset, Operation, carried, combined, no_carry }
 import ./digit
 import ./meaning { Exact, byte_value, exact, fits, value_of, value_under }
+import ./notation { are_bits, bit_in_bytes, bit_in_text, is_bit, string_for, string_value }
 import ./point { Point }
 
 // The bytes of a string, lowest first.
 pub type Short = [u8; 16]
+
+// `read` looks at up to this many bytes on each side of where it starts.
+pub const reach = 128
+
+// Reads up to 128 bits, and moves past them. Returns false if there are none.
+pub inline fn read(text: [u8], edit at: Int, edit string: Short) -> Bool {
+  require reach <= at <= text.size - reach
+  claim result == (at > old at) and old at <= at <= old at + 128
+  claim every k in old at..at { is_bit(text[k]) }
+  claim at == old at + 128 or not is_bit(text[at])
+  claim if result { value_of(string) == string_value(text[old at..at]) }
+
+  ahead = text[at..at + 128]
+  first = count_bits(ahead[..64])
+  second = count_bits(ahead[64..])
+  size = first + second * (first / 64)
+  prove size == if first == 64 { 64 + second } else { first }
+  prove every k in at..at + size { is_bit(text[k]) } by {
+    prove text[k] == if k < at + 64 { ahead[..64][k - at] } else { ahead[64..][k - at - 64] }
+  }
+
+  if size == 0 { return false }
+
+  at += size
+  behind = text[at - 128..at]
+  (low_mask, high_mask) = lowest_ones[size]
+  proof masks_keep_the_lowest(size)
+  (low, high) = (bit_text.pack_word(behind[64..]), bit_text.pack_word(behind[..64]))
+  string[..].store_le64(0, low & low_mask)
+  string[..].store_le64(8, high & high_mask)
+  proof two_words_have_its_bits(string)
+  prove string[..].load_le64(0) == low & low_mask and string[..].load_le64(8) == high & high_mask
+  prove every k in 0..64 { has_one(low & low_mask, k) == (has_one(low, k) and k < size) }
+  prove every k in 0..64 {
+    has_one(high & high_mask, k) == (has_one(high, k) and 64 + k < size)
+  }
+
+  proof notation.same_bits_same_value(text[old at..at], string)
+  true
+}
+
+inline fn count_bits(text: [u8]) -> Int {
+  require text.size == 64
+  claim 0 <= result <= 64 and (result == 64 or not is_bit(text[result]))
+  claim every k in 0..result { is_bit(text[k]) }
+
+  masks.bitmask_x64(k => text[k] -% '0' > 1).trailing_zeros()
+}
+
+// The low and high words of the numbers that are 0 to 128 ones.
+const lowest_ones: List<(u64, u64)> = List.filled_by(
+  129,
+  size => (u64((i128(1) << min(size, 64)) - 1), u64((i128(1) << max(size - 64, 0)) - 1)),
+)
+
+// Returns how many bytes it took. Each word is shifted to lose the leading zeros, and what's
+// written past its end is overwritten.
+pub inline fn write(edit out: [u8], string: Short) -> Int {
+  require out.size == 128
+  claim 0 < result <= 128 and out[..result] == string_for(value_of(string))
+
+  (low, high) = (string[..].load_le64(0), string[..].load_le64(8))
+  high_size = high.bit_width()
+  low_size = max((low | 1).bit_width(), 64 * Int(high != 0))
+  bit_text.unpack_word(edit out[..64], high <<% ((64 - high_size) % 64))
+  bit_text.unpack_word(edit out[high_size..high_size + 64], low <<% (64 - low_size))
+  proof {
+    size = high_size + low_size
+    two_words_have_its_bits(string)
+    a_word_ends_at_its_width(high)
+    a_word_ends_at_its_width(low)
+    bit_text.shifting_moves_the_bits(high, (64 - high_size) % 64)
+    bit_text.shifting_moves_the_bits(low, 64 - low_size)
+    zero_takes_one_digit(low)
+    prove every place in size..128 { not bit_in_bytes(string, place) }
+    prove size == 1 or bit_in_bytes(string, size - 1)
+    prove every k in 0..high_size { out[k] == character_of(string, size - 1 - k) } by {
+      prove has_one(high <<% (64 - high_size), 63 - k) == has_one(high, high_size - 1 - k)
+    }
+
+    prove every k in high_size..size { out[k] == character_of(string, size - 1 - k) } by {
+      prove out[k] == out[high_size..high_size + 64][k - high_size]
+      prove has_one(low <<% (64 - low_size), 63 - k + high_size) == has_one(low, size - 1 - k)
+    }
+
+    bit_text.the_bits_are_the_string(out[..size], string)
+  }
+
+  high_size + low_size
+}
 
 // Takes the coordinates a digit in base 16 at a time. Only the highest digits have signs. Returns
 // false if the string is too long.

@@ -1,11 +1,12 @@
 // A quick way to answer the commonest lines: terms joined by + and -, with no groups, whose strings
 // and totals fit in 128 bits. It gives up on anything else, and leaves that to the calculator.
-import masks
 import ./answer { Form }
-import ./bit_text
 import ./carry_table { CarryTable, Operation }
 import ./decimal
+import ./meaning { Exact, exact, value_of }
+import ./notation
 import ./point { Point }
+import ./reply
 import ./short_bits { Short }
 
 // There have to be this many bytes before a line, and after its LF.
@@ -78,10 +79,8 @@ inline fn ShortLines.read_line(edit self, text: [u8], edit at: Int) -> Bool {
       @conversions.push(Conversion { point, term })
       @terms.push(Term {})
     } else {
-      (low, high) = read_bits(text, edit at) else return false
       @terms.push(Term {})
-      @terms[term].string[..].store_le64(0, low)
-      @terms[term].string[..].store_le64(8, high)
+      if not short_bits.read(text, edit at, edit @terms[term].string) { return false }
     }
 
     if term > total {
@@ -117,26 +116,6 @@ inline fn read_point(text: [u8], edit at: Int) -> Point? {
   Point { x, y }
 }
 
-// Reads up to 128 bits. If there are more digits, the caller finds one where a sign should be.
-inline fn read_bits(text: [u8], edit at: Int) -> (u64, u64)? {
-  ahead = text[at..at + 128]
-  first = masks.bitmask_x64(k => ahead[k] -% '0' > 1).trailing_zeros()
-  second = masks.bitmask_x64(k => ahead[64 + k] -% '0' > 1).trailing_zeros()
-  size = first + second * (first / 64)
-  if size == 0 { return none }
-
-  at += size
-  behind = text[at - 128..at]
-  (low_mask, high_mask) = lowest_ones[size]
-  (bit_text.pack_word(behind[64..]) & low_mask, bit_text.pack_word(behind[..64]) & high_mask)
-}
-
-// The low and high words of the numbers that are 0 to 128 ones.
-const lowest_ones: List<(u64, u64)> = List.filled_by(
-  129,
-  size => (u64((i128(1) << min(size, 64)) - 1), u64((i128(1) << max(size - 64, 0)) - 1)),
-)
-
 simd fn convert_points(tables: CarryTable, conversions: [Conversion], edit terms: [Term]) {
   for conversion in conversions {
     edit term = terms[conversion.term]
@@ -170,33 +149,45 @@ pub simd fn ShortLines.write(self, first: Int, only: Form?, edit out: [u8], edit
 
 // Returns how many bytes it wrote, or none if it needs coordinates and they're too large.
 inline fn write_line(edit out: [u8], total: Short, only: Form?) -> Int? {
+  require out.size == room
+  claim (result is not none) == (only == :bits or meaning.fits(value_of(total)))
+  claim if result is some(size) {
+    0 < size <= room
+      and reply.shown(value_of(total), only) is some(text)
+      and out[..size] == text + "\n"
+  }
+
   var end = 0
-  if only != :point { end = write_bits(edit out, total) }
+  if only != :point { end = short_bits.write(edit out[..128], total) }
+  spec bits = if only == :point { [] } else { notation.string_for(value_of(total)) }
+  prove out[..end] == bits
   if only is none {
     out[end..end + 3].copy_from(" = ")
     end += 3
   }
 
+  spec start = if only is none { bits + " = " } else { bits }
+  prove out[..end] == start
   if only != :bits {
-    point = try short_bits.point_of(total)
-    out[end] = '('
-    end += 1 + decimal.write(edit out[end + 1..], point.x)
-    out[end..end + 2].copy_from(", ")
-    end += 2 + decimal.write(edit out[end + 2..], point.y)
-    out[end] = ')'
-    end += 1
+    end += write_point(edit out[end..], try short_bits.point_of(total))
   }
 
+  prove out[..end] == if only == :bits { start } else { start + reply.coordinates(value_of(total)) }
   out[end] = '\n'
   end + 1
 }
 
-// Each word is shifted to lose the leading zeros, and what's written past its end is overwritten.
-inline fn write_bits(edit out: [u8], string: Short) -> Int {
-  (low, high) = (string[..].load_le64(0), string[..].load_le64(8))
-  high_size = high.bit_width()
-  low_size = max((low | 1).bit_width(), 64 * Int(high != 0))
-  bit_text.unpack_word(edit out[..64], high <<% ((64 - high_size) % 64))
-  bit_text.unpack_word(edit out[high_size..high_size + 64], low <<% (64 - low_size))
-  high_size + low_size
+inline fn write_point(edit out: [u8], point: Point) -> Int {
+  require out.size >= 4 + 2 * decimal.room
+  claim 0 < result <= 4 + 2 * decimal.room and out[..result] == reply.coordinates(exact(point))
+
+  out[0] = '('
+  var end = 1 + decimal.write(edit out[1..], point.x)
+  prove out[..end] == "(" + signed_decimal(point.x)
+  out[end..end + 2].copy_from(", ")
+  prove out[..end + 2] == "(" + signed_decimal(point.x) + ", "
+  end += 2 + decimal.write(edit out[end + 2..], point.y)
+  prove out[..end] == "(" + signed_decimal(point.x) + ", " + signed_decimal(point.y)
+  out[end] = ')'
+  end + 1
 }

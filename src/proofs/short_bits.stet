@@ -1,5 +1,33 @@
-// Why sixteen steps convert a point, and why looking up halves of bytes converts it back.
+// Where a short string's bits are in its two words, why sixteen steps convert a point, and why
+// looking up halves of bytes converts it back.
 part of short_bits
+
+proof fn masks_keep_the_lowest(size: Int) {
+  require 0 <= size <= 128
+  claim every k in 0..64 { has_one(lowest_ones[size].0, k) == (k < size) }
+  claim every k in 0..64 { has_one(lowest_ones[size].1, k) == (64 + k < size) }
+}
+
+proof fn two_words_have_its_bits(string: Short) {
+  spec (low, high) = (string[..].load_le64(0), string[..].load_le64(8))
+  claim every k in 0..128 {
+    bit_in_bytes(string, k) == if k < 64 { has_one(low, k) } else { has_one(high, k - 64) }
+  }
+
+  bit_text.a_word_has_its_bits(string, 0)
+  bit_text.a_word_has_its_bits(string, 8)
+}
+
+proof fn a_word_ends_at_its_width(word: u64) {
+  claim word == 0 or has_one(word, word.bit_width() - 1)
+  claim every k in word.bit_width()..64 { not has_one(word, k) }
+}
+
+proof fn zero_takes_one_digit(word: u64) {
+  claim (word | 1).bit_width() == max(word.bit_width(), 1)
+
+  cases word.bit_width()
+}
 
 // What is left of a point once the lowest bytes of its coordinates are converted.
 spec fn above(point: Point, bytes: Int) -> Exact {
