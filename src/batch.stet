@@ -8,6 +8,7 @@ import ./short_line { ShortLines, padding }
 // The lines that one piece of input finished. The first may have begun in earlier pieces, and has
 // no line ending. Each of the others ends with an LF, and there's padding around them all.
 pub type Batch { first: Line, others: List<u8> }
+  claim short_line.is_padded(@others)
 
 // Holds the start of a line until its end arrives.
 pub type Splitter { unfinished: Line = Line.new(), has_given_a_line: Bool = false }
@@ -39,6 +40,8 @@ fn Splitter.take_line(edit self) -> Line {
 }
 
 fn padded(lines: [u8]) -> List<u8> {
+  claim result.size == lines.size + 2 * padding and result[padding..result.size - padding] == lines
+
   var text = List<u8>()
   text.reserve_exact(lines.size + 2 * padding)
   text.grow_by(padding, 0)
@@ -66,6 +69,8 @@ pub fn Batch.replies(take self, calculator: Calculator, only: Form?) -> Replies 
   replies.text.reserve(3 * @others.size / 2)
   var lines = ShortLines.new()
   while at < @others.size - padding {
+    invariant at >= padding
+
     lines.work_out(calculator.tables, @others, edit at)
     var done = 0
     while done < lines.count() {

@@ -1,9 +1,13 @@
 // A quick way to answer the commonest lines: terms joined by + and -, with no groups, whose strings
 // and totals fit in 128 bits. It gives up on anything else, and leaves that to the calculator.
+part proofs/short_line
+
 import ./answer { Form }
-import ./carry_table { CarryTable, Operation }
+import ./calculator { after_term, from_term }
+import ./carry_table { CarryTable, Operation, combined }
 import ./decimal
-import ./meaning { Exact, exact, value_of }
+import ./grammar { Number, Reading, after_blanks, after_digits, is_digit, value_of_line }
+import ./meaning { Exact, exact, plus, value_of }
 import ./notation
 import ./point { Point }
 import ./reply
@@ -19,12 +23,12 @@ pub const room = 128 + " = (, )\n".size + 2 * decimal.room
 const terms_at_once = 128
 
 // A term, or a total that has taken its place. It's spoiled if the calculator has to be asked.
-data Term { string: Short = [0; 16], is_spoiled: Bool = false }
+data Term { string: Short = [0; 16], is_spoiled: Bool = false, worth: ProofOnly<Exact> }
 
 // These refer to terms by their positions. A line's total replaces its first term.
 data Line { start: Size, total: Size }
 data Conversion { point: Point, term: Size }
-data Sum { operation: Operation, total: Size, term: Size }
+data Sum { operation: Operation, total: Size, term: Size, worth: ProofOnly<Exact> }
 
 // The work for several lines. Doing one kind of it at a time lets the processor overlap the chains
 // of carries, each of which has to wait for every step.
@@ -44,6 +48,11 @@ pub fn ShortLines.start(self, line: Int) -> Size { @lines[line].start }
 
 // Replaces the lines with some from `at`, and moves past them.
 pub fn ShortLines.work_out(edit self, tables: CarryTable, text: [u8], edit at: Int) {
+  proved require is_padded(text), padding <= at < text.size - padding
+  claim @count() > 0 and @go_from(text, old at, at) and @are_right(text)
+  claim terminates
+  claim never panics
+
   @lines.clear()
   @terms.clear()
   @conversions.clear()
@@ -53,83 +62,304 @@ pub fn ShortLines.work_out(edit self, tables: CarryTable, text: [u8], edit at: I
   add_up(tables, @sums, edit @terms)
 }
 
+// Whole lines, with padding around them.
+pub spec fn is_padded(text: [u8]) -> Bool {
+  text.size == 2 * padding or (text.size > 2 * padding and text[text.size - padding - 1] == '\n')
+}
+
+// Where the line that goes through `at` has its LF.
+pub spec fn line_end(text: [u8], at: Int) -> Int {
+  require 0 <= at <= text.size
+  claim at <= result <= text.size and (result == text.size or text[result] == '\n')
+  claim every k in at..result { text[k] != '\n' }
+  decreases text.size - at
+
+  if at == text.size or text[at] == '\n' { at } else { line_end(text, at + 1) }
+}
+
+pub spec fn line_at(text: [u8], start: Int) -> [u8] {
+  if 0 <= start <= text.size { text[start..line_end(text, start)] } else { [] }
+}
+
+// Where a line starts, or else where they all end.
+pub spec fn ShortLines.place(self, line: Int, end: Int) -> Int {
+  if 0 <= line < @lines.size { @lines[line].start } else { end }
+}
+
+// They're all the lines in this part of the text, in order.
+pub spec fn ShortLines.go_from(self, text: [u8], start: Int, end: Int) -> Bool {
+  @place(0, end) == start and start <= end <= text.size - padding and every i in 0..@lines.size {
+    padding <= @lines[i].start < end and @place(i + 1, end) == line_end(text, @lines[i].start) + 1
+  }
+}
+
+// Each total is its line's value, unless it's left to the calculator.
+pub spec fn ShortLines.are_right(self, text: [u8]) -> Bool {
+  every i in 0..@lines.size {
+    @terms.get(@lines[i].total) is some(total)
+      and (total.is_spoiled
+        or value_of_line(line_at(text, @lines[i].start)) == value_of(total.string))
+  }
+}
+
 simd fn ShortLines.read(edit self, text: [u8], from: Int) -> Int {
+  proved require is_padded(text), padding <= from < text.size - padding
+  proved require @lines.is_empty(), @terms.is_empty(), @conversions.is_empty(), @sums.is_empty()
+  claim @lines.size > 0 and @go_from(text, from, result) and @is_laid_out()
+  claim every i in 0..@lines.size { will_be_right(@lines[i], text, @terms, @sums) }
+
   var at = from
   while at < text.size - padding and @terms.size < terms_at_once {
+    decreases text.size - at
+    invariant @go_from(text, from, at) and @is_laid_out()
+    invariant @lines.size > 0 or (@terms.is_empty() and at == from)
+    invariant every i in 0..@lines.size { will_be_right(@lines[i], text, @terms, @sums) }
+
+    spec before = self
     line = Line { start: at, total: @terms.size }
-    @lines.push(line)
     if not @read_line(text, edit at) {
-      @terms.push(Term {})
-      @terms[line.total].is_spoiled = true
+      @give_up(line.total)
       at = line.start + text[line.start..].find_or_end('\n') + 1
     }
+
+    prove at == line_end(text, line.start) + 1
+    prove will_be_right(line, text, @terms, @sums)
+    prove every i in 0..@lines.size { will_be_right(@lines[i], text, @terms, @sums) } by {
+      prove will_be_right(@lines[i], text, before.terms, before.sums)
+    }
+
+    @lines.push(line)
   }
 
   at
 }
 
+inline fn ShortLines.give_up(edit self, total: Size) {
+  proved require @is_laid_out(), total <= @terms.size
+  claim @is_laid_out()
+    and @keeps(old self, total)
+    and total < @terms.size
+    and @terms[total].is_spoiled
+
+  @terms.push(Term { worth: proof_only(meaning.zero()) })
+  @terms[total].is_spoiled = true
+}
+
 inline fn ShortLines.read_line(edit self, text: [u8], edit at: Int) -> Bool {
+  spec start = old at
+  spec line = line_at(text, start)
+  proved require is_padded(text), padding <= at < text.size - padding, @is_laid_out()
+  claim @is_laid_out() and @keeps(old self, old @terms.size)
+  claim if result {
+    at == start + line.size + 1
+      and old @terms.size < @terms.size
+      and value_of_line(line) == total_of(@terms, @sums, old @terms.size)
+  }
+
   total = @terms.size
   var sign: u8 = 0
+  spec var so_far = meaning.zero()
+  proof calculator.a_line_is_its_terms(line)
+  proof only_sums_change_a_total(@sums, total)
   loop {
-    term = @terms.size
-    skip_spaces(text, edit at)
-    if text[at] == '(' {
-      point = read_point(text, edit at) else return false
-      @conversions.push(Conversion { point, term })
-      @terms.push(Term {})
+    decreases text.size - at
+    invariant @is_laid_out() and @keeps(old self, total) and start <= at <= start + line.size
+    invariant if @terms.size == total {
+      sign == 0 and so_far == meaning.zero() and @sums == old @sums
     } else {
-      @terms.push(Term {})
-      if not short_bits.read(text, edit at, edit @terms[term].string) { return false }
+      so_far == total_of(@terms, @sums, total)
     }
 
+    invariant value_of_line(line) == from_term(line, at - start, so_far, sign == '-', [])
+
+    spec (from, before) = (at, self)
+    term = @terms.size
+    if not @read_term(text, edit at, proof_only(start)) { return false }
+    spec worth = @terms[term].worth
     if term > total {
-      @sums.push(Sum { operation: Operation.all[Int(sign == '-')], total, term })
+      @add_sum(Sum {
+        operation: Operation.all[Int(sign == '-')],
+        total,
+        term,
+        worth: proof_only(worth),
+      })
     }
+
+    spec (earlier, was_subtracted) = (so_far, sign == '-')
+    spec so_far = combined(if sign == '-' { :subtract } else { :add }, so_far, worth)
+    prove so_far == total_of(@terms, @sums, total)
+    spec end = at
 
     // This tests for + and - with one branch, since which of them comes next can't be predicted.
-    sign = next_character(text, edit at)
-    if ((sign -% '+') & ~u8('-' - '+')) != 0 {
-      return sign == '\n' or (sign == '\r' and next_character(text, edit at) == '\n')
+    sign = next_character(text, edit at, proof_only(start))
+    prove if sign is '+' | '-' | '\n' | '\r' {
+      value_of_line(line) == after_term(line, end - start, so_far, [])
     }
+
+    if ((sign -% '+') & ~u8('-' - '+')) != 0 {
+      return sign == '\n'
+        or (sign == '\r' and next_character(text, edit at, proof_only(start)) == '\n')
+    }
+
+    prove sign == '+' or sign == '-'
+    proof a_sign_joins_a_term(line, end - start, so_far)
   }
 }
 
-inline fn skip_spaces(text: [u8], edit at: Int) {
-  while text[at] == ' ' { at += 1 }
+// A string may go on past 128 bits, and then the caller finds a digit where a sign should be.
+inline fn ShortLines.read_term(edit self, text: [u8], edit at: Int, start: ProofOnly<Int>) -> Bool {
+  spec line = line_at(text, start)
+  spec term = old @terms.size
+  proved require is_in_line(text, start, at), @is_laid_out()
+  claim @is_laid_out() and @keeps(old self, term) and @sums == old @sums
+  claim if result {
+    is_in_line(text, start, at) and at > old at and @terms.size == term + 1
+  }
+
+  claim if result and not is_digit(text[at]) {
+    grammar.term(line, old at - start) == Reading { value: @terms[term].worth, end: at - start }
+  }
+
+  skip_spaces(text, edit at, start)
+  spec first = at
+  if text[at] == '(' {
+    point = read_point(text, edit at, start) else return false
+    @conversions.push(Conversion { point, term: @terms.size })
+    @terms.push(Term { worth: proof_only(exact(point)) })
+    prove @conversions[@conversions.size - 1].term == term
+    prove every c in 0..old @conversions.size { @conversions[c].term == (old @conversions)[c].term }
+    return true
+  }
+
+  @terms.push(Term { worth: proof_only(meaning.zero()) })
+  edit added = @terms[@terms.size - 1]
+  has_bits = short_bits.read(text, edit at, edit added.string)
+  added.worth = proof_only(value_of(added.string))
+  proof if has_bits and not is_digit(text[at]) { bits_are_a_term(text, start, first, at) }
+  has_bits
 }
 
-inline fn next_character(text: [u8], edit at: Int) -> u8 {
-  skip_spaces(text, edit at)
+inline fn ShortLines.add_sum(edit self, sum: Sum) {
+  proved require @is_laid_out(), sum.total < sum.term, sum.term == @terms.size - 1
+  proved require sum.worth == @terms[sum.term].worth,
+    every i in 0..@sums.size { @sums[i].term < sum.term }
+  claim @is_laid_out() and @keeps(old self, sum.total) and @terms == old @terms
+  claim total_of(@terms, @sums, sum.total)
+    == combined(sum.operation, total_of(@terms, old @sums, sum.total), sum.worth)
+
+  @sums.push(sum)
+  prove @sums[..@sums.size - 1] == old @sums
+}
+
+inline fn skip_spaces(text: [u8], edit at: Int, start: ProofOnly<Int>) {
+  spec line = line_at(text, start)
+  proved require is_in_line(text, start, at)
+  claim is_in_line(text, start, at) and at >= old at and text[at] != ' '
+  claim every k in old at..at { text[k] == ' ' }
+  claim after_blanks(line, old at - start) == after_blanks(line, at - start)
+
+  while text[at] == ' ' {
+    decreases text.size - at
+    invariant is_in_line(text, start, at) and at >= old at
+    invariant after_blanks(line, old at - start) == after_blanks(line, at - start)
+
+    at += 1
+  }
+}
+
+inline fn next_character(text: [u8], edit at: Int, start: ProofOnly<Int>) -> u8 {
+  spec line = line_at(text, start)
+  proved require is_in_line(text, start, at)
+  claim is_in_line(text, start, at - 1) and at > old at and result == text[at - 1]
+  claim text[old at] == ' ' or text[old at] == result
+  claim if result == '\n' {
+    at - 1 == start + line.size
+  } else {
+    is_in_line(text, start, at) and line[at - 1 - start] == result
+  }
+
+  claim after_blanks(line, old at - start) == after_blanks(line, at - 1 - start)
+
+  skip_spaces(text, edit at, start)
   at += 1
   text[at - 1]
 }
 
-inline fn read_point(text: [u8], edit at: Int) -> Point? {
+inline fn read_point(text: [u8], edit at: Int, start: ProofOnly<Int>) -> Point? {
+  proved require is_in_line(text, start, at), text[at] == '('
+  claim if result is some(point) {
+    is_in_line(text, start, at)
+      and at > old at
+      and grammar.point(line_at(text, start), old at + 1 - start)
+        == Reading { value: exact(point), end: at - start }
+  }
+
   at += 1
-  skip_spaces(text, edit at)
-  x = try decimal.read(text, edit at)
-  if next_character(text, edit at) != ',' { return none }
-  skip_spaces(text, edit at)
-  y = try decimal.read(text, edit at)
-  if next_character(text, edit at) != ')' { return none }
+  x = try read_number(text, edit at, start)
+  if next_character(text, edit at, start) != ',' { return none }
+  y = try read_number(text, edit at, start)
+  if next_character(text, edit at, start) != ')' { return none }
   Point { x, y }
 }
 
+inline fn read_number(text: [u8], edit at: Int, start: ProofOnly<Int>) -> Int? {
+  proved require is_in_line(text, start, at)
+  claim if result is some(value) {
+    is_in_line(text, start, at)
+      and at > old at
+      and grammar.number(line_at(text, start), old at - start) == Number { value, end: at - start }
+  }
+
+  skip_spaces(text, edit at, start)
+  proof digits_stay_in_the_line(text, start, at + Int(text[at] == '-'))
+  decimal.read(text, edit at)
+}
+
 simd fn convert_points(tables: CarryTable, conversions: [Conversion], edit terms: [Term]) {
-  for conversion in conversions {
+  proved require await_conversion(terms, conversions, 0)
+  claim every t in 0..terms.size {
+    is_right(terms[t]) and terms[t].worth == (old terms)[t].worth
+  }
+
+  claim every t in 0..terms.size { terms[t].is_spoiled or not (old terms)[t].is_spoiled }
+
+  for done, conversion in conversions {
+    invariant await_conversion(terms, conversions, done)
+    invariant every t in 0..terms.size { terms[t].worth == (old terms)[t].worth }
+    invariant every t in 0..terms.size { terms[t].is_spoiled or not (old terms)[t].is_spoiled }
+
     edit term = terms[conversion.term]
     term.is_spoiled |= not short_bits.convert(tables, conversion.point, edit term.string)
   }
 }
 
 fn add_up(tables: CarryTable, sums: [Sum], edit terms: [Term]) {
-  for sum in sums {
-    terms.edit_two(sum.total, sum.term, (edit total, edit term) => {
-      is_short = short_bits.apply(tables, sum.operation, edit total.string, term.string)
-      total.is_spoiled |= term.is_spoiled | (not is_short)
-    })
+  proved require await_sums(terms, sums), every t in 0..terms.size { is_right(terms[t]) }
+  claim every t in 0..terms.size {
+    is_right(terms[t]) and terms[t].worth == total_of(old terms, sums, t)
   }
+
+  claim every t in 0..terms.size { terms[t].is_spoiled or not (old terms)[t].is_spoiled }
+
+  for done, sum in sums {
+    invariant every t in 0..terms.size { is_right(terms[t]) }
+    invariant every t in 0..terms.size { terms[t].worth == total_of(old terms, sums[..done], t) }
+    invariant every t in 0..terms.size { terms[t].is_spoiled or not (old terms)[t].is_spoiled }
+
+    proof only_sums_change_a_total(sums[..done], sum.term)
+    prove sums[..done + 1][..done] == sums[..done]
+    terms.edit_two(
+      sum.total,
+      sum.term,
+      (edit total, edit term) => total.add(tables, sum.operation, term),
+    )
+  }
+}
+
+inline fn Term.add(edit self, tables: CarryTable, operation: Operation, term: Term) {
+  is_short = short_bits.apply(tables, operation, edit @string, term.string)
+  @is_spoiled |= term.is_spoiled | (not is_short)
+  @worth = proof_only(combined(operation, @worth, term.worth))
 }
 
 // Writes the answers from line `first` onwards, at `end`, and moves that along. Returns the first

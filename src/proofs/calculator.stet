@@ -27,7 +27,7 @@ spec fn signed_reading(is_negative: Bool, reading: Reading?) -> Reading? {
 }
 
 // What the line will be worth, if a term comes next.
-spec fn from_term(
+pub spec fn from_term(
   text: [u8],
   at: Int,
   total: Exact,
@@ -41,7 +41,7 @@ spec fn from_term(
 }
 
 // What it will be worth, if a term has just ended.
-spec fn after_term(text: [u8], at: Int, total: Exact, groups: [Bool]) -> Exact? {
+pub spec fn after_term(text: [u8], at: Int, total: Exact, groups: [Bool]) -> Exact? {
   require 0 <= at <= text.size
   decreases text.size - at
 
@@ -87,7 +87,7 @@ proof fn an_expression_is_its_terms(text: [u8], at: Int, total: Exact, groups: [
   }
 }
 
-proof fn a_line_is_its_terms(text: [u8]) {
+pub proof fn a_line_is_its_terms(text: [u8]) {
   claim value_of_line(text) == from_term(text, 0, meaning.zero(), false, [])
 
   an_expression_is_its_terms(text, 0, meaning.zero(), [])

@@ -1,0 +1,104 @@
+// What holds between the passes over some lines.
+part of short_line
+
+spec fn is_right(term: Term) -> Bool { term.is_spoiled or value_of(term.string) == term.worth }
+
+// The conversions from `done` onwards will put every term right.
+spec fn await_conversion(terms: [Term], conversions: [Conversion], done: Size) -> Bool {
+  (every c in 0..conversions.size {
+    conversions[c].term < terms.size
+      and terms[conversions[c].term].worth == exact(conversions[c].point)
+  })
+    and every t in 0..terms.size {
+      is_right(terms[t]) or any c in done..conversions.size { conversions[c].term == t }
+    }
+}
+
+// No term is added before it's finished.
+spec fn await_sums(terms: [Term], sums: [Sum]) -> Bool {
+  (every i in 0..sums.size {
+    sums[i].total < sums[i].term < terms.size and terms[sums[i].term].worth == sums[i].worth
+  })
+    and every j in 0..sums.size {
+      every i in 0..j { sums[i].total < sums[j].term }
+    }
+}
+
+spec fn ShortLines.is_laid_out(self) -> Bool {
+  await_conversion(@terms, @conversions, 0) and await_sums(@terms, @sums)
+}
+
+// What some sums add to a total.
+spec fn change(sums: [Sum], total: Int) -> Exact {
+  last = sums.last() else return meaning.zero()
+  before = change(sums[..sums.size - 1], total)
+  if last.total == total { combined(last.operation, before, last.worth) } else { before }
+}
+
+spec fn total_of(terms: [Term], sums: [Sum], total: Int) -> Exact {
+  if 0 <= total < terms.size {
+    plus(terms[total].worth, change(sums, total))
+  } else {
+    meaning.zero()
+  }
+}
+
+proof fn only_sums_change_a_total(sums: [Sum], total: Int) {
+  require every i in 0..sums.size { sums[i].total < total }
+  claim change(sums, total) == meaning.zero()
+
+  if not sums.is_empty() { only_sums_change_a_total(sums[..sums.size - 1], total) }
+}
+
+spec fn will_be_right(line: Line, text: [u8], terms: [Term], sums: [Sum]) -> Bool {
+  line.total < terms.size
+    and (terms[line.total].is_spoiled
+      or value_of_line(line_at(text, line.start)) == total_of(terms, sums, line.total))
+}
+
+// The lines are as they were, and so are the first few terms and their sums.
+spec fn ShortLines.keeps(self, before: ShortLines, terms: Int) -> Bool {
+  @lines == before.lines
+    and 0 <= terms <= before.terms.size <= @terms.size
+    and (every t in 0..terms {
+      @terms[t].worth == before.terms[t].worth
+        and @terms[t].is_spoiled == before.terms[t].is_spoiled
+    })
+    and every t in 0..terms { change(@sums, t) == change(before.sums, t) }
+}
+
+// It's in the line that begins at `start`, or at its LF.
+spec fn is_in_line(text: [u8], start: Int, at: Int) -> Bool {
+  padding <= start <= at <= text.size and at <= line_end(text, start) < text.size - padding
+}
+
+proof fn digits_stay_in_the_line(text: [u8], start: Int, at: Int) {
+  require is_in_line(text, start, at)
+
+  spec (line, end) = (line_at(text, start), after_digits(text, at))
+  claim is_in_line(text, start, end) and after_digits(line, at - start) == end - start
+  claim line[at - start..end - start] == text[at..end]
+
+  prove end <= line_end(text, start)
+  prove every k in at..line_end(text, start) { text[k] == line[k - start] }
+}
+
+proof fn bits_are_a_term(text: [u8], start: Int, first: Int, end: Int) {
+  require is_in_line(text, start, first), first < end < text.size, not is_digit(text[end])
+  require every k in first..end { notation.is_bit(text[k]) }
+
+  spec line = line_at(text, start)
+  claim is_in_line(text, start, end)
+    and after_blanks(line, first - start) == first - start
+    and notation.is_bit(line[first - start])
+  claim grammar.bit_string(line, first - start)
+    == Reading { value: notation.string_value(text[first..end]), end: end - start }
+
+  digits_stay_in_the_line(text, start, first)
+}
+
+proof fn a_sign_joins_a_term(line: [u8], at: Int, total: Exact) {
+  require 0 <= at <= line.size, grammar.is_sign(grammar.next(line, at))
+  claim after_term(line, at, total, [])
+    == from_term(line, after_blanks(line, at) + 1, total, grammar.next(line, at) == '-', [])
+}
