@@ -3,12 +3,19 @@ import ./answer { Form }
 import ./bits { Bits }
 import ./calculator { Calculator }
 import ./line { Line }
-import ./short_line { ShortLines, padding }
+import ./notation { string_for }
+import ./reply { Transcript }
+import ./short_line { ShortLines, finished, padding }
 
 // The lines that one piece of input finished. The first may have begun in earlier pieces, and has
 // no line ending. Each of the others ends with an LF, and there's padding around them all.
 pub type Batch { first: Line, others: List<u8> }
   claim short_line.is_padded(@others)
+
+// What a batch's lines should get.
+pub spec fn Batch.transcript(self, only: Form?) -> Transcript {
+  finished(Transcript {}.after_line(@first.typed(), only), @others, padding, only)
+}
 
 // Holds the start of a line until its end arrives.
 pub type Splitter { unfinished: Line = Line.new(), has_given_a_line: Bool = false }
@@ -62,25 +69,72 @@ pub data Replies {
 // `at` is how much of the text comes before it.
 pub data Complaint { at: Size, line: Int, message: Text }
 
+// What the replies come to, if their text stops at `end`.
+pub spec fn Replies.transcript(self, end: Int) -> Transcript {
+  Transcript {
+    text: @opening() + @text[..end.clamp(0, @text.size)],
+    refused: @mistakes.map(mistake => mistake.line),
+    lines: @lines,
+  }
+}
+
+pub spec fn Replies.opening(self) -> [u8] {
+  if @first_bits is some(bits) { string_for(bits.value()) } else { [] }
+}
+
+// The mistakes' places are in order, and no further than `end`.
+pub spec fn Replies.are_in_order(self, end: Int) -> Bool {
+  0 <= end <= @text.size
+    and (every i in 0..@mistakes.size { @mistakes[i].at <= end })
+    and every i in 1..@mistakes.size { @mistakes[i - 1].at <= @mistakes[i].at }
+}
+
 pub fn Batch.replies(take self, calculator: Calculator, only: Form?) -> Replies {
-  var replies = first_reply(take @first, calculator, only), end = replies.text.size, at = padding
+  // Every line gets the right answer or is refused, by the quick way or by the calculator.
+  claim result.transcript(result.text.size) == @transcript(only)
+  claim result.are_in_order(result.text.size)
+  claim terminates
+  claim never panics except [line.typed_column]
+
+  spec goal = @transcript(only)
+  Batch { first, others } = take self
+  var replies = first_reply(first, calculator, only), end = replies.text.size, at = padding
 
   // Answers are usually a little longer than their lines.
-  replies.text.reserve(3 * @others.size / 2)
+  replies.text.reserve(3 * others.size / 2)
   var lines = ShortLines.new()
-  while at < @others.size - padding {
-    invariant at >= padding
+  while at < others.size - padding {
+    decreases others.size - at
+    invariant padding <= at <= others.size - padding and 0 <= replies.lines <= at
+    invariant replies.are_in_order(end)
+      and finished(replies.transcript(end), others, at, only) == goal
 
-    lines.work_out(calculator.tables, @others, edit at)
+    spec from = at
+    lines.work_out(calculator.tables, others, edit at)
     var done = 0
     while done < lines.count() {
-      replies.text.grow_to(end + (lines.count() - done) * short_line.room, 0)
-      unanswered = lines.write(done, only, edit replies.text, edit end)
-      replies.lines += unanswered - done
+      decreases lines.count() - done
+      invariant 0 <= done <= lines.count() and 0 <= replies.lines <= lines.place(done, at)
+      invariant replies.are_in_order(end)
+        and finished(replies.transcript(end), others, lines.place(done, at), only) == goal
+
+      spec before = replies.transcript(end)
+      unanswered = replies.add_quickly(lines, done, only, edit end)
+      proof short_line.answers_are_right(lines, others, from, at, done, unanswered, before, only)
       if unanswered == lines.count() { break }
 
-      line = @others[lines.start(unanswered)..].cut('\n').0
-      replies.add_line(calculator, line.strip_suffix("\r") else line, only, edit end)
+      line = others[lines.start(unanswered)..].cut('\n').0
+      prove line == short_line.line_at(others, lines.place(unanswered, at))
+      proof short_line.one_line_more(
+        replies.transcript(end),
+        others,
+        lines.place(unanswered, at),
+        only,
+      )
+      bare = line.strip_suffix("\r") else line
+      prove bare == line or bare + "\r" == line
+      proof reply.a_carriage_return_changes_nothing(replies.transcript(end), bare, only)
+      replies.add_line(calculator, bare, only, edit end)
       done = unanswered + 1
     }
   }
@@ -90,6 +144,10 @@ pub fn Batch.replies(take self, calculator: Calculator, only: Form?) -> Replies 
 }
 
 fn first_reply(take line: Line, calculator: Calculator, only: Form?) -> Replies {
+  claim result.transcript(result.text.size) == Transcript {}.after_line(line.typed(), only)
+  claim result.are_in_order(result.text.size) and result.lines == 1
+
+  proof reply.a_blank_line_has_no_value(line.typed())
   if line.is_blank() { return Replies { lines: 1 } }
   {
     total = line.evaluate(calculator)
@@ -100,8 +158,41 @@ fn first_reply(take line: Line, calculator: Calculator, only: Form?) -> Replies 
   }
 }
 
+// Answers the lines from `first` onwards, and returns the first that's left to the calculator.
+inline fn Replies.add_quickly(
+  edit self,
+  lines: ShortLines,
+  first: Int,
+  only: Form?,
+  edit end: Int,
+) -> Int {
+  spec before = (old self).transcript(old end)
+  proved require @are_in_order(end),
+    lines.have_totals(),
+    0 <= first <= lines.count(),
+    0 <= @lines < 1 << 62
+  claim @are_in_order(end) and first <= result <= lines.count()
+  claim every line in first..result { lines.answer(line, only) is not none }
+  claim @transcript(end) == Transcript {
+    ..before,
+    text: before.text + lines.answers(first, result, only),
+    lines: before.lines + result - first,
+  }
+
+  @text.grow_to(end + (lines.count() - first) * short_line.room, 0)
+  prove @text[..end] == (old @text)[..end]
+  unanswered = lines.write(first, only, edit @text, edit end)
+  @lines += unanswered - first
+  unanswered
+}
+
 // Answers any line. The text from `end` onwards is spare room.
 fn Replies.add_line(edit self, calculator: Calculator, line: [u8], only: Form?, edit end: Int) {
+  proved require @are_in_order(end), 0 <= @lines < 1 << 62
+  claim @are_in_order(end)
+    and @transcript(end) == (old self).transcript(old end).after_line(line, only)
+
+  proof reply.a_blank_line_has_no_value(line)
   @lines += 1
   if line.trim().is_empty() { return }
   text = answer.text(calculator.evaluate(line), only) catch e {
@@ -112,5 +203,6 @@ fn Replies.add_line(edit self, calculator: Calculator, line: [u8], only: Form?, 
   @text.grow_to(end + text.size + 1, 0)
   @text[end..end + text.size].copy_from(text)
   @text[end + text.size] = '\n'
+  prove @text[..end + text.size + 1] == (old @text)[..end] + text + "\n"
   end += text.size + 1
 }

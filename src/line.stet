@@ -7,6 +7,7 @@ import ./calculator { Calculator, Mistake }
 import ./grammar { value_of_line }
 import ./notation { are_bits, is_bit }
 import ./packer { Packer }
+import ./reply
 import ./stand_in {
   LongString, Typed, are_packed, byte_stands_for, is_packed, is_stand_in, stands_for,
 }
@@ -27,9 +28,20 @@ pub fn Line.new() -> Line {
   Line {}
 }
 
-pub fn Line.is_empty(self) -> Bool { @text.is_empty() }
+pub fn Line.is_empty(self) -> Bool {
+  claim result == @typed().is_empty()
 
-pub fn Line.is_blank(self) -> Bool { @text.trim().is_empty() }
+  proof stand_in.places_rise(@text, @original, @text.size)
+  @text.is_empty()
+}
+
+pub fn Line.is_blank(self) -> Bool {
+  claim result == reply.is_blank(@typed())
+
+  proof reply.a_blank_line_has_no_value(@text)
+  proof blanks_stand_for_themselves(@text, @original, @text.size)
+  @text.trim().is_empty()
+}
 
 // Takes the piece up to its first LF, and returns where that is, or else the piece's size.
 pub fn Line.add(edit self, piece: [u8]) -> Size {

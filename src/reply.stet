@@ -1,5 +1,7 @@
 // What should be printed for what was typed. Only claims use this, and it shares no code with what
 // they judge.
+part proofs/reply
+
 import ./answer { Form }
 import ./grammar { value_of_line }
 import ./meaning { Exact, fits }
@@ -7,6 +9,37 @@ import ./notation { string_for }
 
 // Returns none if the line is refused.
 pub spec fn to_line(line: [u8], only: Form?) -> [u8]? { shown(try value_of_line(line), only) }
+
+// What's printed on standard output, and the numbers of the lines that are refused.
+pub spec data Transcript { text: List<u8> = [], refused: List<Int> = [], lines: Int = 0 }
+
+// Carries a transcript on through some input, whose last line needn't have an LF.
+pub spec fn Transcript.after(self, input: [u8], only: Form?) -> Transcript {
+  decreases input.size
+
+  if input.is_empty() { return self }
+  end = input.find_or_end('\n')
+  @after_line(input[..end], only).after(input[min(end + 1, input.size)..], only)
+}
+
+pub spec fn Transcript.after_line(self, line: [u8], only: Form?) -> Transcript {
+  lines = @lines + 1
+  if to_line(line, only) is some(text) {
+    return Transcript { ..self, text: @text + text + "\n", lines }
+  }
+
+  if is_blank(line) {
+    Transcript { ..self, lines }
+  } else {
+    Transcript { ..self, refused: @refused + [lines], lines }
+  }
+}
+
+pub spec fn is_blank(line: [u8]) -> Bool {
+  every at in 0..line.size { is_space(line[at]) }
+}
+
+pub spec fn is_space(character: u8) -> Bool { character is ' ' | '\t' | '\r' | '\n' | 0x0c }
 
 pub spec fn shown(value: Exact, only: Form?) -> [u8]? {
   match only {
@@ -40,23 +73,6 @@ pub proof fn coordinates_read_back(value: Exact) {
   a_number_reads_back(text, 1, 1, value.x)
   a_number_reads_back(text, comma + 1, comma + 2, value.y)
   prove grammar.point(text, 1) == grammar.Reading { value, end: text.size }
-}
-
-proof fn a_number_reads_back(text: [u8], from: Int, at: Int, number: Int) {
-  spec end = at + signed_decimal(number).size
-
-  require 0 <= from <= at, every k in from..at { text.get(k) == ' ' }
-  require appears_at(text, signed_decimal(number), at),
-    end < text.size,
-    not grammar.is_digit(text[end])
-
-  claim grammar.number(text, from) == grammar.Number { value: number, end }
-
-  start = at + Int(number < 0)
-  prove appears_at(text, decimal(number.abs()), start)
-  number_reads_back_at(text, start, number.abs())
-  prove grammar.after_blanks(text, from) == at
-  prove grammar.after_digits(text, start) == end
 }
 
 // A sum that cancels is just 0.

@@ -10,7 +10,7 @@ import ./grammar { Number, Reading, after_blanks, after_digits, is_digit, value_
 import ./meaning { Exact, exact, plus, value_of }
 import ./notation
 import ./point { Point }
-import ./reply
+import ./reply { Transcript }
 import ./short_bits { Short }
 
 // There have to be this many bytes before a line, and after its LF.
@@ -365,16 +365,49 @@ inline fn Term.add(edit self, tables: CarryTable, operation: Operation, term: Te
 // Writes the answers from line `first` onwards, at `end`, and moves that along. Returns the first
 // line that it couldn't answer, or else the count. There has to be room for them all.
 pub simd fn ShortLines.write(self, first: Int, only: Form?, edit out: [u8], edit end: Int) -> Int {
+  proved require 0 <= first <= @count(), 0 <= end <= out.size - (@count() - first) * room
+  proved require @have_totals()
+  claim first <= result <= @count() and old end <= end <= out.size
+  claim out[..end] == (old out)[..old end] + @answers(first, result, only)
+  claim every line in first..result { @answer(line, only) is not none }
+  claim terminates
+  claim never panics
+
   var line = first, to = end
   while line < @lines.size {
+    decreases @lines.size - line
+    invariant first <= line <= @lines.size and end <= to <= end + (line - first) * room
+    invariant out[..to] == (old out)[..end] + @answers(first, line, only)
+    invariant every done in first..line { @answer(done, only) is not none }
+
     total = @terms[@lines[line].total]
     if total.is_spoiled { break }
-    to += write_line(edit out[to..to + room], total.string, only) else break
+    spec before = out[..to]
+    size = write_line(edit out[to..to + room], total.string, only) else break
+    prove out[..to + size] == before + out[to..to + room][..size]
+    to += size
     line += 1
   }
 
   end = to
   line
+}
+
+pub spec fn ShortLines.have_totals(self) -> Bool {
+  every i in 0..@lines.size { @lines[i].total < @terms.size }
+}
+
+// Returns none if the line is left to the calculator.
+pub spec fn ShortLines.answer(self, line: Int, only: Form?) -> [u8]? {
+  total = try @terms.get((try @lines.get(line)).total)
+  if total.is_spoiled { none } else { reply.shown(value_of(total.string), only) }
+}
+
+pub spec fn ShortLines.answers(self, first: Int, end: Int, only: Form?) -> [u8] {
+  decreases end - first
+
+  if end <= first { return [] }
+  @answers(first, end - 1, only) + (@answer(end - 1, only) else []) + "\n"
 }
 
 // Returns how many bytes it wrote, or none if it needs coordinates and they're too large.

@@ -202,3 +202,16 @@ proof fn the_mark_is_dropped(strings: [LongString], text: [u8], typed: Typed, mo
     prove is_packed(strings[i], typed)
   }
 }
+
+proof fn blanks_stand_for_themselves(text: [u8], typed: Typed, end: Int) {
+  require stands_for(text, typed), 0 <= end <= text.size
+  claim (every k in 0..end { reply.is_space(text[k]) })
+    == every k in 0..typed.places[end] { reply.is_space(typed.text[k]) }
+  decreases end
+
+  if end > 0 {
+    blanks_stand_for_themselves(text, typed, end - 1)
+    stand_in.bytes_are_alike(text, typed, end - 1)
+    prove byte_stands_for(text, end - 1, typed.text, typed.places[end - 1], typed.places[end])
+  }
+}

@@ -102,3 +102,66 @@ proof fn a_sign_joins_a_term(line: [u8], at: Int, total: Exact) {
   claim after_term(line, at, total, [])
     == from_term(line, after_blanks(line, at) + 1, total, grammar.next(line, at) == '-', [])
 }
+
+// The quick answers are what the lines should get.
+pub proof fn answers_are_right(
+  lines: ShortLines,
+  text: [u8],
+  start: Int,
+  end: Int,
+  first: Int,
+  last: Int,
+  before: Transcript,
+  only: Form?,
+) {
+  require is_padded(text), lines.go_from(text, start, end), lines.are_right(text)
+  require 0 <= first <= last <= lines.count(),
+    every line in first..last { lines.answer(line, only) is not none }
+
+  spec after = Transcript {
+    ..before,
+    text: before.text + lines.answers(first, last, only),
+    lines: before.lines + last - first,
+  }
+
+  claim finished(before, text, lines.place(first, end), only)
+    == finished(after, text, lines.place(last, end), only)
+  claim lines.place(last, end) - lines.place(first, end) >= last - first
+
+  decreases last - first
+
+  if first < last {
+    answers_are_right(lines, text, start, end, first, last - 1, before, only)
+    middle = Transcript {
+      ..before,
+      text: before.text + lines.answers(first, last - 1, only),
+      lines: before.lines + last - 1 - first,
+    }
+
+    at = lines.place(last - 1, end)
+    one_line_more(middle, text, at, only)
+    prove reply.to_line(line_at(text, at), only) == lines.answer(last - 1, only)
+    prove middle.after_line(line_at(text, at), only) == after
+  }
+}
+
+// A transcript, carried on from `at` to the end of the padded lines.
+pub spec fn finished(transcript: Transcript, text: [u8], at: Int, only: Form?) -> Transcript {
+  if 0 <= at <= text.size - padding {
+    transcript.after(text[at..text.size - padding], only)
+  } else {
+    transcript
+  }
+}
+
+pub proof fn one_line_more(transcript: Transcript, text: [u8], at: Int, only: Form?) {
+  require is_padded(text), padding <= at < text.size - padding
+  claim finished(transcript, text, at, only)
+    == finished(transcript.after_line(line_at(text, at), only), text, line_end(text, at) + 1, only)
+
+  (rest, end) = (text[at..text.size - padding], line_end(text, at))
+  prove end < text.size - padding and rest[end - at] == '\n'
+  prove rest.find_or_end('\n') == end - at
+  prove rest[..end - at] == line_at(text, at)
+    and rest[end - at + 1..] == text[end + 1..text.size - padding]
+}

@@ -1,0 +1,109 @@
+// What doesn't change a reply, and why printed numbers read back.
+part of reply
+
+proof fn a_number_reads_back(text: [u8], from: Int, at: Int, number: Int) {
+  spec end = at + signed_decimal(number).size
+
+  require 0 <= from <= at, every k in from..at { text.get(k) == ' ' }
+  require appears_at(text, signed_decimal(number), at),
+    end < text.size,
+    not grammar.is_digit(text[end])
+
+  claim grammar.number(text, from) == grammar.Number { value: number, end }
+
+  start = at + Int(number < 0)
+  prove appears_at(text, decimal(number.abs()), start)
+  number_reads_back_at(text, start, number.abs())
+  prove grammar.after_blanks(text, from) == at
+  prove grammar.after_digits(text, start) == end
+}
+
+pub proof fn a_blank_line_has_no_value(line: [u8]) {
+  claim line.trim().is_empty() == is_blank(line)
+  claim if is_blank(line) { value_of_line(line) is none }
+}
+
+pub proof fn a_carriage_return_changes_nothing(transcript: Transcript, line: [u8], only: Form?) {
+  claim transcript.after_line(line + "\r", only) == transcript.after_line(line, only)
+
+  expressions_are_alike(line, 0)
+  prove every at in 0..line.size { (line + "\r")[at] == line[at] }
+  if grammar.expression(line, 0) is some(whole) { next_is_alike(line, whole.end) }
+}
+
+proof fn next_is_alike(line: [u8], at: Int) {
+  require 0 <= at <= line.size
+
+  spec longer = line + "\r"
+  claim grammar.next(longer, at) == grammar.next(line, at)
+  claim grammar.next(line, at) is none
+    or grammar.after_blanks(longer, at) == grammar.after_blanks(line, at)
+
+  decreases line.size - at
+
+  if at < line.size and grammar.is_blank(line[at]) { next_is_alike(line, at + 1) }
+}
+
+proof fn digits_are_alike(line: [u8], at: Int) {
+  require 0 <= at <= line.size
+
+  spec end = grammar.after_digits(line, at)
+  claim grammar.after_digits(line + "\r", at) == end and (line + "\r")[at..end] == line[at..end]
+
+  decreases line.size - at
+
+  if at < line.size and grammar.is_digit(line[at]) { digits_are_alike(line, at + 1) }
+}
+
+proof fn numbers_are_alike(line: [u8], at: Int) {
+  require 0 <= at <= line.size
+  claim grammar.number(line + "\r", at) == grammar.number(line, at)
+
+  next_is_alike(line, at)
+  digits_are_alike(
+    line,
+    grammar.after_blanks(line, at) + Int(grammar.is_sign(grammar.next(line, at))),
+  )
+}
+
+proof fn points_are_alike(line: [u8], at: Int) {
+  require 0 <= at <= line.size
+  claim grammar.point(line + "\r", at) == grammar.point(line, at)
+
+  numbers_are_alike(line, at)
+  if grammar.number(line, at) is some(x) {
+    next_is_alike(line, x.end)
+    if grammar.after(line, x.end, ',') is some(second) {
+      numbers_are_alike(line, second)
+      if grammar.number(line, second) is some(y) { next_is_alike(line, y.end) }
+    }
+  }
+}
+
+proof fn terms_are_alike(line: [u8], from: Int) {
+  require 0 <= from <= line.size
+  claim grammar.term(line + "\r", from) == grammar.term(line, from)
+  decreases (line.size - from, 0)
+
+  next_is_alike(line, from)
+  at = grammar.after_blanks(line, from)
+  if at < line.size {
+    digits_are_alike(line, at)
+    points_are_alike(line, at + 1)
+    terms_are_alike(line, at + 1)
+    expressions_are_alike(line, at + 1)
+    if grammar.expression(line, at + 1) is some(inner) { next_is_alike(line, inner.end) }
+  }
+}
+
+proof fn expressions_are_alike(line: [u8], at: Int) {
+  require 0 <= at <= line.size
+  claim grammar.expression(line + "\r", at) == grammar.expression(line, at)
+  decreases (line.size - at, 1)
+
+  terms_are_alike(line, at)
+  if grammar.term(line, at) is some(first) {
+    next_is_alike(line, first.end)
+    expressions_are_alike(line, first.end)
+  }
+}
