@@ -19,27 +19,88 @@ pub spec fn Batch.transcript(self, only: Form?) -> Transcript {
 
 // Holds the start of a line until its end arrives.
 pub type Splitter { unfinished: Line = Line.new(), has_given_a_line: Bool = false }
+  claim not @unfinished.typed().has('\n')
 
-pub fn Splitter.new() -> Splitter { Splitter {} }
+pub fn Splitter.new() -> Splitter {
+  claim result.waiting().is_empty() and result.is_at_start()
+
+  Splitter {}
+}
+
+pub spec fn Splitter.waiting(self) -> [u8] { @unfinished.typed() }
+
+pub spec fn Splitter.is_at_start(self) -> Bool { not @has_given_a_line }
 
 // Returns none if no line ends in this piece.
 pub fn Splitter.add(edit self, piece: [u8]) -> Batch? {
+  // However the input is cut, each byte is in one batch or is still waiting.
+  spec input = (old self).waiting() + piece
+  spec given = if piece.find_last('\n') is some(at) { input.size - piece.size + at + 1 } else { 0 }
+  claim @waiting() == input[given..]
+  claim (result is not none) == piece.has('\n')
+  claim @is_at_start() == ((old self).is_at_start() and result is none)
+  claim if result is some(batch) {
+    input[given - 1] == '\n' and every only: Form? {
+      batch.transcript(only)
+        == Transcript {}.after(reply.without_mark(input[..given], (old self).is_at_start()), only)
+    }
+  }
+
+  claim terminates
+  claim never panics
+
   first_end = @unfinished.add(piece)
   last_end = first_end + try piece[first_end..].find_last('\n')
 
+  spec raw = @waiting()
   var first = @take_line()
+  spec typed = first.typed()
   first.drop_carriage_return()
+  prove every k in last_end + 1..piece.size { piece[k] != '\n' } by {
+    prove piece[k] == piece[first_end..][k - first_end]
+  }
+
   _ = @unfinished.add(piece[last_end + 1..])
-  Batch { first, others: padded(piece[first_end + 1..last_end + 1]) }
+  prove @waiting() == piece[last_end + 1..]
+  lines = piece[first_end + 1..last_end + 1]
+  batch = Batch { first, others: padded(lines) }
+  proof {
+    prove input[..given] == raw + "\n" + lines
+    prove not raw.has('\n')
+    prove every only: Form? {
+      Transcript {}.after(reply.without_mark(raw + "\n" + lines, (old self).is_at_start()), only)
+        == batch.transcript(only)
+    } by {
+      reply.the_first_line_is_cut_off(raw, lines, (old self).is_at_start(), only)
+      prove batch.first.typed() == typed or batch.first.typed() + "\r" == typed
+      reply.a_carriage_return_changes_nothing(Transcript {}, batch.first.typed(), only)
+    }
+  }
+
+  batch
 }
 
 // Returns the last line, if the input has ended without an LF.
 pub fn Splitter.finish(edit self) -> Batch? {
+  spec last = reply.without_mark((old self).waiting(), (old self).is_at_start())
+  claim (result is none) == (old self).waiting().is_empty() and @waiting().is_empty()
+  claim if result is some(batch) {
+    every only: Form? {
+      batch.transcript(only) == Transcript {}.after_line(last, only)
+    }
+  }
+
+  claim terminates
+  claim never panics
+
   if @unfinished.is_empty() { return none }
   Batch { first: @take_line(), others: padded([]) }
 }
 
 fn Splitter.take_line(edit self) -> Line {
+  claim result.typed() == reply.without_mark((old self).waiting(), (old self).is_at_start())
+  claim @waiting().is_empty() and not @is_at_start()
+
   var line = replace(edit @unfinished, Line.new())
   if not @has_given_a_line { line.drop_byte_order_mark() }
   @has_given_a_line = true

@@ -35,6 +35,30 @@ pub spec fn Transcript.after_line(self, line: [u8], only: Form?) -> Transcript {
   }
 }
 
+// A byte-order mark is dropped, but only at the start of the input.
+pub spec fn without_mark(input: [u8], is_at_start: Bool) -> [u8] {
+  if is_at_start and input.starts_with([0xef, 0xbb, 0xbf]) { input[3..] } else { input }
+}
+
+pub spec fn Transcript.joined(self, next: Transcript) -> Transcript {
+  Transcript {
+    text: @text + next.text,
+    refused: @refused + next.refused.map(line => @lines + line),
+    lines: @lines + next.lines,
+  }
+}
+
+// So it doesn't matter where one batch of lines ends and the next begins.
+pub proof fn batches_join(first: [u8], second: [u8], only: Form?) {
+  require first.last() == '\n'
+  claim Transcript {}.after(first + second, only)
+    == Transcript {}.after(first, only).joined(Transcript {}.after(second, only))
+
+  input_is_cut_at_a_line(Transcript {}, first, second, only)
+  earlier_lines_stay(Transcript {}.after(first, only), Transcript {}, second, only)
+  prove Transcript {}.after(first, only).joined(Transcript {}) == Transcript {}.after(first, only)
+}
+
 pub spec fn is_blank(line: [u8]) -> Bool {
   every at in 0..line.size { is_space(line[at]) }
 }

@@ -107,3 +107,49 @@ proof fn expressions_are_alike(line: [u8], at: Int) {
     expressions_are_alike(line, first.end)
   }
 }
+
+pub proof fn the_first_line_is_cut_off(line: [u8], rest: [u8], is_at_start: Bool, only: Form?) {
+  require not line.has('\n')
+
+  spec bare = without_mark(line, is_at_start)
+  claim Transcript {}.after(without_mark(line + "\n" + rest, is_at_start), only)
+    == Transcript {}.after_line(bare, only).after(rest, only)
+
+  input = bare + "\n" + rest
+  prove (line + "\n" + rest)[line.size] == '\n'
+  prove without_mark(line + "\n" + rest, is_at_start) == input
+  prove input[bare.size] == '\n' and input.find_or_end('\n') == bare.size
+  prove input[..bare.size] == bare and input[bare.size + 1..] == rest
+}
+
+proof fn input_is_cut_at_a_line(before: Transcript, first: [u8], second: [u8], only: Form?) {
+  require first.is_empty() or first.last() == '\n'
+  claim before.after(first + second, only) == before.after(first, only).after(second, only)
+  decreases first.size
+
+  if not first.is_empty() {
+    end = first.find_or_end('\n')
+    prove end < first.size and (first + second)[end] == '\n'
+    prove (first + second).find_or_end('\n') == end
+    prove (first + second)[..end] == first[..end]
+      and (first + second)[end + 1..] == first[end + 1..] + second
+    input_is_cut_at_a_line(before.after_line(first[..end], only), first[end + 1..], second, only)
+  }
+}
+
+proof fn earlier_lines_stay(earlier: Transcript, later: Transcript, input: [u8], only: Form?) {
+  claim earlier.joined(later).after(input, only) == earlier.joined(later.after(input, only))
+  decreases input.size
+
+  if not input.is_empty() {
+    end = input.find_or_end('\n')
+    prove earlier.joined(later).after_line(input[..end], only)
+      == earlier.joined(later.after_line(input[..end], only))
+    earlier_lines_stay(
+      earlier,
+      later.after_line(input[..end], only),
+      input[min(end + 1, input.size)..],
+      only,
+    )
+  }
+}
