@@ -6,6 +6,7 @@ import terminal
 import ./answer { Form, too_large }
 import ./batch { Batch, Replies, Splitter }
 import ./bit_text
+import ./bits { Bits }
 import ./blocks
 import ./calculator { Calculator }
 import ./dragon { Count }
@@ -14,6 +15,7 @@ import ./notation
 import ./painter { Scene }
 import ./png
 import ./point { Point, origin }
+import ./reply
 
 // A calculator for base i - 1, in which every grid point is a string of zeros and ones.
 type Command =
@@ -73,7 +75,16 @@ fn calc(words: [cli.AnyText], only: Form?) -> u8 {
     return calc_lines(calculator, only) catch e { complain("{e}") }
   }
 
-  expression = words.map(word => word.text()).join(" ")
+  calc_one(calculator, words.map(word => word.text()).join(" "), only)
+}
+
+fn calc_one(calculator: Calculator, expression: Str, only: Form?) -> u8 {
+  claim if reply.to_line(expression, only) is some(text) {
+    result == 0 and io.printed() == text + "\n"
+  } else {
+    result == refused and Console.print never called
+  }
+
   text = answer.text(calculator.evaluate(expression), only) catch e { return complain("{e}") }
   Console.print(text)
   0
@@ -128,20 +139,17 @@ fn unreadable(reason: system.FsError) -> io.Error { io.Error { path: "standard i
 type Output { piece: List<u8> = List.filled(piece_size, 0), lines: Int = 0, exit_code: u8 = 0 }
 
 fn Output.print(edit self, replies: Replies) {
-  if replies.first_bits is some(bits) {
-    var written: Size = 0
-    loop {
-      invariant written <= notation.string_for(bits.value()).size
+  claim written() == replies.transcript(replies.text.size).text
 
-      size = bit_text.write_piece(bits, written, edit @piece)
-      if size == 0 { break }
-      Stdout.write(@piece[..size])
-      written += size
-    }
-  }
+  claim @exit_code == if replies.mistakes.is_empty() { old @exit_code } else { refused }
+
+  if replies.first_bits is some(bits) { print_bits(bits, edit @piece) }
 
   var printed = 0
   for mistake in replies.mistakes {
+    invariant 0 <= printed <= replies.text.size
+      and written() == replies.opening() + replies.text[..printed]
+
     Stdout.write(replies.text[printed..mistake.at])
     printed = mistake.at
     @exit_code = complain("line {@lines + mistake.line}: {mistake.message}")
@@ -153,6 +161,24 @@ fn Output.print(edit self, replies: Replies) {
   // Another core may be waiting for input. Lost output is reported as the program ends.
   _ = Stdout.flush()
 }
+
+fn print_bits(bits: Bits, edit piece: [u8]) {
+  spec text = notation.string_for(bits.value())
+  claim written() == text
+
+  var done: Size = 0
+  loop {
+    invariant done <= text.size and written() == text[..done]
+
+    size = bit_text.write_piece(bits, done, edit piece)
+    if size == 0 { return }
+    Stdout.write(piece[..size])
+    done += size
+  }
+}
+
+// All that a call has written to standard output so far.
+spec fn written() -> [u8] { Stdout.write.calls.flat_map(call => call.args.data) }
 
 fn paint(options: Paint) {
   count = options.count else (1 << (options.bits else 20))
