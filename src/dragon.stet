@@ -3,6 +3,10 @@
 //
 // Counters that differ only in their lowest n bits form a block of level n, which is a small dragon
 // around the point of their other bits. It's made of two blocks of the level below.
+part proofs/dragon
+
+import ./counting { is_around, is_within, point_at }
+import ./meaning { Exact, after_bit, exact, plus }
 import ./point { Point, origin }
 
 pub type Count = Int where it >= 1
@@ -57,11 +61,32 @@ fn find_block_bounds() -> [Bounds; 64] {
 // Returns the smallest rectangle around the first `count` points, without visiting them. Each one
 // in the count's bits stands for a whole block.
 pub fn bounds(count: Count) -> Bounds {
+  claim is_around(result, 0, count)
+  claim terminates
+  claim never panics
+
   var all = block_bounds[0], center = origin
+  spec var done = 0
   for level in reverse 0..63 {
+    invariant done == count - count % (1 << level) and exact(center) == point_at(done)
+    invariant is_around(all, 0, max(done, 1))
+
+    proof one_bit_more(count, level)
     if (count >> level) % 2 == 1 {
+      proof a_block_is_within_its_bounds(level, done, center)
+      proof the_next_block_is_a_place_away(level, done)
+      spec before = all
       all = all.joined(block_bounds[level].moved(center))
+      proof bounds_join(
+        before,
+        block_bounds[level].moved(center),
+        0,
+        done,
+        max(done, 1),
+        done + (1 << level),
+      )
       center = center.plus(places[level])
+      spec done += 1 << level
     }
   }
 
