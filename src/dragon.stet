@@ -3,10 +3,11 @@
 //
 // Counters that differ only in their lowest n bits form a block of level n, which is a small dragon
 // around the point of their other bits. It's made of two blocks of the level below.
-part proofs/dragon
+part proofs/dragon, proofs/coast
 
-import ./counting { is_around, is_within, point_at }
+import ./counting { is_around, is_beside_the_sea, is_reached, is_within, point_at }
 import ./meaning { Exact, after_bit, exact, plus }
+import ./notation
 import ./point { Point, origin }
 
 pub type Count = Int where it >= 1
@@ -139,45 +140,147 @@ fn find_halves() -> [[[Sides; 128]; 2]; 2] {
 }
 
 // Counting reaches none of the blocks in `sea`, and only part of the one in `ragged`, if any.
-pub data Block { level: Level, first: Int, center: Point, sea: Sides, ragged: Sides }
+pub type Block {
+  pub readonly level: Level,
+  pub readonly first: Int,
+  pub readonly center: Point,
+  pub readonly sea: Sides,
+  pub readonly ragged: Sides,
+  pub readonly count: ProofOnly<Count>,
+}
+  claim 0 <= @first and @first % (1 << @level) == 0
+  claim exact(@center) == point_at(@first)
+  claim are_its_sides(@sea, @ragged, @first >> @level, @level, @count)
 
-pub inline fn Block.is_inland(self) -> Bool { (@sea | @ragged) == 0 }
+// The counter after its last.
+pub spec fn Block.end(self) -> Int { @first + (1 << @level) }
 
-pub inline fn Block.bounds(self) -> Bounds { block_bounds[@level].moved(@center) }
+pub inline fn Block.is_inland(self) -> Bool {
+  claim if result {
+    every counter in @first..@end() { not is_beside_the_sea(point_at(counter), @count) }
+  }
+
+  prove if @sea == 0 and @ragged == 0 {
+    every counter in @first..@end() { not is_beside_the_sea(point_at(counter), @count) }
+  } by {
+    inland_points_are_surrounded(@level, @first, @count)
+  }
+
+  (@sea | @ragged) == 0
+}
+
+// This is for a block that's a single point.
+pub inline fn Block.is_on_coast(self) -> Bool {
+  claim if @level == 0 { result == is_beside_the_sea(point_at(@first), @count) }
+
+  proof if @level == 0 { a_point_has_four_sides(@sea, @ragged, @first, @count) }
+  (@sea & sides_of_a_point) != 0
+}
+
+pub inline fn Block.bounds(self) -> Bounds {
+  claim is_around(result, @first, @end())
+
+  proof a_block_is_within_its_bounds(@level, @first, @center)
+  block_bounds[@level].moved(@center)
+}
 
 // Counts upwards through the first `count` points, by blocks. `visit` returns true to be shown a
 // block's two halves next, and false to pass over them.
 pub inline fn walk(count: Count, visit: fn(Block) -> Bool) {
-  level = u64(count).bit_width()
-  var block = Block { level, first: 0, center: origin, sea: itself - 1, ragged: itself }
+  var block = Block.whole(count)
   var waiting = [block; 64], waiting_count = 0
   loop {
-    if visit(block) and block.level > 0 {
-      waiting[waiting_count] = block.half(1, count)
-      waiting_count += Int((waiting[waiting_count].sea & itself) == 0)
-      block = block.half(0, count)
-    } else if waiting_count > 0 {
-      waiting_count -= 1
-      block = waiting[waiting_count]
-    } else {
-      return
-    }
+    invariant block.count == count and is_under_way(block, waiting, waiting_count)
+
+    if not advance(edit block, edit waiting, edit waiting_count, visit(block), count) { return }
+  }
+}
+
+// Goes into the block's first half or else past the block, so no counter is missed or met twice.
+// Returns false once they've all been passed.
+inline fn advance(
+  edit block: Block,
+  edit waiting: [Block; 64],
+  edit waiting_count: Int,
+  is_entered: Bool,
+  count: Count,
+) -> Bool {
+  proved require block.count == count, is_under_way(block, waiting, waiting_count)
+  claim block.count == count and is_under_way(block, waiting, waiting_count)
+  claim if is_entered and old block.level > 0 {
+    result and block.first == old block.first and block.level == old block.level - 1
+  } else {
+    result == ((old block).end() < count) and (not result or block.first == (old block).end())
+  }
+
+  claim never panics
+
+  if is_entered and block.level > 0 {
+    waiting[waiting_count] = block.half(1, count)
+    proof a_block_is_its_own_side(waiting[waiting_count])
+    prove 1 << block.level == 2 * (1 << (block.level - 1))
+    waiting_count += Int((waiting[waiting_count].sea & itself) == 0)
+    block = block.half(0, count)
+  } else if waiting_count > 0 {
+    waiting_count -= 1
+    block = waiting[waiting_count]
+  } else {
+    return false
+  }
+
+  true
+}
+
+inline fn Block.whole(count: Count) -> Block {
+  claim result.count == count and result.first == 0 and result.end() >= count
+
+  level = u64(count).bit_width()
+  proof the_whole_is_in_the_sea(level, count)
+  Block {
+    level,
+    first: 0,
+    center: origin,
+    sea: itself - 1,
+    ragged: itself,
+    count: proof_only(count),
   }
 }
 
 inline fn Block.half(self, own: Int, count: Count) -> Block {
   require @level > 0, 0 <= own <= 1
+  proved require count == @count
+  claim result.count == count and result.level == @level - 1
+  claim result.first == @first + if own == 0 { 0 } else { 1 << result.level }
 
   level = @level - 1
-  var sea = seen_from_half(@sea, own, 0) | seen_from_half(@sea, own, 1), ragged: Sides = 0
-  if @ragged != 0 {
-    // Counting stops in one half of the ragged block, or else just before it.
-    last = (count >> level) % 2
-    ragged = seen_from_half(@ragged, own, last)
-    if last == 0 { sea |= seen_from_half(@ragged, own, 1) }
-    if count.trailing_zeros() >= level { (sea, ragged) = (sea | ragged, 0) }
+  (sea, ragged) =
+    sides_of_half(@sea, @ragged, own, (count >> level) % 2, count.trailing_zeros() >= level)
+  proof {
+    a_half_is_aligned(level, @first, own)
+    the_next_block_is_a_place_away(level, @first)
+    a_block_is_within_its_bounds(@level, @first, @center)
+    tables_are_near(level)
+    halves_have_their_sides(@sea, @ragged, @first >> @level, level, count, own)
   }
 
   center = if own == 0 { @center } else { @center.plus(places[level]) }
-  Block { level, first: @first + (own << level), center, sea, ragged }
+  Block { level, first: @first + (own << level), center, sea, ragged, count: @count }
+}
+
+// Counting stops in the `last` half of the ragged block, or else just before that half.
+inline fn sides_of_half(
+  sea: Sides,
+  ragged: Sides,
+  own: Int,
+  last: Int,
+  stops_before: Bool,
+) -> (Sides, Sides) {
+  var half_sea = seen_from_half(sea, own, 0) | seen_from_half(sea, own, 1), half_ragged: Sides = 0
+  if ragged != 0 {
+    half_ragged = seen_from_half(ragged, own, last)
+    if last == 0 { half_sea |= seen_from_half(ragged, own, 1) }
+    if stops_before { (half_sea, half_ragged) = (half_sea | half_ragged, 0) }
+  }
+
+  (half_sea, half_ragged)
 }

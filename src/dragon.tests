@@ -9,7 +9,7 @@ fn walked(count: Count, start: Int, end: Int) -> (List<(Int, Int)>, List<(Int, I
     if block.first >= end or block.first + (i128(1) << block.level) <= start { return false }
     if block.level == 0 {
       found.push((block.center.x, block.center.y))
-      if (block.sea & sides_of_a_point) != 0 { on_coast.push((block.center.x, block.center.y)) }
+      if block.is_on_coast() { on_coast.push((block.center.x, block.center.y)) }
     }
 
     true

@@ -28,9 +28,9 @@ spec fn by_division(value: Exact) -> [u8] {
   by_division(quotient(value)) + [if remainder(value) == 1 { '1' } else { '0' }]
 }
 
-spec fn remainder(value: Exact) -> Int { (value.x + value.y).floor_mod(2) }
+pub spec fn remainder(value: Exact) -> Int { (value.x + value.y).floor_mod(2) }
 
-spec fn quotient(value: Exact) -> Exact {
+pub spec fn quotient(value: Exact) -> Exact {
   x = value.x - remainder(value)
   Exact { x: (value.y - x) / 2, y: -(x + value.y) / 2 }
 }

@@ -153,9 +153,7 @@ simd fn Painting.plot(self, edit canvas: Canvas, layer: Layer) {
       return not canvas.try_to_cover(block.bounds().moved(layer.shift), ink, known)
     }
 
-    if not @is_outline or (block.sea & dragon.sides_of_a_point) != 0 {
-      canvas.plot(block.center.plus(layer.shift), ink)
-    }
+    if not @is_outline or block.is_on_coast() { canvas.plot(block.center.plus(layer.shift), ink) }
 
     false
   })

@@ -122,3 +122,32 @@ proof fn a_block_is_within_its_bounds(level: Int, first: Int, center: Point) {
   the_first_block_is_within_its_bounds(level)
   bounds_move(level, first, center)
 }
+
+proof fn a_half_is_aligned(level: Int, first: Int, own: Int) {
+  require 0 <= level < 63, 0 <= first < 1 << 63, first % (1 << (level + 1)) == 0, 0 <= own <= 1
+
+  spec half = first + (own << level)
+  claim half < 1 << 63
+    and half % (1 << level) == 0
+    and half >> level == 2 * (first >> (level + 1)) + own
+
+  cases level
+}
+
+// Each waiting block starts where the one after it in the list ends, and together they reach the
+// count.
+spec fn is_under_way(block: Block, waiting: [Block; 64], size: Int) -> Bool {
+  0 <= size <= 63 - block.level
+    and block.first < block.count
+    and (if size == 0 {
+      block.end() >= block.count
+    } else {
+      waiting[size - 1].first == block.end() and waiting[0].end() >= block.count
+    })
+    and (every i in 0..size {
+      waiting[i].count == block.count
+        and waiting[i].first < block.count
+        and i + waiting[i].level < 63
+    })
+    and every i in 1..size { waiting[i - 1].first == waiting[i].end() }
+}

@@ -11,7 +11,7 @@ const divisions_left: [[Int; 5]; 5] = [
   [6, 6, 4, 4, 4],
 ]
 
-spec fn distance_to_go(value: Exact) -> Int {
+pub spec fn distance_to_go(value: Exact) -> Int {
   (x, y) = (value.x.abs(), value.y.abs())
   if x <= 2 and y <= 2 { return divisions_left[value.x + 2][value.y + 2] }
   2 * (x + y) + 3 * max(x, y)
