@@ -54,6 +54,13 @@ inline fn Canvas.place(self, column: Int, row: Int) -> Int {
 // Returns the lowest and the highest y that a shift would bring onto the canvas. No dragon comes
 // near the ends of an Int's range, so a height beyond them is as good as the end.
 pub fn Canvas.heights(self, shift: Point) -> (Int, Int) {
+  claim every y in Int.min_value() + 1..Int.max_value() {
+    if @frame.bounds.low.y <= y + shift.y <= @frame.bounds.high.y {
+      row = (@frame.bounds.high.y - y - shift.y) / @frame.points_per_cell
+      (result.0 <= y <= result.1) == (@first_row <= row < @end_row)
+    }
+  }
+
   top = i128(@frame.bounds.high.y) - shift.y
   lowest = top - i128(@end_row) * @frame.points_per_cell + 1
   highest = top - i128(@first_row) * @frame.points_per_cell

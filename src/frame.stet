@@ -1,5 +1,7 @@
 // Where points go in a picture. The scale is a whole number, so all points get the same room.
+import ./counting { is_within }
 import ./dragon { Bounds }
+import ./meaning { exact }
 import ./point { Point }
 
 // The most pixels that a picture may have each way. Drawn as text, the largest takes gigabytes.
@@ -15,9 +17,36 @@ pub type Frame {
   pub readonly rows: Int,
   pub readonly margin: Int,  // in pixels
 }
+  claim @bounds.low.x <= @bounds.high.x and @bounds.low.y <= @bounds.high.y
+  claim @points_per_cell >= 1 and 1 <= @pixels_per_cell <= 32_768 and 0 <= @margin <= 512
+  claim @points_per_cell == 1 or @pixels_per_cell == 1
+  claim 1 <= @columns <= 32_768 and 1 <= @rows <= 32_768
+  claim is_in_cell(@bounds.high.x - @bounds.low.x, @columns - 1, @points_per_cell)
+  claim is_in_cell(@bounds.high.y - @bounds.low.y, @rows - 1, @points_per_cell)
+
+// Each cell has the next `scale` points, counting from 0.
+pub spec fn is_in_cell(distance: Int, cell: Int, scale: Int) -> Bool {
+  cell * scale <= distance < (cell + 1) * scale
+}
 
 // Chooses the largest scale at which the bounds fit.
 pub fn Frame.new(bounds: Bounds, width: Side, height: Side) -> Frame {
+  proved require bounds.low.x <= bounds.high.x, bounds.low.y <= bounds.high.y
+  spec across = bounds.high.x - bounds.low.x + 1
+  spec down = bounds.high.y - bounds.low.y + 1
+  claim result.bounds == bounds and result.width() <= width and result.height() <= height
+
+  // It wouldn't fit with one point fewer to a pixel, or one pixel more to a point.
+  claim if result.points_per_cell > 1 {
+    across > (result.points_per_cell - 1) * (width - 2 * result.margin)
+      or down > (result.points_per_cell - 1) * (height - 2 * result.margin)
+  } else {
+    across * (result.pixels_per_cell + 1) > width - 2 * result.margin
+      or down * (result.pixels_per_cell + 1) > height - 2 * result.margin
+  }
+
+  claim never panics
+
   margin = min(width, height) / 64
   (room_x, room_y) = (width - 2 * margin, height - 2 * margin)
   span_x = distance(bounds.low.x, bounds.high.x)
@@ -35,6 +64,14 @@ pub fn Frame.height(self) -> Int { @rows * @pixels_per_cell + 2 * @margin }
 
 // Returns the column and the row of a point that's within the bounds.
 pub inline fn Frame.cell(self, point: Point) -> (Int, Int) {
+  // x goes to the right, and y goes upwards.
+  claim if is_within(exact(point), @bounds) {
+    0 <= result.0 < @columns
+      and is_in_cell(point.x - @bounds.low.x, result.0, @points_per_cell)
+      and 0 <= result.1 < @rows
+      and is_in_cell(@bounds.high.y - point.y, result.1, @points_per_cell)
+  }
+
   (
     Int(distance(@bounds.low.x, point.x) / @points_per_cell),
     Int(distance(point.y, @bounds.high.y) / @points_per_cell),
@@ -58,3 +95,13 @@ pub fn Frame.dot_size(self) -> Int { @pixels_per_cell - Int(@pixels_per_cell >= 
 
 // Returns the first pixel of a column or a row.
 pub fn Frame.pixel(self, cell: Int) -> Int { @margin + cell * @pixels_per_cell }
+
+// No point is cut off, or drawn over another cell's pixels.
+pub proof fn dots_stay_in_their_cells(frame: Frame, cell: Int) {
+  require 0 <= cell < max(frame.columns, frame.rows)
+
+  spec end = frame.pixel(cell) + frame.dot_size()
+  claim frame.margin <= frame.pixel(cell) < end <= frame.pixel(cell + 1)
+  claim cell >= frame.columns or end <= frame.width() - frame.margin
+  claim cell >= frame.rows or end <= frame.height() - frame.margin
+}

@@ -1,8 +1,10 @@
 // Paints dragons. The colour follows the count, which shows the smaller dragons inside each one.
 import colors { Color }
 import ./canvas { Canvas, Known }
+import ./counting { is_around, is_beside_the_sea, is_within, point_at }
 import ./dragon { Block, Bounds, Count }
 import ./frame { Frame, Side }
+import ./meaning { exact, fits, plus }
 import ./picture { Picture, Strip }
 import ./point { Point, origin }
 import ./stamps { Stamps }
@@ -43,7 +45,28 @@ const hues = 7
 const shadow_reach = 4
 
 pub fn paint(scene: Scene, width: Side, height: Side) -> Painting {
+  // It's refused just if a shift would take some point beyond 64 bits.
+  claim succeeds == every shift in scene.shifts { stays_in_range(scene.count, shift) }
+  claim if fails ShiftedTooFar { shift } {
+    scene.shifts.has(shift) and not stays_in_range(scene.count, shift)
+  }
+
+  // Otherwise every point of every copy is in the picture, which fits its room.
+  claim if succeeds {
+    every shift in scene.shifts { holds_copy(result.frame.bounds, scene.count, shift) }
+  }
+
+  claim if succeeds {
+    result.frame.width() <= width and result.frame.height() <= height
+  }
+
+  claim if succeeds and scene.shifts == [origin] { is_around(result.frame.bounds, 0, scene.count) }
+
   unshifted = dragon.bounds(scene.count)
+  prove every shift in scene.shifts {
+    stays_in_range(scene.count, shift) == (unshifted.checked_moved(shift) is not none)
+  }
+
   subject = bounds_of_copies(unshifted, scene.shifts)
   with_shadow = subject.joined(unshifted)
   has_shadow =
@@ -78,7 +101,30 @@ pub fn paint(scene: Scene, width: Side, height: Side) -> Painting {
   }
 }
 
+spec fn stays_in_range(count: Int, shift: Point) -> Bool {
+  every counter in 0..count { fits(plus(point_at(counter), exact(shift))) }
+}
+
+spec fn holds_copy(bounds: Bounds, count: Int, shift: Point) -> Bool {
+  every counter in 0..count { is_within(plus(point_at(counter), exact(shift)), bounds) }
+}
+
 fn bounds_of_copies(unshifted: Bounds, shifts: [Point]) -> Bounds {
+  claim succeeds == every shift in shifts { unshifted.checked_moved(shift) is not none }
+  claim if fails ShiftedTooFar { shift } {
+    shifts.has(shift) and unshifted.checked_moved(shift) is none
+  }
+
+  claim if succeeds {
+    shifts.size > 0 and every shift in shifts {
+      is_within(plus(exact(unshifted.low), exact(shift)), result)
+        and is_within(plus(exact(unshifted.high), exact(shift)), result)
+    }
+  }
+
+  claim if succeeds and shifts == [origin] { result == unshifted }
+  proved require unshifted.low.x <= unshifted.high.x, unshifted.low.y <= unshifted.high.y
+
   copies = shifts.map(shift => unshifted.checked_moved(shift) else fail ShiftedTooFar { shift })
   var all = copies[0]
   for bounds in copies { all = all.joined(bounds) }
@@ -164,14 +210,23 @@ simd fn Painting.plot(self, edit canvas: Canvas, layer: Layer) {
 inline fn Painting.walk(self, heights: (Int, Int), layer: Layer, visit: fn(Block, u8) -> Bool) {
   var band = 0
   dragon.walk(@count, block => {
-    Bounds { low, high } = dragon.block_bounds[block.level]
-    if block.center.y + high.y < heights.0 or block.center.y + low.y > heights.1 { return false }
-    if @is_outline and block.is_inland() { return false }
+    if not may_show(block, heights, @is_outline) { return false }
 
     while @band_ends[band] <= block.first { band += 1 }
     if ((@band_ends[band] - block.first) >> block.level) == 0 { return true }
     visit(block, layer.first_ink + layer.ink_step * u8(band))
   })
+}
+
+inline fn may_show(block: Block, heights: (Int, Int), is_outline: Bool) -> Bool {
+  // A block that's passed over has nothing to paint.
+  claim result or every counter in block.first..block.end() {
+    not (heights.0 <= point_at(counter).y <= heights.1)
+      or (is_outline and not is_beside_the_sea(point_at(counter), block.count))
+  }
+
+  Bounds { low, high } = block.bounds()
+  high.y >= heights.0 and low.y <= heights.1 and not (is_outline and block.is_inland())
 }
 
 // A lone dragon gets most of the rainbow, and each of several gets a narrow part of it.
