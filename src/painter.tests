@@ -1,4 +1,6 @@
+import random
 import ./plain
+import ./plain_search { Area }
 
 type SmallCount = Int where 1 <= it <= 1500
 type SmallSide = Int where 2 <= it <= 63  // A picture this small has no margin.
@@ -181,4 +183,80 @@ test "so it does for larger dragons, at each kind of scale" {
     (20_001, 7),
   )
   expect_plain_strips(Scene { count, is_outline: each(false, true), shifts }, side, side, 23)
+}
+
+// The ink of the last point in a cell, found by a search. The unshifted dragon is a shadow if the
+// picture has one.
+fn searched_ink(scene: Scene, frame: Frame, column: Int, row: Int) -> u8 {
+  scale = Int(frame.points_per_cell)
+  (left, top) = (frame.bounds.low.x + column * scale, frame.bounds.high.y - row * scale)
+  cell = Area { left, right: left + scale - 1, bottom: top - scale + 1, top }
+  for layer, shift in reverse scene.shifts {
+    area = cell.moved(-shift.x, -shift.y)
+    counter = plain_search.last_shown(scene.count, scene.is_outline, area) else continue
+    band = Int((32 * (i128(counter) + 1) - 1) / scene.count)
+    return u8(3 + layer % 7 * 32 + band)
+  }
+
+  has_shadow = not scene.shifts.has(origin)
+  is_shaded =
+    has_shadow and plain_search.last_shown(scene.count, scene.is_outline, cell) is not none
+  if is_shaded { picture.shadow } else { picture.background }
+}
+
+// This is for pictures with several points to a pixel, and shifts that are near. It ignores the
+// axes.
+fn expect_searched_rows(scene: Scene, painting: Painting, first: Int, count: Int) {
+  frame = painting.frame
+  expect frame.pixels_per_cell == 1
+  end = min(first + count, frame.rows)
+  strip = painting.strip(frame.margin + first, frame.margin + end)
+  for row in first..end {
+    painted = strip.row(frame.margin + row)
+      .map(ink => if ink == picture.axis { picture.background } else { ink })
+    expect painted
+      == List.filled_by(strip.width, x => searched_ink(scene, frame, x - frame.margin, row))
+  }
+}
+
+test "every pixel of a huge dragon has the ink of its last point" {
+  set_time_limit(120s)
+  count = each(1 << 24, 64_000_001, (1 << 40) + 1, 0x5555_5555_5555_5555, 1 << 62, Int.max_value())
+  scene = Scene { count, is_outline: each(false, true) }
+  expect_searched_rows(scene, paint(scene, 40, 40), 0, 40)
+}
+
+test "so it has in wide pictures, whether they're stamped or plotted" {
+  set_time_limit(120s)
+  (count, side, is_stamped) = each(
+    (1 << 22, 2048, true),
+    (64_000_001, 2048, true),
+    ((1 << 34) - 1, 2048, true),
+    (1 << 40, 2048, false),
+    ((1 << 40) + 12_345, 8192, true),
+    (Int.max_value(), 2048, false),
+  )
+  scene = Scene { count, is_outline: each(false, true) }
+  painting = paint(scene, side, side)
+  expect (painting.stamps.levels() > 0) == is_stamped
+  expect_searched_rows(scene, painting, painting.frame.rows / 3, 2)
+}
+
+test "and so it has for any count, size and nearby shifts" (seed: u64, is_outline: Bool) {
+  set_time_limit(120s)
+  var rng = random.new(seed)
+
+  // Counts of every length are as likely, and so are those that end in any number of zeros.
+  bits = 21 + rng.below(42)
+  zeros = rng.below(bits + 1)
+  count = ((1 << bits) + rng.below(1 << bits)) >> zeros << zeros
+  reach = 1 << (bits / 2)
+  shifts = List.filled_by(1 + rng.below(3), _ => Point {
+    x: rng.below(2 * reach) - reach,
+    y: rng.below(2 * reach) - reach,
+  })
+
+  scene = Scene { count, is_outline, shifts }
+  painting = paint(scene, Side(2 + rng.below(600)), Side(2 + rng.below(600)))
+  expect_searched_rows(scene, painting, rng.below(painting.frame.rows), 2)
 }
