@@ -90,9 +90,9 @@ test "each copy is painted at its own shift" (
   painting = paint(Scene { count, is_outline, shifts }, side, side)
   points = if is_outline { plain.coast(plain.dragon(count)) } else { plain.dragon(count) }
   moved = shifts.flat_map(shift => points.map(((x, y)) => (x + shift.x, y + shift.y)))
-  expect inked(painting.picture(), ink => ink >= picture.first_dragon_ink)
-    == covered(moved, painting.frame)
-  expect painting.picture().pixels.all(ink => ink < painting.picture().palette.size)
+  painted = painting.picture()
+  expect inked(painted, ink => ink >= picture.first_dragon_ink) == covered(moved, painting.frame)
+  expect painted.pixels.all(ink => ink < painted.palette.size)
 }
 
 test "a shift may reach the edge of the grid, but not cross it" {
@@ -232,6 +232,7 @@ test "so it has in wide pictures, whether they're stamped or plotted" {
     (1 << 22, 2048, true),
     (64_000_001, 2048, true),
     ((1 << 34) - 1, 2048, true),
+    (0x2_d555_aaab, 2048, true),
     (1 << 40, 2048, false),
     ((1 << 40) + 12_345, 8192, true),
     (Int.max_value(), 2048, false),
@@ -240,6 +241,10 @@ test "so it has in wide pictures, whether they're stamped or plotted" {
   painting = paint(scene, side, side)
   expect (painting.stamps.levels() > 0) == is_stamped
   expect_searched_rows(scene, painting, painting.frame.rows / 3, 2)
+
+  // Where counting stops, the coast runs through blocks of every level.
+  (x, y) = plain.counted(count - 1)
+  expect_searched_rows(scene, painting, max(painting.frame.cell(Point { x, y }).1 - 3, 0), 7)
 }
 
 test "and so it has for any count, size and nearby shifts" (seed: u64, is_outline: Bool) {
