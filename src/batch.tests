@@ -79,3 +79,9 @@ test "answers may be much longer than their lines" {
   input = "1\n(9,9)\n".repeat(300)
   expect transcript(input, none, 100_000) == plain_transcript(input, none)
 }
+
+test "a byte-order mark may come before a long string, but only on the first line" {
+  long = "10".repeat(200)
+  expect transcript("\u{feff}{long} - 0\n\u{feff}1\n", :bits, 5000)
+    == "{long}\nline 2: column 1: {calculator.Problem.expected_term.message}\n"
+}

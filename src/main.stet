@@ -141,6 +141,7 @@ type Output { piece: List<u8> = List.filled(piece_size, 0), lines: Int = 0, exit
 fn Output.print(edit self, replies: Replies) {
   claim written() == replies.transcript(replies.text.size).text
 
+  claim @lines == old @lines + replies.lines
   claim @exit_code == if replies.mistakes.is_empty() { old @exit_code } else { refused }
 
   if replies.first_bits is some(bits) { print_bits(bits, edit @piece) }

@@ -89,3 +89,13 @@ test "paint shifts by any expression, and reports a shift that it can't show" wi
       == complained("shifted by {largest}, the dragon is too large to show as coordinates")
   })
 }
+
+test "paint counts to 2^20, in 80 by 80 pixels of text or 2048 by 2048 of a PNG" with scenarios {
+  with_tool(() => {
+    expect run_command("paint") == run_command("paint --bits 20 --size 80")
+    expect run_command("paint --count 1").stdout.lines().size == 40
+    expect run_command("paint --count 1 -o dot.png").exit_code == 0
+    file = read_file_bytes("dot.png") else panic("it was saved")
+    expect file.be32(16) == 2048 and file.be32(20) == 2048
+  })
+}
