@@ -11,6 +11,8 @@ import ./blocks
 import ./calculator { Calculator }
 import ./dragon { Count }
 import ./frame { Frame, Side }
+import ./grammar
+import ./meaning
 import ./notation
 import ./painter { Scene }
 import ./png
@@ -207,6 +209,16 @@ BadShift is Shown {
 }
 
 fn read_shifts(expressions: [cli.AnyText]) -> List<Point> {
+  claim if succeeds {
+    result.size == max(expressions.size, 1) and every at, expression in expressions {
+      grammar.value_of_line(expression.text()) == meaning.exact(result[at])
+    }
+  }
+
+  claim succeeds == every expression in expressions {
+    grammar.value_of_line(expression.text()) is some(value) and meaning.fits(value)
+  }
+
   if expressions.is_empty() { return [origin] }
 
   calculator = Calculator.new()
