@@ -244,7 +244,9 @@ test "so it has in wide pictures, whether they're stamped or plotted" {
 
   // Where counting stops, the coast runs through blocks of every level.
   (x, y) = plain.counted(count - 1)
-  expect_searched_rows(scene, painting, max(painting.frame.cell(Point { x, y }).1 - 3, 0), 7)
+  reach = if scene.is_outline and is_stamped { 16 } else { 3 }
+  row = painting.frame.cell(Point { x, y }).1
+  expect_searched_rows(scene, painting, max(row - reach, 0), 2 * reach + 1)
 }
 
 test "and so it has for any count, size and nearby shifts" (seed: u64, is_outline: Bool) {
