@@ -54,25 +54,18 @@ pub fn Splitter.add(edit self, piece: [u8]) -> Batch? {
 
   spec raw = @waiting()
   var first = @take_line()
-  spec typed = first.typed()
   first.drop_carriage_return()
-  prove every k in last_end + 1..piece.size { piece[k] != '\n' } by {
-    prove piece[k] == piece[first_end..][k - first_end]
-  }
 
   _ = @unfinished.add(piece[last_end + 1..])
-  prove @waiting() == piece[last_end + 1..]
   lines = piece[first_end + 1..last_end + 1]
   batch = Batch { first, others: padded(lines) }
   proof {
     prove input[..given] == raw + "\n" + lines
-    prove not raw.has('\n')
     prove every only: Form? {
       Transcript {}.after(reply.without_mark(raw + "\n" + lines, (old self).is_at_start()), only)
         == batch.transcript(only)
     } by {
       reply.the_first_line_is_cut_off(raw, lines, (old self).is_at_start(), only)
-      prove batch.first.typed() == typed or batch.first.typed() + "\r" == typed
       reply.a_carriage_return_changes_nothing(Transcript {}, batch.first.typed(), only)
     }
   }
@@ -208,7 +201,6 @@ fn first_reply(take line: Line, calculator: Calculator, only: Form?) -> Replies 
   claim result.transcript(result.text.size) == Transcript {}.after_line(line.typed(), only)
   claim result.are_in_order(result.text.size) and result.lines == 1
 
-  proof reply.a_blank_line_has_no_value(line.typed())
   if line.is_blank() { return Replies { lines: 1 } }
   {
     total = line.evaluate(calculator)
@@ -241,7 +233,6 @@ inline fn Replies.add_quickly(
   }
 
   @text.grow_to(end + (lines.count() - first) * short_line.room, 0)
-  prove @text[..end] == (old @text)[..end]
   unanswered = lines.write(first, only, edit @text, edit end)
   @lines += unanswered - first
   unanswered
@@ -253,7 +244,6 @@ fn Replies.add_line(edit self, calculator: Calculator, line: [u8], only: Form?, 
   claim @are_in_order(end)
     and @transcript(end) == (old self).transcript(old end).after_line(line, only)
 
-  proof reply.a_blank_line_has_no_value(line)
   @lines += 1
   if line.trim().is_empty() { return }
   text = answer.text(calculator.evaluate(line), only) catch e {
@@ -264,6 +254,5 @@ fn Replies.add_line(edit self, calculator: Calculator, line: [u8], only: Form?, 
   @text.grow_to(end + text.size + 1, 0)
   @text[end..end + text.size].copy_from(text)
   @text[end + text.size] = '\n'
-  prove @text[..end + text.size + 1] == (old @text)[..end] + text + "\n"
   end += text.size + 1
 }

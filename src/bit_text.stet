@@ -29,16 +29,7 @@ pub fn parse(text: [u8]) -> Bits? {
   if whole_bytes < bytes.size {
     var top = [u8('0'); 8]
     top[8 - text.size % 8..].copy_from(text[..text.size % 8])
-    prove if are_bits(text) { are_bits(top) }
     bytes[whole_bytes] = try pack(top)
-    prove every place in 8 * whole_bytes..8 * bytes.size {
-      top[8 * bytes.size - 1 - place] == character_of(bytes, place)
-    }
-  }
-
-  prove every place in 0..text.size { text[text.size - 1 - place] == character_of(bytes, place) }
-  prove every at in 0..text.size { is_bit(text[at]) } by {
-    prove text[at] == character_of(bytes, text.size - 1 - at)
   }
 
   proof notation.same_bits_same_value(text, bytes)
@@ -58,8 +49,7 @@ pub fn format(bits: Bits) -> Text {
   text.reserve(8 * bits.bytes.size)
   text.extend(unpack(top)[8 - top.bit_width()..])
   spec size = top.bit_width() + 8 * below.size
-  for at, byte in reverse below {
-    invariant text.size == size - 8 * at
+  for byte in reverse below {
     invariant every k in 0..text.size { text[k] == character_of(bits.bytes, size - 1 - k) }
 
     text.extend(unpack(byte))
@@ -88,19 +78,12 @@ pub fn write_piece(bits: Bits, from: Size, edit buffer: [u8]) -> Size {
     word = bits.bytes[8 * words..].load_le64_padded()
     unpack_word(edit buffer[..64], word <<% (64 - odd_bits))
     proof a_padded_word_has_its_bits(bits.bytes, words, word)
-    proof shifting_moves_the_bits(word, 64 - odd_bits)
-    prove every k in 0..odd_bits { buffer[k] == character_of(bits.bytes, left - 1 - k) } by {
-      prove has_one(word <<% (64 - odd_bits), 63 - k) == has_one(word, odd_bits - 1 - k)
-    }
 
     return odd_bits
   }
 
   count = min(words, buffer.size / 64)
   unpack_words(edit buffer, bits.bytes[8 * (words - count)..8 * words])
-  prove every k in 0..64 * count { buffer[k] == character_of(bits.bytes, left - 1 - k) } by {
-    prove buffer[k] == character_of(bits.bytes[8 * (words - count)..8 * words], 64 * count - 1 - k)
-  }
 
   64 * count
 }
@@ -115,8 +98,6 @@ simd fn unpack_words(edit text: [u8], bytes: [u8]) {
   claim every k in 0..8 * bytes.size { text[k] == character_of(bytes, 8 * bytes.size - 1 - k) }
 
   for at in 0..bytes.size / 8 {
-    invariant every k in 0..64 * at { text[k] == character_of(bytes, 8 * bytes.size - 1 - k) }
-
     unpack_word(edit text[64 * at..64 * at + 64], bytes.load_le64(bytes.size - 8 - 8 * at))
     proof a_word_has_its_bits(bytes, bytes.size - 8 - 8 * at)
   }

@@ -59,7 +59,6 @@ pub fn Calculator.evaluate_with(
   proof a_line_is_its_terms(typed.text)
   loop {
     decreases expression.size - input.at
-    invariant input.text == expression and input.typed == typed
     invariant are_packed(strings, expression, typed, input.at) and input.is_at_term()
     invariant value_of_line(typed.text)
       == from_term(typed.text, input.place(), total.value(), is_subtracted, open_groups)
@@ -124,7 +123,6 @@ fn Input.peek(edit self) -> u8? {
 
   proof stand_in.blanks_end_alike(@text, @typed, @at)
   @at = @text.skip(@at, blanks)
-  proof stand_in.bytes_are_alike(@text, @typed, @at)
   @text.get(@at)
 }
 
@@ -136,7 +134,6 @@ fn Input.eat(edit self, character: u8) -> Bool {
   claim result == (@text.get(after_blanks(@text, old @at)) == character)
 
   if @peek() != character { return false }
-  proof stand_in.bytes_are_alike(@text, @typed, @at)
   @at += 1
   true
 }
@@ -150,7 +147,6 @@ fn Input.eat_signs(edit self) -> Bool {
   var is_negative = false
   loop {
     decreases @text.size - @at
-    invariant @follows(old self) and @is_at_term()
     invariant (old self).term() == signed_reading(is_negative, @term())
 
     if @eat('-') { is_negative = not is_negative } else if not @eat('+') { return is_negative }
@@ -168,7 +164,6 @@ fn Input.end_of_number(edit self) -> Size {
   claim is_sign(@text.get(@at)) == (sign == 1) and (sign == 0 or @text[@at] == (old self).next())
 
   has_sign = @peek() is some('+') | some('-')
-  proof stand_in.bytes_are_alike(@text, @typed, @at)
   proof stand_in.digits_end_alike(@text, @typed, @at + Int(has_sign))
   @text.skip(@at + Int(has_sign), digits)
 }
@@ -203,7 +198,6 @@ fn Input.operand(edit self, edit strings: [LongString]) -> Bits {
     return Bits.of(@rest_of_point())
   }
 
-  proof stand_in.bytes_are_alike(@text, @typed, @at)
   end = @text.skip(@at, digits)
   if end == @at { fail @mistake(:expected_term) }
   operand = stand_in.take_bits(edit strings, @text, @at, end, @typed) else fail @mistake(:not_bits)
@@ -237,8 +231,6 @@ fn Input.coordinate(edit self) -> Int {
   number = @text[@at..end]
   spec start = @at + Int(is_sign(@text.get(@at)))
   proof stand_in.numbers_are_alike(@text, @typed, start, end)
-  proof stand_in.places_rise(@text, @typed, end)
-  proof a_number_is_parsed(@text, @at, start, end)
   if not number.any(character => character.is_digit()) { fail @mistake(:expected_number) }
   coordinate = number.to_int() else fail @mistake(:too_large)
   @at = end

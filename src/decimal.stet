@@ -28,14 +28,10 @@ pub inline fn read(text: [u8], edit at: Int) -> Int? {
   is_negative = around[reach] == '-'
   start = reach + Int(is_negative)
   size = count_digits(around[start..start + 32])
-  prove size == min(last - first, 32) by {
-    prove every k in first..first + 32 { text[k] == around[start..start + 32][k - first] }
-  }
 
   if size == 0 or size > most_digits { return none }
 
   end = start + size
-  prove around[end - 18..end][18 - size..] == text[first..last]
   magnitude = last_digits(around[end - 18..end], size)
   at += end - reach
   magnitude * (1 - 2 * Int(is_negative))
@@ -71,7 +67,6 @@ inline fn last_digits(text: [u8], size: Int) -> Int {
   prove joined(values, 18)
       == ((10 * values[0] + values[1]) * 100_000_000 + eight_joined(middle)) * 100_000_000
         + eight_joined(low) by {
-    unfold joined(values, 18) 19
     prove byte_of(middle, 0) == values[2] and byte_of(low, 0) == values[10]
     prove byte_of(middle, 1) == values[3] and byte_of(low, 1) == values[11]
     prove byte_of(middle, 2) == values[4] and byte_of(low, 2) == values[12]
@@ -130,7 +125,6 @@ pub inline fn write(edit out: [u8], number: Int) -> Int {
   proof padding_fits(magnitude, size)
   write_nineteen(edit out[start..start + 19], magnitude * powers_of_ten[19 - size])
   proof the_first_digits_are_the_number(out[start..start + 19], magnitude, size)
-  prove out[start..start + 19][..size] == out[start..start + size]
   start + size
 }
 
@@ -152,15 +146,10 @@ inline fn write_nineteen(edit out: [u8], number: u64) {
     (number / 10_000_000_000_000_000, number / 100_000_000 % 100_000_000, number % 100_000_000)
   proof four_digits_are_right(high)
   out.store_le32(0, four_digits[Int(high)] >> 8)
-  prove spells(out[..3], high) by { unfold value_of_digits(out[..3], 10) 4 }
   spec first = out[..3]
   write_eight(edit out[3..11], u32(middle))
   spec second = out[3..11]
   write_eight(edit out[11..], u32(low))
-  prove out[..3] == first and out[3..11] == second
-  prove out == first + second + out[11..]
-  prove 10.power(second.size) == 100_000_000 and 10.power(out[11..].size) == 100_000_000
-  prove number == (high * 100_000_000 + middle) * 100_000_000 + low
   proof digits_join(first, high, second, middle)
   proof digits_join(first + second, high * 100_000_000 + middle, out[11..], low)
 }
@@ -179,8 +168,6 @@ inline fn write_eight(edit out: [u8], number: u32) {
   proof four_digits_are_right(number % 10_000)
   out.store_le32(0, four_digits[number / 10_000])
   out.store_le32(4, four_digits[number % 10_000])
-  prove spells(out[..4], number / 10_000) by { unfold value_of_digits(out[..4], 10) 5 }
-  prove spells(out[4..], number % 10_000) by { unfold value_of_digits(out[4..], 10) 5 }
-  proof digits_join(out[..4], number / 10_000, out[4..], number % 10_000)
+  prove spells(out[..4], number / 10_000)
   prove out == out[..4] + out[4..]
 }

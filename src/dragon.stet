@@ -76,16 +76,7 @@ pub fn bounds(count: Count) -> Bounds {
     if (count >> level) % 2 == 1 {
       proof a_block_is_within_its_bounds(level, done, center)
       proof the_next_block_is_a_place_away(level, done)
-      spec before = all
       all = all.joined(block_bounds[level].moved(center))
-      proof bounds_join(
-        before,
-        block_bounds[level].moved(center),
-        0,
-        done,
-        max(done, 1),
-        done + (1 << level),
-      )
       center = center.plus(places[level])
       spec done += 1 << level
     }
@@ -190,6 +181,7 @@ pub inline fn walk(count: Count, visit: fn(Block) -> Bool) {
   var block = Block.whole(count)
   var waiting = [block; 64], waiting_count = 0
   loop {
+    // The block and those that are waiting hold all the counters that are left.
     invariant block.count == count and is_under_way(block, waiting, waiting_count)
 
     if not advance(edit block, edit waiting, edit waiting_count, visit(block), count) { return }
@@ -218,7 +210,6 @@ inline fn advance(
   if is_entered and block.level > 0 {
     waiting[waiting_count] = block.half(1, count)
     proof a_block_is_its_own_side(waiting[waiting_count])
-    prove 1 << block.level == 2 * (1 << (block.level - 1))
     waiting_count += Int((waiting[waiting_count].sea & itself) == 0)
     block = block.half(0, count)
   } else if waiting_count > 0 {
@@ -235,7 +226,6 @@ inline fn Block.whole(count: Count) -> Block {
   claim result.count == count and result.first == 0 and result.end() >= count
 
   level = u64(count).bit_width()
-  proof the_whole_is_in_the_sea(level, count)
   Block {
     level,
     first: 0,

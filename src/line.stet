@@ -31,14 +31,12 @@ pub fn Line.new() -> Line {
 pub fn Line.is_empty(self) -> Bool {
   claim result == @typed().is_empty()
 
-  proof stand_in.places_rise(@text, @original, @text.size)
   @text.is_empty()
 }
 
 pub fn Line.is_blank(self) -> Bool {
   claim result == reply.is_blank(@typed())
 
-  proof reply.a_blank_line_has_no_value(@text)
   proof blanks_stand_for_themselves(@text, @original, @text.size)
   @text.trim().is_empty()
 }
@@ -53,8 +51,9 @@ pub fn Line.add(edit self, piece: [u8]) -> Size {
   var at = 0
   while at < piece.size and piece[at] != '\n' {
     decreases piece.size - at
-    invariant 0 <= at <= piece.size and every k in 0..at { piece[k] != '\n' }
-    invariant @typed() == (old self).typed() + piece[..at]
+
+    // Each byte is taken once, whether it's packed or kept as text.
+    invariant at <= piece.size and @typed() == (old self).typed() + piece[..at]
 
     if @is_packing() and piece[at] is '0' | '1' {
       at += @pack(piece[at..])
@@ -82,7 +81,6 @@ fn Line.add_text(edit self, block: [u8]) {
   claim @text == old @text + block and @strings.size == old @strings.size
   claim every i in 0..@strings.size { @strings[i].at == (old @strings)[i].at }
 
-  proof text_is_added(@strings, @text, @original, block)
   @text.extend(block)
   @original = proof_only(with_text(@original, block))
 }
@@ -93,8 +91,6 @@ fn Line.start_string(edit self, word: [u8]) {
   claim @typed() == (old self).typed() + word
 
   start = @text.find_last_where(character => character is not '0' | '1').map(at => at + 1) else 0
-  prove every k in start..@text.size { is_bit(@text[k]) }
-  prove every i in 0..@strings.size { @strings[i].at + stand_in.size < start }
   proof stand_in.plain_bytes_keep_their_places(@text, @original, start, @text.size)
   proof text_is_dropped(@strings, @text, @original, start)
   var digits = @text.split_off(start)
@@ -106,8 +102,6 @@ fn Line.start_string(edit self, word: [u8]) {
   @add_text(first)
   var string = LongString { at: start, size: stand_in.size, packer: Packer.new() }
   _ = string.packer.add(first)
-  prove string.packer.text == first
-  prove is_stand_in(@text, start)
   proof a_string_is_started(@strings, @text, @original, string)
   @strings.push(string)
   _ = @pack(digits[stand_in.size..])
@@ -146,10 +140,7 @@ pub fn Line.drop_carriage_return(edit self) {
   spec typed = (old self).typed()
   claim @typed() == if typed.last() == '\r' { typed[..typed.size - 1] } else { typed }
 
-  prove @text.is_empty()
-    or byte_stands_for(@text, @text.size - 1, typed, @original.places[@text.size - 1], typed.size)
   if @text.last() != '\r' { return }
-  proof text_is_dropped(@strings, @text, @original, @text.size - 1)
   @original = proof_only(up_to(@original, @text.size - 1))
   @text.pop()
 }

@@ -46,6 +46,4 @@ pub proof fn a_string_is_worth_its_point(value: Exact) {
 pub proof fn a_point_has_one_text(text: [u8]) {
   require are_bits(text), text.size > 0, text[0] == '1' or text.size == 1
   claim text == string_for(string_value(text))
-
-  if text[0] == '1' { division_finds_the_bits(text) }
 }

@@ -38,8 +38,6 @@ pub fn Packer.add(edit self, text: [u8]) -> Size {
   var at = 0
   loop {
     decreases text.size - at
-    invariant 0 <= at <= text.size and @text == old @text + text[..at]
-    invariant are_bits(text[..at])
 
     if @tail_size == 0 { at += @add_words(text[at..]) }
     if text.get(at) is not (some('0') | some('1')) { return at }
@@ -53,12 +51,8 @@ inline fn Packer.add_bit(edit self, character: u8) {
   require character == '0' or character == '1'
   claim @text == old @text + [character]
 
-  prove not has_one(@tail, 63)
   @tail = (@tail << 1) | (character - '0')
   @text = proof_only(@text + [character])
-  prove every k in 0..64 {
-    has_one(@tail, k) == if k == 0 { character == '1' } else { has_one(old @tail, k - 1) }
-  }
 
   if @tail_size < 63 {
     @tail_size += 1
@@ -77,7 +71,6 @@ simd fn Packer.add_words(edit self, text: [u8]) -> Size {
   while at + 64 <= text.size and is_word(text[at..at + 64]) {
     invariant at <= text.size and are_bits(text[..at])
     invariant 8 * @words.size == @text.size + at and @words.size % 8 == 0
-    invariant starts_with_words(@text + text[..at], @words)
 
     put_word(edit @words, bit_text.pack_word(text[at..at + 64]))
     at += 64
@@ -114,19 +107,11 @@ pub fn Packer.into_bits(take self) -> Bits {
 
   spec (text, size) = (@text, @tail_size)
   var bytes = take @words
-  spec words = bytes
   turn_over(edit bytes)
-  prove every k in 0..8 * bytes.size + 64 {
-    bit_in_bytes(bytes, k) == bit_in_text(text, size + k)
-  } by {
-    prove bit_in_bytes(bytes, k) == bit_from_top(words, 8 * words.size - 1 - k)
-  }
 
   top = shift_in(edit bytes, @tail, @tail_size)
-  spec shifted = bytes
   bytes.put_le64(top)
   proof bit_text.a_word_has_its_bits(bytes, bytes.size - 8)
-  prove every k in 0..8 * shifted.size { bit_in_bytes(bytes, k) == bit_in_bytes(shifted, k) }
   proof notation.same_bits_same_value(text, bytes)
   Bits.of_bytes(bytes)
 }
@@ -142,12 +127,9 @@ simd fn turn_over(edit words: [u8]) {
     }
 
     at = 8 * word
-    spec before = words
     (front, back) = (words.load_be64(at), words.load_be64(words.size - 8 - at))
     words.store_le64(at, back)
     words.store_le64(words.size - 8 - at, front)
-    prove every j in 0..8 { words[at + j] == before[last - at - j] }
-    prove every j in 0..8 { words[last - at - j] == before[at + j] }
   }
 }
 

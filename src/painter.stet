@@ -63,9 +63,6 @@ pub fn paint(scene: Scene, width: Side, height: Side) -> Painting {
   claim if succeeds and scene.shifts == [origin] { is_around(result.frame.bounds, 0, scene.count) }
 
   unshifted = dragon.bounds(scene.count)
-  prove every shift in scene.shifts {
-    stays_in_range(scene.count, shift) == (unshifted.checked_moved(shift) is not none)
-  }
 
   subject = bounds_of_copies(unshifted, scene.shifts)
   with_shadow = subject.joined(unshifted)

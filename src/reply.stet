@@ -56,7 +56,6 @@ pub proof fn batches_join(first: [u8], second: [u8], only: Form?) {
 
   input_is_cut_at_a_line(Transcript {}, first, second, only)
   earlier_lines_stay(Transcript {}.after(first, only), Transcript {}, second, only)
-  prove Transcript {}.after(first, only).joined(Transcript {}) == Transcript {}.after(first, only)
 }
 
 pub spec fn is_blank(line: [u8]) -> Bool {
@@ -84,8 +83,6 @@ pub proof fn bits_read_back(value: Exact) {
   claim value_of_line(string_for(value)) == value
 
   notation.a_string_is_worth_its_point(value)
-  text = string_for(value)
-  prove text.size > 0 and grammar.after_digits(text, 0) == text.size
 }
 
 pub proof fn coordinates_read_back(value: Exact) {

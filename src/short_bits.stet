@@ -31,10 +31,6 @@ pub inline fn read(text: [u8], edit at: Int, edit string: Short) -> Bool {
   first = count_bits(ahead[..64])
   second = count_bits(ahead[64..])
   size = first + second * (first / 64)
-  prove size == if first == 64 { 64 + second } else { first }
-  prove every k in at..at + size { is_bit(text[k]) } by {
-    prove text[k] == if k < at + 64 { ahead[..64][k - at] } else { ahead[64..][k - at - 64] }
-  }
 
   if size == 0 { return false }
 
@@ -47,10 +43,6 @@ pub inline fn read(text: [u8], edit at: Int, edit string: Short) -> Bool {
   string[..].store_le64(8, high & high_mask)
   proof two_words_have_its_bits(string)
   prove string[..].load_le64(0) == low & low_mask and string[..].load_le64(8) == high & high_mask
-  prove every k in 0..64 { has_one(low & low_mask, k) == (has_one(low, k) and k < size) }
-  prove every k in 0..64 {
-    has_one(high & high_mask, k) == (has_one(high, k) and 64 + k < size)
-  }
 
   proof notation.same_bits_same_value(text[old at..at], string)
   true
@@ -87,18 +79,8 @@ pub inline fn write(edit out: [u8], string: Short) -> Int {
     a_word_ends_at_its_width(high)
     a_word_ends_at_its_width(low)
     bit_text.shifting_moves_the_bits(high, (64 - high_size) % 64)
-    bit_text.shifting_moves_the_bits(low, 64 - low_size)
     zero_takes_one_digit(low)
     prove every place in size..128 { not bit_in_bytes(string, place) }
-    prove size == 1 or bit_in_bytes(string, size - 1)
-    prove every k in 0..high_size { out[k] == character_of(string, size - 1 - k) } by {
-      prove has_one(high <<% (64 - high_size), 63 - k) == has_one(high, high_size - 1 - k)
-    }
-
-    prove every k in high_size..size { out[k] == character_of(string, size - 1 - k) } by {
-      prove out[k] == out[high_size..high_size + 64][k - high_size]
-      prove has_one(low <<% (64 - low_size), 63 - k + high_size) == has_one(low, size - 1 - k)
-    }
 
     bit_text.the_bits_are_the_string(out[..size], string)
   }
@@ -141,7 +123,6 @@ pub inline fn convert(tables: CarryTable, point: Point, edit string: Short) -> B
     }
   }
 
-  proof meaning.parts_join(string, [])
   carry == no_carry
 }
 
@@ -175,7 +156,6 @@ pub inline fn apply(
     total[k] = byte
   }
 
-  proof meaning.parts_join(total, [])
   carry == no_carry
 }
 
@@ -216,13 +196,6 @@ fn halves(value: fn(u8) -> Int) -> [u8; 16] {
 inline fn coordinate(digits: [u8; 16]) -> Int? {
   claim (result is not none) == (-(1 << 63) <= unbiased(digits) < 1 << 63)
   claim if result is some(number) { number == unbiased(digits) }
-
-  prove unbiased(digits)
-      == (eight_digits(digits, 8) << 32)
-        + eight_digits(digits, 0)
-        - bias * 0x1111_1111_1111_1111 by {
-    unfold unbiased(digits) 17
-  }
 
   biases = i128(bias) * 0x1111_1111_1111_1111
   Int.of((i128(weighed(digits, 8)) << 32) + weighed(digits, 0) - biases)

@@ -23,6 +23,7 @@ pub const room = 128 + " = (, )\n".size + 2 * decimal.room
 const terms_at_once = 128
 
 // A term, or a total that has taken its place. It's spoiled if the calculator has to be asked.
+// `worth` is what its string should be worth.
 data Term { string: Short = [0; 16], is_spoiled: Bool = false, worth: ProofOnly<Exact> }
 
 // These refer to terms by their positions. A line's total replaces its first term.
@@ -111,21 +112,14 @@ simd fn ShortLines.read(edit self, text: [u8], from: Int) -> Int {
   var at = from
   while at < text.size - padding and @terms.size < terms_at_once {
     decreases text.size - at
-    invariant @go_from(text, from, at) and @is_laid_out()
-    invariant @lines.size > 0 or (@terms.is_empty() and at == from)
+
+    // The lines so far will be right once their points are converted and their sums are done.
     invariant every i in 0..@lines.size { will_be_right(@lines[i], text, @terms, @sums) }
 
-    spec before = self
     line = Line { start: at, total: @terms.size }
     if not @read_line(text, edit at) {
       @give_up(line.total)
       at = line.start + text[line.start..].find_or_end('\n') + 1
-    }
-
-    prove at == line_end(text, line.start) + 1
-    prove will_be_right(line, text, @terms, @sums)
-    prove every i in 0..@lines.size { will_be_right(@lines[i], text, @terms, @sums) } by {
-      prove will_be_right(@lines[i], text, before.terms, before.sums)
     }
 
     @lines.push(line)
@@ -163,7 +157,6 @@ inline fn ShortLines.read_line(edit self, text: [u8], edit at: Int) -> Bool {
   proof only_sums_change_a_total(@sums, total)
   loop {
     decreases text.size - at
-    invariant @is_laid_out() and @keeps(old self, total) and start <= at <= start + line.size
     invariant if @terms.size == total {
       sign == 0 and so_far == meaning.zero() and @sums == old @sums
     } else {
@@ -172,7 +165,6 @@ inline fn ShortLines.read_line(edit self, text: [u8], edit at: Int) -> Bool {
 
     invariant value_of_line(line) == from_term(line, at - start, so_far, sign == '-', [])
 
-    spec (from, before) = (at, self)
     term = @terms.size
     if not @read_term(text, edit at, proof_only(start)) { return false }
     spec worth = @terms[term].worth
@@ -185,9 +177,7 @@ inline fn ShortLines.read_line(edit self, text: [u8], edit at: Int) -> Bool {
       })
     }
 
-    spec (earlier, was_subtracted) = (so_far, sign == '-')
     spec so_far = combined(if sign == '-' { :subtract } else { :add }, so_far, worth)
-    prove so_far == total_of(@terms, @sums, total)
     spec end = at
 
     // This tests for + and - with one branch, since which of them comes next can't be predicted.
@@ -221,13 +211,10 @@ inline fn ShortLines.read_term(edit self, text: [u8], edit at: Int, start: Proof
   }
 
   skip_spaces(text, edit at, start)
-  spec first = at
   if text[at] == '(' {
     point = read_point(text, edit at, start) else return false
     @conversions.push(Conversion { point, term: @terms.size })
     @terms.push(Term { worth: proof_only(exact(point)) })
-    prove @conversions[@conversions.size - 1].term == term
-    prove every c in 0..old @conversions.size { @conversions[c].term == (old @conversions)[c].term }
     return true
   }
 
@@ -235,7 +222,6 @@ inline fn ShortLines.read_term(edit self, text: [u8], edit at: Int, start: Proof
   edit added = @terms[@terms.size - 1]
   has_bits = short_bits.read(text, edit at, edit added.string)
   added.worth = proof_only(value_of(added.string))
-  proof if has_bits and not is_digit(text[at]) { bits_are_a_term(text, start, first, at) }
   has_bits
 }
 
@@ -248,7 +234,6 @@ inline fn ShortLines.add_sum(edit self, sum: Sum) {
     == combined(sum.operation, total_of(@terms, old @sums, sum.total), sum.worth)
 
   @sums.push(sum)
-  prove @sums[..@sums.size - 1] == old @sums
 }
 
 inline fn skip_spaces(text: [u8], edit at: Int, start: ProofOnly<Int>) {
@@ -260,8 +245,6 @@ inline fn skip_spaces(text: [u8], edit at: Int, start: ProofOnly<Int>) {
 
   while text[at] == ' ' {
     decreases text.size - at
-    invariant is_in_line(text, start, at) and at >= old at
-    invariant after_blanks(line, old at - start) == after_blanks(line, at - start)
 
     at += 1
   }
@@ -311,7 +294,6 @@ inline fn read_number(text: [u8], edit at: Int, start: ProofOnly<Int>) -> Int? {
   }
 
   skip_spaces(text, edit at, start)
-  proof digits_stay_in_the_line(text, start, at + Int(text[at] == '-'))
   decimal.read(text, edit at)
 }
 
@@ -325,8 +307,6 @@ simd fn convert_points(tables: CarryTable, conversions: [Conversion], edit terms
 
   for done, conversion in conversions {
     invariant await_conversion(terms, conversions, done)
-    invariant every t in 0..terms.size { terms[t].worth == (old terms)[t].worth }
-    invariant every t in 0..terms.size { terms[t].is_spoiled or not (old terms)[t].is_spoiled }
 
     edit term = terms[conversion.term]
     term.is_spoiled |= not short_bits.convert(tables, conversion.point, edit term.string)
@@ -344,10 +324,8 @@ fn add_up(tables: CarryTable, sums: [Sum], edit terms: [Term]) {
   for done, sum in sums {
     invariant every t in 0..terms.size { is_right(terms[t]) }
     invariant every t in 0..terms.size { terms[t].worth == total_of(old terms, sums[..done], t) }
-    invariant every t in 0..terms.size { terms[t].is_spoiled or not (old terms)[t].is_spoiled }
 
     proof only_sums_change_a_total(sums[..done], sum.term)
-    prove sums[..done + 1][..done] == sums[..done]
     terms.edit_two(
       sum.total,
       sum.term,
@@ -377,14 +355,10 @@ pub simd fn ShortLines.write(self, first: Int, only: Form?, edit out: [u8], edit
   while line < @lines.size {
     decreases @lines.size - line
     invariant first <= line <= @lines.size and end <= to <= end + (line - first) * room
-    invariant out[..to] == (old out)[..end] + @answers(first, line, only)
-    invariant every done in first..line { @answer(done, only) is not none }
 
     total = @terms[@lines[line].total]
     if total.is_spoiled { break }
-    spec before = out[..to]
     size = write_line(edit out[to..to + room], total.string, only) else break
-    prove out[..to + size] == before + out[to..to + room][..size]
     to += size
     line += 1
   }
@@ -422,20 +396,15 @@ inline fn write_line(edit out: [u8], total: Short, only: Form?) -> Int? {
 
   var end = 0
   if only != :point { end = short_bits.write(edit out[..128], total) }
-  spec bits = if only == :point { [] } else { notation.string_for(value_of(total)) }
-  prove out[..end] == bits
   if only is none {
     out[end..end + 3].copy_from(" = ")
     end += 3
   }
 
-  spec start = if only is none { bits + " = " } else { bits }
-  prove out[..end] == start
   if only != :bits {
     end += write_point(edit out[end..], try short_bits.point_of(total))
   }
 
-  prove out[..end] == if only == :bits { start } else { start + reply.coordinates(value_of(total)) }
   out[end] = '\n'
   end + 1
 }
@@ -446,11 +415,8 @@ inline fn write_point(edit out: [u8], point: Point) -> Int {
 
   out[0] = '('
   var end = 1 + decimal.write(edit out[1..], point.x)
-  prove out[..end] == "(" + signed_decimal(point.x)
   out[end..end + 2].copy_from(", ")
-  prove out[..end + 2] == "(" + signed_decimal(point.x) + ", "
   end += 2 + decimal.write(edit out[end + 2..], point.y)
-  prove out[..end] == "(" + signed_decimal(point.x) + ", " + signed_decimal(point.y)
   out[end] = ')'
   end + 1
 }

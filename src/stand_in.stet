@@ -110,31 +110,16 @@ pub fn take_bits(
   }
 
   proof digits_end_alike(text, typed, start)
-  proof places_rise(text, typed, end)
   proof bits_are_alike(text, typed, start, end)
   spec run = typed.text[typed.places[start]..typed.places[end]]
   if end - start == size {
     next = strings.partition_point(string => string.at < start)
     if edit strings.get(next) is some(string) and string.at == start {
-      prove is_packed(string, typed) and string.packer.text == run
-      bits = replace(edit string.packer, Packer.new()).into_bits()
-      prove every i in 0..strings.size { strings[i].at == (old strings)[i].at }
-      return bits
+      return replace(edit string.packer, Packer.new()).into_bits()
     }
   }
 
-  prove every i in 0..strings.size { strings[i].at != start or end - start != size }
-  prove if are_bits(text[start..end]) { run == text[start..end] } by {
-    prove every k in start..end { is_bit(text[k]) } by {
-      prove text[k] == text[start..end][k - start]
-    }
-
-    prove every i in 0..strings.size { not (start <= strings[i].at < end) } by {
-      prove is_stand_in(text, strings[i].at)
-    }
-
-    plain_bytes_keep_their_places(text, typed, start, end)
-  }
+  prove if are_bits(text[start..end]) { run == text[start..end] }
 
   bit_text.parse(text[start..end])
 }

@@ -47,6 +47,5 @@ pub proof fn a_word_has_its_bits(bytes: [u8], at: Int) {
   } by {
     word = bytes.load_le64(at)
     prove every j in 0..8 { u8.wrap(word >> (8 * j)) == bytes[at + j] }
-    prove has_one(word, k) == ((u8.wrap(word >> (8 * (k / 8))) >> (k % 8)) % 2 == 1)
   }
 }

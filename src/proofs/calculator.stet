@@ -103,8 +103,6 @@ proof fn a_group_opens(text: [u8], at: Int, total: Exact, is_subtracted: Bool, g
   claim from_term(text, at, total, is_subtracted, groups)
     == from_term(text, inside, total, is_subtracted, groups + [is_subtracted])
 
-  prove grammar.point(text, inside) is none
-  prove (groups + [is_subtracted])[..groups.size] == groups
   an_expression_is_its_terms(text, inside, total, groups + [is_subtracted])
 }
 
@@ -122,18 +120,4 @@ proof fn a_group_has_no_comma(text: [u8], at: Int) {
 
   start = after_blanks(text, at) + Int(is_sign(grammar.next(text, at)))
   prove if grammar.term(text, start) is some(first) { first.end == after_digits(text, start) }
-  prove if grammar.term(text, at) is some(first) { first.end == after_digits(text, start) }
-}
-
-proof fn a_number_is_parsed(text: [u8], at: Int, start: Int, end: Int) {
-  require 0 <= at <= start <= end <= text.size, start == at + Int(is_sign(text.get(at)))
-  require every k in start..end { is_digit(text[k]) }
-
-  spec magnitude = value_of_digits(text[start..end], 10)
-  claim if start < end {
-    is_digit(text[at..end][start - at])
-      and parsed_int(text[at..end]) == if text[at] == '-' { -magnitude } else { magnitude }
-  }
-
-  prove text[at..end][start - at..] == text[start..end]
 }

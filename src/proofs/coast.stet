@@ -11,23 +11,12 @@ spec fn counter_of(point: Exact) -> Int {
   2 * counter_of(notation.quotient(point)) + notation.remainder(point)
 }
 
-proof fn a_bit_doubles_the_counter(point: Exact, bit: Int) {
-  require 0 <= bit <= 1
-  claim counter_of(after_bit(point, bit)) == 2 * counter_of(point) + bit
-
-  prove notation.remainder(after_bit(point, bit)) == bit
-    and notation.quotient(after_bit(point, bit)) == point
-}
-
 proof fn a_counter_comes_back(counter: Int) {
   require counter >= 0
   claim counter_of(point_at(counter)) == counter
   decreases counter
 
-  if counter > 0 {
-    a_counter_comes_back(counter / 2)
-    a_bit_doubles_the_counter(point_at(counter / 2), counter % 2)
-  }
+  if counter > 0 { a_counter_comes_back(counter / 2) }
 }
 
 proof fn a_point_comes_back(point: Exact) {
@@ -41,9 +30,7 @@ proof fn its_counter_says_if_it_is_reached(point: Exact, count: Int) {
   claim is_reached(point, count) == (counter_of(point) < count)
 
   a_point_comes_back(point)
-  prove every counter in 0..count { counter_of(point_at(counter)) == counter } by {
-    a_counter_comes_back(counter)
-  }
+  prove every counter in 0..count { counter_of(point_at(counter)) == counter }
 }
 
 // The number of the block on one side of another.
@@ -84,15 +71,6 @@ proof fn neighbours_have_halves(number: Int, own: Int, side: Int) {
   require number >= 0, 0 <= own <= 1, 0 <= side < 7
   claim neighbour(2 * number + own, side)
     == 2 * neighbour(number, outer_side(own, side)) + other_half(own, side)
-
-  outer = plus(point_at(number), exact(steps[outer_side(own, side)]))
-  prove point_at(2 * number + own) == after_bit(point_at(number), own)
-  prove plus(point_at(2 * number + own), exact(steps[side]))
-      == after_bit(outer, other_half(own, side)) by {
-    cases own, side
-  }
-
-  a_bit_doubles_the_counter(outer, other_half(own, side))
 }
 
 proof fn the_table_finds_the_halves(sides: Sides, own: Int, others: Int, side: Int) {
@@ -108,8 +86,6 @@ proof fn the_count_has_halves(count: Count, level: Int) {
   claim count >> level == 2 * (count >> (level + 1)) + (count >> level) % 2
   claim ends_partway(count, level) == (count.trailing_zeros() < level)
   claim ends_partway(count, level + 1) == (ends_partway(count, level) or (count >> level) % 2 == 1)
-
-  cases level
 }
 
 proof fn halves_have_their_sides(
@@ -166,33 +142,12 @@ proof fn one_side_of_a_half(
   cases side, last
 }
 
-proof fn the_whole_is_in_the_sea(level: Level, count: Count) {
-  require level == u64(count).bit_width()
-  claim count < 1 << level and are_its_sides(itself - 1, itself, 0, level, count)
-
-  prove count < 1 << level and count >> level == 0 and ends_partway(count, level) by { cases level }
-  prove every side in 0..7 { (neighbour(0, side) == 0) == (side == 6) } by {
-    a_point_comes_back(exact(steps[side]))
-  }
-}
-
 proof fn a_block_is_its_own_side(block: Block) {
   claim ((block.sea & itself) == 0) == (block.first < block.count)
 
   number = block.first >> block.level
   a_counter_comes_back(number)
   prove neighbour(number, 6) == number
-  prove has_side(block.sea, 6) == ((block.sea & itself) != 0)
-  blocks_are_in_order(block.level, block.first, block.count)
-}
-
-proof fn blocks_are_in_order(level: Level, first: Int, count: Int) {
-  require first >= 0, count >= 0, first % (1 << level) == 0
-  claim (first < count)
-    == (first >> level < count >> level
-      or (first >> level == count >> level and ends_partway(count, level)))
-
-  cases level
 }
 
 proof fn neighbours_are_beside_it(counter: Int, count: Int) {
@@ -214,8 +169,6 @@ proof fn a_point_has_four_sides(sea: Sides, ragged: Sides, counter: Int, count: 
   claim ((sea & sides_of_a_point) != 0) == is_beside_the_sea(point_at(counter), count)
 
   neighbours_are_beside_it(counter, count)
-  prove ((sea & sides_of_a_point) != 0)
-    == (has_side(sea, 0) or has_side(sea, 1) or has_side(sea, 2) or has_side(sea, 3))
 }
 
 proof fn inland_points_are_surrounded(level: Level, first: Int, count: Int) {
@@ -226,10 +179,7 @@ proof fn inland_points_are_surrounded(level: Level, first: Int, count: Int) {
   claim every counter in first..first + (1 << level) {
     not is_beside_the_sea(point_at(counter), count)
   } by {
-    prove counter >> level == first >> level by { cases level }
-    prove every side in 0..7 { neighbour(counter >> level, side) < count >> level } by {
-      prove not has_side(0, side)
-    }
+    prove counter >> level == first >> level
 
     neighbours_are_reached(level, counter, count)
     neighbours_are_beside_it(counter, count)
@@ -245,13 +195,7 @@ proof fn neighbours_are_reached(level: Int, counter: Int, count: Int) {
   if level > 0 {
     below = level - 1
     prove counter >> below == 2 * (counter >> level) + (counter >> below) % 2
-        and count >> below >= 2 * (count >> level) by {
-      cases level
-    }
-
-    prove every side in 0..7 { neighbour(counter >> below, side) < count >> below } by {
-      neighbours_have_halves(counter >> level, (counter >> below) % 2, side)
-    }
+      and count >> below >= 2 * (count >> level)
 
     neighbours_are_reached(below, counter, count)
   }

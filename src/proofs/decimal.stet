@@ -65,9 +65,6 @@ proof fn masked_digits_are_the_number(text: [u8], size: Int, values: [Int], coun
   decreases count
 
   if count > 0 { masked_digits_are_the_number(text, size, values, count - 1) }
-  prove if count > start {
-    text[start..count][..count - start - 1] == text[start..count - 1]
-  }
 }
 
 // It may have leading zeros.
@@ -84,8 +81,6 @@ spec fn has_size(number: Int, size: Int) -> Bool {
 proof fn padding_fits(number: Int, size: Int) {
   require number >= 0, has_size(number, size)
   claim number * powers_of_ten[19 - size] < 10_000_000_000_000_000_000
-
-  cases size
 }
 
 proof fn four_digits_are_right(number: Int) {
@@ -104,7 +99,6 @@ proof fn digits_join(high: [u8], a: Int, low: [u8], b: Int) {
   if not low.is_empty() {
     shorter = low[..low.size - 1]
     digits_join(high, a, shorter, value_of_digits(shorter, 10))
-    prove (high + low)[..high.size + shorter.size] == high + shorter
   }
 }
 
@@ -115,11 +109,7 @@ proof fn the_first_digits_are_the_number(text: [u8], number: Int, size: Int) {
 
   first = text[..size]
   digits_join(first, value_of_digits(first, 10), text[size..], value_of_digits(text[size..], 10))
-  prove first + text[size..] == text
-  prove 10.power(19 - size) == powers_of_ten[19 - size] by { cases size }
-  prove value_of_digits(first, 10) == number by { cases size }
+  prove value_of_digits(first, 10) == number
   digits_join(first[..1], digit_of(first[0]), first[1..], value_of_digits(first[1..], 10))
-  prove first[..1] + first[1..] == first
-  prove 10.power(size - 1) == powers_of_ten[size - 1] by { cases size }
   one_decimal(first)
 }

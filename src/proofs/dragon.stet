@@ -8,8 +8,6 @@ proof fn one_bit_more(count: Int, level: Int) {
   claim count - count % (1 << level)
     == above + if (count >> level) % 2 == 1 { 1 << level } else { 0 }
   claim above >= 0 and above % (1 << (level + 1)) == 0 and above % (1 << level) == 0
-
-  cases level
 }
 
 proof fn low_bits_add(level: Int, first: Int, low: Int) {
@@ -17,13 +15,7 @@ proof fn low_bits_add(level: Int, first: Int, low: Int) {
   claim point_at(first + low) == plus(point_at(first), point_at(low))
   decreases level
 
-  if level > 0 {
-    prove first % 2 == 0 and first / 2 % (1 << (level - 1)) == 0 and low / 2 < 1 << (level - 1) by {
-      cases level
-    }
-
-    low_bits_add(level - 1, first / 2, low / 2)
-  }
+  if level > 0 { low_bits_add(level - 1, first / 2, low / 2) }
 }
 
 proof fn a_place_is_its_bit(level: Int) {
@@ -72,7 +64,6 @@ proof fn bounds_move(level: Int, first: Int, center: Point) {
 
   claim is_around(block_bounds[level].moved(center), first, first + size)
 
-  tables_are_near(level)
   prove every low in 0..size { point_at(first + low) == plus(exact(center), point_at(low)) } by {
     low_bits_add(level, first, low)
   }
@@ -87,13 +78,10 @@ proof fn the_first_block_is_within_its_bounds(level: Int) {
   claim is_around(block_bounds[level], 0, 1 << level)
   decreases level
 
-  prove point_at(0) == meaning.zero()
-
   if level > 0 {
     (below, half) = (level - 1, 1 << (level - 1))
     the_first_block_is_within_its_bounds(below)
     a_place_is_its_bit(below)
-    tables_are_near(below)
     bounds_move(below, half, places[below])
     bounds_join(
       block_bounds[below],
@@ -104,10 +92,8 @@ proof fn the_first_block_is_within_its_bounds(level: Int) {
       2 * half,
     )
     prove block_bounds[level]
-          == block_bounds[below].joined(block_bounds[below].moved(places[below]))
-        and 1 << level == 2 * half by {
-      cases level
-    }
+        == block_bounds[below].joined(block_bounds[below].moved(places[below]))
+      and 1 << level == 2 * half
   }
 }
 
@@ -118,8 +104,6 @@ proof fn a_block_is_within_its_bounds(level: Int, first: Int, center: Point) {
     and is_around(block_bounds[level].moved(center), first, first + (1 << level))
 
   the_first_block_is_within_its_bounds(63)
-  prove is_within(point_at(first), block_bounds[63])
-  the_first_block_is_within_its_bounds(level)
   bounds_move(level, first, center)
 }
 
@@ -130,8 +114,6 @@ proof fn a_half_is_aligned(level: Int, first: Int, own: Int) {
   claim half < 1 << 63
     and half % (1 << level) == 0
     and half >> level == 2 * (first >> (level + 1)) + own
-
-  cases level
 }
 
 // Each waiting block starts where the one after it in the list ends, and together they reach the

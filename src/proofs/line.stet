@@ -9,25 +9,6 @@ spec fn with_text(typed: Typed, block: [u8]) -> Typed {
   }
 }
 
-proof fn text_is_added(strings: [LongString], text: [u8], typed: Typed, block: [u8]) {
-  require are_packed(strings, text, typed, 0), block.size > 0
-  require every i in 0..strings.size {
-    strings[i].at + stand_in.size < text.size or not is_bit(block[0])
-  }
-
-  spec after = with_text(typed, block)
-  claim are_packed(strings, text + block, after, 0)
-
-  prove every i in 0..strings.size { is_stand_in(text + block, strings[i].at) }
-  prove every at in 0..text.size {
-    byte_stands_for(text + block, at, after.text, after.places[at], after.places[at + 1])
-  } by {
-    prove byte_stands_for(text, at, typed.text, typed.places[at], typed.places[at + 1])
-  }
-
-  prove stands_for(text + block, after)
-}
-
 spec fn up_to(typed: Typed, end: Int) -> Typed {
   require 0 <= end < typed.places.size, 0 <= typed.places[end] <= typed.text.size
 
@@ -42,14 +23,6 @@ proof fn text_is_dropped(strings: [LongString], text: [u8], typed: Typed, end: I
   claim are_packed(strings, text[..end], after, 0)
 
   stand_in.places_rise(text, typed, end)
-  prove every i in 0..strings.size { is_stand_in(text[..end], strings[i].at) }
-  prove every at in 0..end {
-    byte_stands_for(text[..end], at, after.text, after.places[at], after.places[at + 1])
-  } by {
-    prove byte_stands_for(text, at, typed.text, typed.places[at], typed.places[at + 1])
-  }
-
-  prove stands_for(text[..end], after)
 }
 
 proof fn a_string_is_started(strings: [LongString], text: [u8], typed: Typed, string: LongString) {
@@ -60,8 +33,6 @@ proof fn a_string_is_started(strings: [LongString], text: [u8], typed: Typed, st
   claim are_packed(strings + [string], text, typed, 0)
 
   stand_in.plain_bytes_keep_their_places(text, typed, string.at, string.at + stand_in.size)
-  prove is_packed(string, typed)
-  prove every i in 0..strings.size { (strings + [string])[i].at == strings[i].at }
 }
 
 // The last stand-in's first byte stands for more, and the others for later bits.
@@ -97,66 +68,36 @@ proof fn bits_are_added(
   claim are_packed(new_strings, new_text, with_bits(typed, bits), 0)
 
   after = with_bits(typed, bits)
-  stand_in.places_rise(text, typed, start)
-  prove is_stand_in(text, start)
-  prove every at in start + 1..text.size { typed.places[at + 1] == typed.places[at] + 1 }
   stand_in.plain_bytes_keep_their_places(text, typed, start + 1, text.size)
-  prove every k in start + 1..text.size {
-    new_text[k] == (text[start..] + bits)[bits.size + k - start]
-  } by {
-    prove new_text[k] == new_text[start..][k - start]
-  }
 
   prove is_stand_in(new_text, start)
   prove every i in 0..last { strings[i].at + stand_in.size < start }
-  prove every i in 0..strings.size { is_stand_in(new_text, strings[i].at) }
   prove every at in 0..start {
     byte_stands_for(new_text, at, after.text, after.places[at], after.places[at + 1])
-  } by {
-    prove byte_stands_for(text, at, typed.text, typed.places[at], typed.places[at + 1])
   }
 
   joined = text[start..] + bits
-  prove after.text[typed.places[start + 1]..] == joined[1..]
-  prove byte_stands_for(text, start, typed.text, typed.places[start], typed.places[start + 1])
   first_byte_takes_more(after.text, typed.places[start], typed.places[start + 1], joined, bits.size)
   prove byte_stands_for(new_text, start, after.text, after.places[start], after.places[start + 1])
   prove every at in start + 1..text.size {
     byte_stands_for(new_text, at, after.text, after.places[at], after.places[at + 1])
   }
 
-  prove stands_for(new_text, after)
   prove is_packed(strings[last], typed)
   prove is_packed(new_strings[last], after)
   prove every i in 0..last { is_packed(strings[i], after) }
-  prove every i in 0..strings.size { new_strings[i].at == strings[i].at }
 }
 
 proof fn first_byte_takes_more(typed: [u8], from: Int, to: Int, joined: [u8], more: Int) {
   require 0 <= from < to <= typed.size, 0 <= more < joined.size, typed[to..] == joined[1..]
   require (joined[0] == '1') == any k in from..to { typed[k] == '1' }
   claim (any k in 0..=more { joined[k] == '1' }) == any k in from..to + more { typed[k] == '1' }
-
-  prove every k in 1..=more { joined[k] == typed[to + k - 1] }
-  prove every k in to..to + more { typed[k] == joined[k - to + 1] }
 }
 
 proof fn the_mark_stands_for_itself(text: [u8], typed: Typed) {
   require stands_for(text, typed)
   claim text.starts_with(byte_order_mark) == typed.text.starts_with(byte_order_mark)
   claim if text.starts_with(byte_order_mark) { typed.places[3] == 3 }
-
-  prove every at in 0..min(3, text.size) {
-    byte_stands_for(text, at, typed.text, typed.places[at], typed.places[at + 1])
-  }
-
-  prove if text.size > 0 and (text[0] == 0xef or typed.text[0] == 0xef) {
-    typed.places[1] == 1 and typed.text[0] == text[0]
-  }
-
-  prove if text.size > 1 and text[0] == 0xef and (text[1] == 0xbb or typed.text[1] == 0xbb) {
-    typed.places[2] == 2 and typed.text[1] == text[1]
-  }
 }
 
 spec fn without_mark(typed: Typed) -> Typed {
@@ -179,9 +120,7 @@ proof fn the_mark_is_dropped(strings: [LongString], text: [u8], typed: Typed, mo
   claim are_packed(moved, text[3..], without_mark(typed), 0)
 
   after = without_mark(typed)
-  prove every at in 4..=text.size { typed.places[at] > 3 } by {
-    stand_in.places_rise(text, typed, at)
-  }
+  prove every at in 4..=text.size { typed.places[at] > 3 }
 
   prove every at in 0..=text.size - 3 { after.places[at] == typed.places[at + 3] - 3 }
   prove every at in 3..text.size {
@@ -190,16 +129,6 @@ proof fn the_mark_is_dropped(strings: [LongString], text: [u8], typed: Typed, mo
 
   prove every at in 0..text.size - 3 {
     byte_stands_for(text[3..], at, after.text, after.places[at], after.places[at + 1])
-  } by {
-    prove byte_stands_for(text, at + 3, typed.text, typed.places[at + 3], typed.places[at + 4])
-    prove every k in typed.places[at + 3]..typed.places[at + 4] {
-      typed.text[k] == after.text[k - 3]
-    }
-  }
-
-  prove stands_for(text[3..], after)
-  prove every i in 0..strings.size { is_packed(moved[i], after) } by {
-    prove is_packed(strings[i], typed)
   }
 }
 
@@ -212,6 +141,5 @@ proof fn blanks_stand_for_themselves(text: [u8], typed: Typed, end: Int) {
   if end > 0 {
     blanks_stand_for_themselves(text, typed, end - 1)
     stand_in.bytes_are_alike(text, typed, end - 1)
-    prove byte_stands_for(text, end - 1, typed.text, typed.places[end - 1], typed.places[end])
   }
 }

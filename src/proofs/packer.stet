@@ -16,7 +16,6 @@ proof fn a_word_from_the_top(words: [u8], at: Int) {
     has_one(words.load_be64(at), k) == bit_from_top(words, 8 * at + 63 - k)
   } by {
     word = words.load_be64(at)
-    prove every j in 0..8 { u8.wrap(word >> (8 * j)) == words[at + 7 - j] }
     prove has_one(word, k) == ((u8.wrap(word >> (8 * (k / 8))) >> (k % 8)) % 2 == 1)
   }
 }

@@ -12,10 +12,7 @@ proof fn a_number_reads_back(text: [u8], from: Int, at: Int, number: Int) {
   claim grammar.number(text, from) == grammar.Number { value: number, end }
 
   start = at + Int(number < 0)
-  prove appears_at(text, decimal(number.abs()), start)
   number_reads_back_at(text, start, number.abs())
-  prove grammar.after_blanks(text, from) == at
-  prove grammar.after_digits(text, start) == end
 }
 
 pub proof fn a_blank_line_has_no_value(line: [u8]) {
@@ -27,8 +24,6 @@ pub proof fn a_carriage_return_changes_nothing(transcript: Transcript, line: [u8
   claim transcript.after_line(line + "\r", only) == transcript.after_line(line, only)
 
   expressions_are_alike(line, 0)
-  prove every at in 0..line.size { (line + "\r")[at] == line[at] }
-  if grammar.expression(line, 0) is some(whole) { next_is_alike(line, whole.end) }
 }
 
 proof fn next_is_alike(line: [u8], at: Int) {
@@ -58,12 +53,6 @@ proof fn digits_are_alike(line: [u8], at: Int) {
 proof fn numbers_are_alike(line: [u8], at: Int) {
   require 0 <= at <= line.size
   claim grammar.number(line + "\r", at) == grammar.number(line, at)
-
-  next_is_alike(line, at)
-  digits_are_alike(
-    line,
-    grammar.after_blanks(line, at) + Int(grammar.is_sign(grammar.next(line, at))),
-  )
 }
 
 proof fn points_are_alike(line: [u8], at: Int) {
@@ -71,13 +60,6 @@ proof fn points_are_alike(line: [u8], at: Int) {
   claim grammar.point(line + "\r", at) == grammar.point(line, at)
 
   numbers_are_alike(line, at)
-  if grammar.number(line, at) is some(x) {
-    next_is_alike(line, x.end)
-    if grammar.after(line, x.end, ',') is some(second) {
-      numbers_are_alike(line, second)
-      if grammar.number(line, second) is some(y) { next_is_alike(line, y.end) }
-    }
-  }
 }
 
 proof fn terms_are_alike(line: [u8], from: Int) {
@@ -102,10 +84,7 @@ proof fn expressions_are_alike(line: [u8], at: Int) {
   decreases (line.size - at, 1)
 
   terms_are_alike(line, at)
-  if grammar.term(line, at) is some(first) {
-    next_is_alike(line, first.end)
-    expressions_are_alike(line, first.end)
-  }
+  if grammar.term(line, at) is some(first) { expressions_are_alike(line, first.end) }
 }
 
 pub proof fn the_first_line_is_cut_off(line: [u8], rest: [u8], is_at_start: Bool, only: Form?) {
@@ -116,10 +95,7 @@ pub proof fn the_first_line_is_cut_off(line: [u8], rest: [u8], is_at_start: Bool
     == Transcript {}.after_line(bare, only).after(rest, only)
 
   input = bare + "\n" + rest
-  prove (line + "\n" + rest)[line.size] == '\n'
   prove without_mark(line + "\n" + rest, is_at_start) == input
-  prove input[bare.size] == '\n' and input.find_or_end('\n') == bare.size
-  prove input[..bare.size] == bare and input[bare.size + 1..] == rest
 }
 
 proof fn input_is_cut_at_a_line(before: Transcript, first: [u8], second: [u8], only: Form?) {
@@ -130,9 +106,6 @@ proof fn input_is_cut_at_a_line(before: Transcript, first: [u8], second: [u8], o
   if not first.is_empty() {
     end = first.find_or_end('\n')
     prove end < first.size and (first + second)[end] == '\n'
-    prove (first + second).find_or_end('\n') == end
-    prove (first + second)[..end] == first[..end]
-      and (first + second)[end + 1..] == first[end + 1..] + second
     input_is_cut_at_a_line(before.after_line(first[..end], only), first[end + 1..], second, only)
   }
 }

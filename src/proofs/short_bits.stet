@@ -25,8 +25,6 @@ proof fn a_word_ends_at_its_width(word: u64) {
 
 proof fn zero_takes_one_digit(word: u64) {
   claim (word | 1).bit_width() == max(word.bit_width(), 1)
-
-  cases word.bit_width()
 }
 
 // What is left of a point once the lowest bytes of its coordinates are converted.
@@ -47,16 +45,12 @@ proof fn bytes_are_taken_off(number: Int, k: Int) {
   }
 
   claim if k == 7 { without_bytes(number, k) == 16 * (number >> 60) + byte % 16 }
-
-  cases k
 }
 
 proof fn one_byte_more(bytes: [u8], at: Int, rest: Exact) {
   require 0 <= at < bytes.size
   claim value_under(bytes[..at + 1], rest)
     == value_under(bytes[..at], meaning.after_digit(rest, bytes[at]))
-
-  meaning.byte_moves_down(bytes[..at], bytes[at], rest)
 }
 
 spec fn eight_digits(d: [u8; 16], at: Int) -> Int {

@@ -72,31 +72,6 @@ spec fn is_in_line(text: [u8], start: Int, at: Int) -> Bool {
   padding <= start <= at <= text.size and at <= line_end(text, start) < text.size - padding
 }
 
-proof fn digits_stay_in_the_line(text: [u8], start: Int, at: Int) {
-  require is_in_line(text, start, at)
-
-  spec (line, end) = (line_at(text, start), after_digits(text, at))
-  claim is_in_line(text, start, end) and after_digits(line, at - start) == end - start
-  claim line[at - start..end - start] == text[at..end]
-
-  prove end <= line_end(text, start)
-  prove every k in at..line_end(text, start) { text[k] == line[k - start] }
-}
-
-proof fn bits_are_a_term(text: [u8], start: Int, first: Int, end: Int) {
-  require is_in_line(text, start, first), first < end < text.size, not is_digit(text[end])
-  require every k in first..end { notation.is_bit(text[k]) }
-
-  spec line = line_at(text, start)
-  claim is_in_line(text, start, end)
-    and after_blanks(line, first - start) == first - start
-    and notation.is_bit(line[first - start])
-  claim grammar.bit_string(line, first - start)
-    == Reading { value: notation.string_value(text[first..end]), end: end - start }
-
-  digits_stay_in_the_line(text, start, first)
-}
-
 proof fn a_sign_joins_a_term(line: [u8], at: Int, total: Exact) {
   require 0 <= at <= line.size, grammar.is_sign(grammar.next(line, at))
   claim after_term(line, at, total, [])
@@ -141,7 +116,6 @@ pub proof fn answers_are_right(
     at = lines.place(last - 1, end)
     one_line_more(middle, text, at, only)
     prove reply.to_line(line_at(text, at), only) == lines.answer(last - 1, only)
-    prove middle.after_line(line_at(text, at), only) == after
   }
 }
 
@@ -158,10 +132,4 @@ pub proof fn one_line_more(transcript: Transcript, text: [u8], at: Int, only: Fo
   require is_padded(text), padding <= at < text.size - padding
   claim finished(transcript, text, at, only)
     == finished(transcript.after_line(line_at(text, at), only), text, line_end(text, at) + 1, only)
-
-  (rest, end) = (text[at..text.size - padding], line_end(text, at))
-  prove end < text.size - padding and rest[end - at] == '\n'
-  prove rest.find_or_end('\n') == end - at
-  prove rest[..end - at] == line_at(text, at)
-    and rest[end - at + 1..] == text[end + 1..text.size - padding]
 }

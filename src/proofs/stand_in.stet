@@ -26,10 +26,6 @@ pub proof fn bytes_are_alike(text: [u8], typed: Typed, at: Int) {
   spec (here, there) = (text.get(at), typed.text.get(typed.places[at]))
   claim here == there or (here is some(a) and there is some(b) and is_bit(a) and is_bit(b))
   claim if here is some(a) and not is_bit(a) { typed.places[at + 1] == typed.places[at] + 1 }
-
-  if at < text.size {
-    prove byte_stands_for(text, at, typed.text, typed.places[at], typed.places[at + 1])
-  }
 }
 
 pub proof fn blanks_end_alike(text: [u8], typed: Typed, at: Int) {
@@ -37,7 +33,6 @@ pub proof fn blanks_end_alike(text: [u8], typed: Typed, at: Int) {
   claim after_blanks(typed.text, typed.places[at]) == typed.places[after_blanks(text, at)]
   decreases text.size - at
 
-  bytes_are_alike(text, typed, at)
   if at < text.size and is_blank(text[at]) { blanks_end_alike(text, typed, at + 1) }
 }
 
@@ -46,12 +41,7 @@ pub proof fn digits_end_alike(text: [u8], typed: Typed, at: Int) {
   claim after_digits(typed.text, typed.places[at]) == typed.places[after_digits(text, at)]
   decreases text.size - at
 
-  bytes_are_alike(text, typed, at)
-  if at < text.size and is_digit(text[at]) {
-    digits_end_alike(text, typed, at + 1)
-    prove byte_stands_for(text, at, typed.text, typed.places[at], typed.places[at + 1])
-    prove every k in typed.places[at]..typed.places[at + 1] { is_digit(typed.text[k]) }
-  }
+  if at < text.size and is_digit(text[at]) { digits_end_alike(text, typed, at + 1) }
 }
 
 proof fn bits_are_alike(text: [u8], typed: Typed, start: Int, end: Int) {
@@ -60,21 +50,7 @@ proof fn bits_are_alike(text: [u8], typed: Typed, start: Int, end: Int) {
   claim are_bits(text[start..end]) == are_bits(typed.text[typed.places[start]..typed.places[end]])
   decreases end - start
 
-  if start < end {
-    bits_are_alike(text, typed, start, end - 1)
-    prove byte_stands_for(text, end - 1, typed.text, typed.places[end - 1], typed.places[end])
-    bits_join(text, start, end - 1, end)
-    bits_join(typed.text, typed.places[start], typed.places[end - 1], typed.places[end])
-  }
-}
-
-proof fn bits_join(text: [u8], start: Int, middle: Int, end: Int) {
-  require 0 <= start <= middle <= end <= text.size
-  claim are_bits(text[start..end])
-    == (are_bits(text[start..middle]) and every k in middle..end { is_bit(text[k]) })
-
-  prove every k in start..end { text[k] == text[start..end][k - start] }
-  prove every k in start..middle { text[k] == text[start..middle][k - start] }
+  if start < end { bits_are_alike(text, typed, start, end - 1) }
 }
 
 spec fn number_in(text: [u8], start: Int, end: Int) -> Int {
@@ -94,9 +70,6 @@ pub proof fn numbers_are_alike(text: [u8], typed: Typed, start: Int, end: Int) {
   claim min(number_in(text, start, end), huge)
     == min(number_in(typed.text, typed.places[start], typed.places[end]), huge)
 
-  places_rise(text, typed, end)
-  prove text[start..start].is_empty()
-    and typed.text[typed.places[start]..typed.places[start]].is_empty()
   alike_from(text, typed, start, start, end)
 }
 
@@ -112,10 +85,8 @@ proof fn alike_from(text: [u8], typed: Typed, start: Int, at: Int, end: Int) {
   if at == end { return }
   (first, from, to) = (typed.places[start], typed.places[at], typed.places[at + 1])
   places_rise(text, typed, end)
-  prove byte_stands_for(text, at, typed.text, from, to)
   one_digit_more(text, start, at)
   if to == from + 1 {
-    one_digit_more(typed.text, first, from)
     alike_from(text, typed, start, at + 1, end)
   } else {
     bits_are_zeros_or_more(typed.text, first, from, to)
@@ -123,8 +94,6 @@ proof fn alike_from(text: [u8], typed: Typed, start: Int, at: Int, end: Int) {
       alike_from(text, typed, start, at + 1, end)
     } else {
       prove at + size <= end
-      prove every k in at + 1..at + size { typed.places[k + 1] == typed.places[k] + 1 }
-      plain_bytes_keep_their_places(text, typed, at + 1, at + size)
       digits_multiply(text, start, at + 1, end - at - 1)
       digits_multiply(typed.text, first, to, typed.places[end] - to)
     }
@@ -134,8 +103,6 @@ proof fn alike_from(text: [u8], typed: Typed, start: Int, at: Int, end: Int) {
 proof fn one_digit_more(text: [u8], start: Int, at: Int) {
   require 0 <= start <= at < text.size
   claim number_in(text, start, at + 1) == 10 * number_in(text, start, at) + digit_of(text[at])
-
-  prove text[start..at + 1][..at - start] == text[start..at]
 }
 
 proof fn bits_are_zeros_or_more(text: [u8], start: Int, from: Int, to: Int) {
@@ -144,10 +111,7 @@ proof fn bits_are_zeros_or_more(text: [u8], start: Int, from: Int, to: Int) {
     == (number_in(text, start, from) > 0 or any k in from..to { text[k] == '1' })
   decreases to - from
 
-  if from < to {
-    bits_are_zeros_or_more(text, start, from, to - 1)
-    one_digit_more(text, start, to - 1)
-  }
+  if from < to { bits_are_zeros_or_more(text, start, from, to - 1) }
 }
 
 proof fn digits_multiply(text: [u8], start: Int, at: Int, more: Int) {
@@ -155,8 +119,5 @@ proof fn digits_multiply(text: [u8], start: Int, at: Int, more: Int) {
   claim number_in(text, start, at + more) >= 10.power(min(more, 20))
   decreases more
 
-  if more > 0 {
-    digits_multiply(text, start, at, more - 1)
-    one_digit_more(text, start, at + more - 1)
-  }
+  if more > 0 { digits_multiply(text, start, at, more - 1) }
 }
