@@ -22,7 +22,8 @@
 - `calc` skips blank lines, and carries on after a line with a mistake. It answers each line as
   soon as it has arrived, and drops a byte-order mark at the start of its input.
 - The exit code is 1 for a mistake in an expression, a shift that's too large, or a picture or input
-  that can't be written or read. It's 2 for a bad command line.
+  that can't be written or read. It's 2 for a bad command line, and 101 if `calc` can't write its
+  answers.
 - An answer that's too large for coordinates still has its bits, so `calc` prints those, says so and
   succeeds. With `--only point` it's an error.
 - A total may pass beyond 64 bits partway through an expression. A shift may not put any point of the

@@ -38,8 +38,9 @@ Each `--shift` paints a copy with that expression added, over a grey shadow of w
 ## Speed
 
 On four cores, adding two strings of 8 million bits takes about 0.01 s, and so does painting 64
-million points at `--size 8192`. A painting's time depends on its pixels far more than on its count,
-so even `--bits 62` takes under a second. `STET_CORES=1` keeps it to one core.
+million points at `--size 8192`. With many hundreds of points to a pixel each way, stamps stop paying, and
+the time follows the number of pixels. So `--bits 62` takes about 0.1 s at the default size, 2 s at
+`--size 8192` and 30 s at `--size 32768`. `STET_CORES=1` keeps it to one core.
 
 | bench/load.py, with `calc` piped in and out | Time | Memory |
 |-|-|-|
@@ -62,23 +63,60 @@ over blocks that can't change the picture, which ends up as if each point had be
 
 ## What's proved, and what's tested
 
-Proved, for strings of any length, once they've been read into bytes:
-- A point's string is worth that point in base i − 1, and converts back to it. Leading zeros aside,
-  no other string is worth the same.
-- A string gets its exact coordinates if both fit in 64 bits, and otherwise gets none.
-- Table addition and subtraction agree with arithmetic on coordinates, and an answer of zero has no
-  bits left over.
-- Those conversions and sums always finish, and can't crash, short of running out of memory.
+The claims are stated in the terms of five short files, which no running code uses: meaning, notation,
+grammar, reply and counting, in src/.
 
-From standard input, most lines whose strings fit in 128 bits take a quicker way than those. Each step
-of its sums is the same proved one. The rest of it, including both conversions, is only tested, against
-the proved conversions and sums.
+### Calculating
 
-Only tested, mostly against slow, plain versions:
+Proved, from the text of a line to the text of its answer, for strings of any length:
+- A line is answered with the value that ordinary arithmetic on coordinates gives it, signs and brackets
+  included. It's refused just if it isn't an expression, has a typed coordinate beyond 64 bits, or needs
+  coordinates for `--only point` that are too large. Blank lines of input are skipped.
+- The answer's string has no leading zeros, and no other such string is worth the same. A sum that
+  cancels is `0`.
+- Its coordinates are exact if both fit in 64 bits, and otherwise none are shown.
+- Either half of an answer, typed back in, is the same point.
+- That holds on the command line, and on standard input whichever way a line goes: by the quick way for
+  short lines, by the calculator when the quick way gives up, or with its long strings packed as they
+  arrive.
+- However the input is cut into pieces, it's split into the right lines, in batches. A batch's answers
+  are written to standard output whole and in order, and a refused line sets the exit code to 1.
+- Splitting lines and working out their answers always finish, and can't crash, short of running out
+  of memory. The one exception is counting a mistake's column, which could only overflow past 2^63.
+
+The proofs stop at the loop in main.stet that reads the pieces, hands batches to the cores and prints
+them in order. These are only tested:
+- That loop, reading the command line, and reporting input or output that fails.
+- A mistake's message and column, and printing it on standard error.
+- That the quick way does answer ordinary lines. Giving up too often would only be slow.
 - That each operation has just fifteen carries.
-- Reading expressions and coordinates, and reading and printing whole strings as text.
-- Cutting input into lines, packing long strings as they arrive, and keeping answers in order.
-- All of painting: the points, the coastline, the scale, shifts and their overflow, and the terminal
-  and PNG output.
-- Speed. The scripts in test/, which need Python 3, add strings of 16 million bits, answer 300,000
-  lines and paint 4 million points, and check the results with Python's own integers and zlib.
+
+### Painting
+
+Proved, for every count up to 2^63 - 1:
+- Each block that counting reaches has its first counter's point, and the smallest rectangle around its
+  points. Each step goes into a block or just past it, so no counter is missed or met twice.
+- A single point is taken to be on the coast exactly if it is. A block that's passed over as inland, or
+  as above or below a strip, has nothing to paint there.
+- A shift is the value of its expression. A painting is refused just if a shift would take some point
+  beyond 64 bits.
+- Otherwise the frame holds every point of every shifted copy, and fits the size at the largest whole
+  scale. With no shift, it's the smallest rectangle around the dragon.
+- A point in the frame has the right column and row, with y upwards, and each cell has pixels of its own.
+
+Those are the parts, and no claim is about the finished picture. These are only tested:
+- Putting ink in the pixels: stamps, plotting, covering a small block at once, colours, the order of
+  copies, the shadow and the axes. Up to 32,768 points, whole pictures are compared with plotting each
+  point. From there to 2^63 - 1, a separate search finds each pixel's last point, in whole pictures of
+  40 by 40 and in some rows of larger ones, both filled and outlined.
+- The terminal and PNG output, the caption and the default sizes.
+
+Nothing proves that painting finishes or can't crash. Its indexes and arithmetic are checked at run
+time wherever the compiler couldn't prove them.
+
+### The built program
+
+The scripts in test/, which need Python 3.11, add strings of 16 million bits, answer 300,000 lines on
+several cores and paint 4 million points, and check the results with Python's own integers and zlib.
+They also draw on a real terminal. They fail if a long sum or a picture takes 5 seconds, which is the
+only check on speed.
