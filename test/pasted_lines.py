@@ -2,10 +2,12 @@
 """Pastes lines into `calc` on a real terminal, which drops the end of one that's too long for it."""
 import os
 import pty
+import random
 import subprocess
 import termios
 
 CTRL_D = "\x04"
+LONGEST = 4094
 
 
 def paste(keys):
@@ -28,3 +30,22 @@ def paste(keys):
 # What's left of this line is worth (2048, 0).
 code, answers, messages = paste("1+" * 3000 + "1\n" + CTRL_D)
 assert (code, answers) == (1, []) and "pipe" in messages, (code, answers, messages)
+
+
+def draw_line(rng):
+    """Returns a line and its answer. Cut off anywhere, it's worth something else."""
+    size = rng.choice((rng.randint(1, LONGEST), LONGEST + rng.randint(-2, 3), rng.randint(1, 20_000)))
+    ones = rng.choice((1, rng.randint(1, (size + 1) // 2)))
+    return "+".join("1" * ones).zfill(size), f"({ones}, 0)"
+
+
+# Every answer is for the whole of its line. It stops just if a line is too long, and says so.
+generator = random.Random(1)
+for _ in range(200):
+    lines = [draw_line(generator) for _ in range(generator.randint(1, 3))]
+    ending = generator.choice(("\n", CTRL_D))
+    code, answers, messages = paste("\n".join(line for line, _ in lines) + ending + CTRL_D)
+    whole = next((at for at, (line, _) in enumerate(lines) if len(line) > LONGEST), len(lines))
+    context = [len(line) for line, _ in lines], ending, code, answers, messages
+    assert answers == [answer for _, answer in lines[:whole]], context
+    assert (code, "pipe" in messages) == ((0, False) if whole == len(lines) else (1, True)), context
