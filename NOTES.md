@@ -21,6 +21,8 @@
 ## Other rules
 - `calc` skips blank lines, and carries on after a line with a mistake. It answers each line as
   soon as it has arrived, and drops a byte-order mark at the start of its input.
+- A line that's typed or pasted at a terminal may have up to 4,094 bytes. The terminal may have cut off
+  a longer one, so `calc` stops there, says to pipe it in, and exits with 1.
 - The exit code is 1 for a mistake in an expression, a shift that's too large, or a picture or input
   that can't be written or read. It's 2 for a bad command line, and 101 if `calc` can't write its
   answers.

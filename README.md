@@ -18,8 +18,8 @@ Bare digits are a bit string, and `(x, y)` is the point x + yi. Join them with `
 `--only bits` or `--only point` prints half of the answer. Strings may be any length, but
 coordinates are signed 64-bit integers, and larger ones are reported as too large.
 
-With no expression, it answers each line that you type or pipe in. That's the way to give it very
-long strings, such as those in the files a and b:
+With no expression, it answers each line that you type or pipe in. A terminal only holds about 4,000
+characters of a line, so pipe in very long strings, such as those in the files a and b:
 
     paste -d+ a b | ./twindragon calc --only bits > sum
 
@@ -118,5 +118,5 @@ time wherever the compiler couldn't prove them.
 
 The scripts in test/, which need Python 3.11, add strings of 16 million bits, answer 300,000 lines on
 several cores and paint 4 million points, and check the results with Python's own integers and zlib.
-They also draw on a real terminal. They fail if a long sum or a picture takes 5 seconds, which is the
-only check on speed.
+They also draw on a real terminal, and paste lines into one. They fail if a long sum or a picture takes
+5 seconds, which is the only check on speed.

@@ -94,13 +94,14 @@ fn calc_one(calculator: Calculator, expression: Str, only: Form?) -> u8 {
 
 // Carries on after a line with a mistake, and reports it in the exit code.
 fn calc_lines(calculator: Calculator, only: Form?) -> u8 {
-  if Terminal.is_terminal(:input) {
+  is_terminal = Terminal.is_terminal(:input)
+  if is_terminal {
     io.print_error("Type a sum such as 1101 + (3, -2) on each line, and Ctrl-D to stop.")
   }
 
   // One core reads while others calculate and print.
   (output, _) = cores.fold_stream(
-    Input {},
+    Input { is_terminal },
     Input.next,
     :in_order,
     Output {},
@@ -115,6 +116,7 @@ fn calc_lines(calculator: Calculator, only: Form?) -> u8 {
 const piece_size = 128 * 1024
 
 type Input {
+  is_terminal: Bool,
   piece: List<u8> = List.filled(piece_size, 0),
   splitter: Splitter = Splitter.new(),
   has_ended: Bool = false,
@@ -124,7 +126,13 @@ type Input {
 fn Input.next(edit self) -> Batch? {
   while not @has_ended {
     match Stdin.read_into(edit @piece) {
-      :ok(size) => if @splitter.add(@piece[..size]) is some(lines) { return lines }
+      :ok(size) => {
+        if @is_terminal and @piece[..size].find_or_end('\n') >= terminal_line_size {
+          fail CutOff {}
+        }
+
+        if @splitter.add(@piece[..size]) is some(lines) { return lines }
+      }
       :closed => @has_ended = true
       :failed(reason) => fail unreadable(reason)
       :timed_out => fail unreadable(:busy)
@@ -137,6 +145,18 @@ fn Input.next(edit self) -> Batch? {
 }
 
 fn unreadable(reason: system.FsError) -> io.Error { io.Error { path: "standard input", reason } }
+
+// A terminal gives one line to each read. It keeps this many bytes of it, and drops any more
+// without a word, so a line that fills it may not be what was typed.
+const terminal_line_size = 4095
+
+type CutOff {}
+
+CutOff is Shown {
+  fn text(self) -> Text {
+    "that line is too long for a terminal, so pipe it in instead"
+  }
+}
 
 type Output { piece: List<u8> = List.filled(piece_size, 0), lines: Int = 0, exit_code: u8 = 0 }
 

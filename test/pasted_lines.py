@@ -3,6 +3,7 @@
 import os
 import pty
 import random
+import select
 import subprocess
 import termios
 
@@ -17,13 +18,15 @@ def paste(keys):
     termios.tcsetattr(theirs, termios.TCSANOW, modes)
     with subprocess.Popen([os.environ["PROGRAM"], "calc", "--only", "point"], stdin=theirs, text=True,
                           stdout=subprocess.PIPE, stderr=subprocess.PIPE) as calc:
-        os.close(theirs)
-        try:
-            os.write(ours, keys.encode())
-        except OSError:  # It has stopped reading.
-            pass
+        # Once calc has stopped reading, a blocking write would wait for ever.
+        os.set_blocking(ours, False)
+        left = keys.encode()
+        while left and calc.poll() is None:
+            if select.select([], [ours], [], 0.01)[1]:
+                left = left[os.write(ours, left):]
         answers, messages = calc.communicate(timeout=20)
     os.close(ours)
+    os.close(theirs)
     return calc.returncode, answers.splitlines(), messages
 
 
