@@ -44,3 +44,8 @@ with open("/dev/full", "w") as full:
         done = subprocess.run([PROGRAM, *command], input="1\n", text=True, stdout=full,
                               stderr=subprocess.PIPE)
         assert done.returncode == code and done.stderr, done
+
+    # Nor does a mistake in a line hide it.
+    done = subprocess.run([PROGRAM, "calc"], input="1\n2\n1\n", text=True, stdout=full,
+                          stderr=subprocess.PIPE)
+    assert done.returncode == 101 and "standard output" in done.stderr, done
