@@ -19,6 +19,12 @@ import ./png
 import ./point { Point, origin }
 import ./reply
 
+// Only --help may be printed by a call that can't fail. The runtime doesn't report output that's
+// lost that way, unless main returns 0.
+claim never uses Stdout except [
+  io.write_stdout, io.with_stdout, io.save_or_print, cli.read, cli.report,
+]
+
 // A calculator for base i - 1, in which every grid point is a string of zeros and ones.
 type Command =
   // work out an expression such as '1101 + (3, -2)', or else each line of standard input
