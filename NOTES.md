@@ -25,7 +25,8 @@
   a longer one, so `calc` stops there, says to pipe it in, and exits with 1.
 - The exit code is 1 for a mistake in an expression, a shift that's too large, or a picture or input
   that can't be written or read. It's 2 for a bad command line, and 101 if `calc` can't write its
-  answers.
+  answers, even if some lines had mistakes. Then it stops at once and says why. If a pipe's reader
+  leaves, it stops quietly with 141.
 - An answer that's too large for coordinates still has its bits, so `calc` prints those, says so and
   succeeds. With `--only point` it's an error.
 - A total may pass beyond 64 bits partway through an expression. A shift may not put any point of the

@@ -80,7 +80,8 @@ Proved, from the text of a line to the text of its answer, for strings of any le
   short lines, by the calculator when the quick way gives up, or with its long strings packed as they
   arrive.
 - However the input is cut into pieces, it's split into the right lines, in batches. A batch's answers
-  are written to standard output whole and in order, and a refused line sets the exit code to 1.
+  are written to standard output whole and in order, or else printing it fails. A refused line sets
+  the exit code to 1.
 - Splitting lines and working out their answers always finish, and can't crash, short of running out
   of memory. The one exception is counting a mistake's column, which could only overflow past 2^63.
 

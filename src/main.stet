@@ -22,7 +22,11 @@ import ./reply
 // Only --help may be printed by a call that can't fail. The runtime doesn't report output that's
 // lost that way, unless main returns 0.
 claim never uses Stdout except [
-  io.write_stdout, io.with_stdout, io.save_or_print, cli.read, cli.report,
+  io.write_stdout,
+  io.with_stdout,
+  io.save_or_print,
+  cli.read,
+  cli.report,
 ]
 
 // A calculator for base i - 1, in which every grid point is a string of zeros and ones.
@@ -62,6 +66,10 @@ Paint is cli.Cli {
 // An answer that can't be given. A bad command line exits with 2.
 const refused: u8 = 1
 
+// These are the runtime's own codes for output that's lost, and for a pipe whose reader has left.
+const lost: u8 = 101
+const pipe_closed: u8 = 141
+
 fn main() -> u8 {
   command = cli.read<Command>("twindragon") catch e { return cli.report(e) }
   match command {
@@ -73,28 +81,46 @@ fn main() -> u8 {
   }
 }
 
-fn complain(message: Str) -> u8 {
-  io.report(refused, "twindragon: {system.unquoted_line(message)}")
+fn complain(message: Str, code: u8 = refused) -> u8 {
+  io.report(code, "twindragon: {system.unquoted_line(message)}")
 }
 
 fn calc(words: [cli.AnyText], only: Form?) -> u8 {
   calculator = Calculator.new()
-  if words.is_empty() {
-    return calc_lines(calculator, only) catch e { complain("{e}") }
+  {
+    if words.is_empty() {
+      calc_lines(calculator, only)
+    } else {
+      calc_one(calculator, words.map(word => word.text()).join(" "), only)
+    }
+  } catch e {
+    match e {
+      Unwritten { error: io.Error { reason: :closed, .. } } => pipe_closed
+      Unwritten { .. } => complain("{e}", lost)
+      else => complain("{e}")
+    }
   }
+}
 
-  calc_one(calculator, words.map(word => word.text()).join(" "), only)
+type Unwritten { error: io.Error }
+
+Unwritten is Shown {
+  fn text(self) -> Text { "{@error}" }
+}
+
+fn write(text: [u8]) {
+  io.write_stdout(text) catch error { fail Unwritten { error } }
 }
 
 fn calc_one(calculator: Calculator, expression: Str, only: Form?) -> u8 {
   claim if reply.to_line(expression, only) is some(text) {
-    result == 0 and io.printed() == text + "\n"
+    fails Unwritten or (succeeds and result == 0 and io.printed() == text + "\n")
   } else {
-    result == refused and Console.print never called
+    succeeds and result == refused and io.write_stdout never called
   }
 
   text = answer.text(calculator.evaluate(expression), only) catch e { return complain("{e}") }
-  Console.print(text)
+  write(text + "\n")
   0
 }
 
@@ -167,47 +193,43 @@ CutOff is Shown {
 type Output { piece: List<u8> = List.filled(piece_size, 0), lines: Int = 0, exit_code: u8 = 0 }
 
 fn Output.print(edit self, replies: Replies) {
-  claim written() == replies.transcript(replies.text.size).text
-
-  claim @lines == old @lines + replies.lines
-  claim @exit_code == if replies.mistakes.is_empty() { old @exit_code } else { refused }
+  claim fails == io.write_stdout failed _
+  claim if succeeds {
+    io.printed() == replies.transcript(replies.text.size).text
+      and @lines == old @lines + replies.lines
+      and @exit_code == if replies.mistakes.is_empty() { old @exit_code } else { refused }
+  }
 
   if replies.first_bits is some(bits) { print_bits(bits, edit @piece) }
 
   var printed = 0
   for mistake in replies.mistakes {
     invariant 0 <= printed <= replies.text.size
-      and written() == replies.opening() + replies.text[..printed]
+      and io.printed() == replies.opening() + replies.text[..printed]
 
-    Stdout.write(replies.text[printed..mistake.at])
+    write(replies.text[printed..mistake.at])
     printed = mistake.at
     @exit_code = complain("line {@lines + mistake.line}: {mistake.message}")
   }
 
-  Stdout.write(replies.text[printed..])
+  write(replies.text[printed..])
   @lines += replies.lines
-
-  // Another core may be waiting for input. Lost output is reported as the program ends.
-  _ = Stdout.flush()
 }
 
 fn print_bits(bits: Bits, edit piece: [u8]) {
   spec text = notation.string_for(bits.value())
-  claim written() == text
+  claim if succeeds { io.printed() == text }
 
   var done: Size = 0
   loop {
-    invariant done <= text.size and written() == text[..done]
+    invariant done <= text.size and io.printed() == text[..done]
 
     size = bit_text.write_piece(bits, done, edit piece)
     if size == 0 { return }
-    Stdout.write(piece[..size])
+    write(piece[..size])
     done += size
   }
 }
-
-// All that a call has written to standard output so far.
-spec fn written() -> [u8] { Stdout.write.calls.flat_map(call => call.args.data) }
 
 fn paint(options: Paint) {
   count = options.count else (1 << (options.bits else 20))

@@ -49,3 +49,11 @@ with open("/dev/full", "w") as full:
     done = subprocess.run([PROGRAM, "calc"], input="1\n2\n1\n", text=True, stdout=full,
                           stderr=subprocess.PIPE)
     assert done.returncode == 101 and "standard output" in done.stderr, done
+
+# A reader that leaves ends it quietly.
+ours, theirs = os.pipe()
+os.close(ours)
+for command in (["calc", "1"], ["calc"]):
+    done = subprocess.run([PROGRAM, *command], input="1\n", text=True, stdout=theirs,
+                          stderr=subprocess.PIPE)
+    assert done.returncode == 141 and done.stderr == "", done
