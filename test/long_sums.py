@@ -38,3 +38,8 @@ assert calc(f"{a} + {opposite}", f"{a} - {a}") == ["0", "0"]
 # Many short terms don't each pay for the length of a long one.
 [total] = calc(a + " + 1" * 100_000)
 assert value(total) == (ax + 100_000, ay)
+
+# Nor do they if a carry can run from one end of it to the other.
+b = "10" * (BITS // 2)
+[total] = calc(b + " + 1" * 100_000)
+assert value(total) == (value(b)[0] + 100_000, value(b)[1])
