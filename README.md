@@ -53,7 +53,8 @@ the time follows the number of pixels. So `--bits 62` takes about 0.1 s at the d
 Since (i − 1)^8 is 16, a byte is a digit in base 16 whose value is a point. Only fifteen carries can
 arise in adding, and fifteen in subtracting. At startup, it builds tables from a carry and two bytes to
 a byte and the next carry. Those with the same total share an entry, so the tables take just 12 KB.
-The last carry is a point too, so its own string finishes the sum.
+The last carry is a point too, so its own string finishes the sum. On a line of many terms, short
+ones are added together before they meet a long one, so a long carry isn't run again for each.
 
 ## How it paints
 

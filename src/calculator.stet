@@ -8,6 +8,7 @@ import ./meaning { Exact, exact, opposite, plus }
 import ./notation { is_bit }
 import ./point { Point }
 import ./stand_in { LongString, Typed, are_packed, stands_for }
+import ./total { Total }
 
 pub table Problem   | message: Str {
   expected_term     | "expected a bit string such as 1101, or a point such as (3, -2)"
@@ -53,7 +54,7 @@ pub fn Calculator.evaluate_with(
   claim succeeds == (value_of_line(typed.text) is not none)
   claim if succeeds { value_of_line(typed.text) == result.value() }
 
-  var input = Input { text: expression, typed }, total = Bits.zero()
+  var input = Input { text: expression, typed }, total = Total.zero()
   var open_groups = List<Bool>()  // This says whether each is subtracted from the total.
   var is_subtracted = false
   proof a_line_is_its_terms(typed.text)
@@ -72,7 +73,7 @@ pub fn Calculator.evaluate_with(
     }
 
     operand = input.operand(edit strings)
-    total = @joined(total, is_subtracted, operand)
+    total.apply(@tables, if is_subtracted { :subtract } else { :add }, operand)
     spec end = input.at
     while not open_groups.is_empty() and input.eat(')') {
       decreases open_groups.size
@@ -87,22 +88,9 @@ pub fn Calculator.evaluate_with(
     match input.peek() {
       some('+') | some('-') => {}
       some(_) => fail input.mistake(:expected_operator)
-      none if open_groups.is_empty() => return total
+      none if open_groups.is_empty() => return total.into_bits(@tables)
       none => fail input.mistake(:expected_close)
     }
-  }
-}
-
-// Adds the shorter string to the longer one, which is quicker.
-fn Calculator.joined(self, take total: Bits, is_subtracted: Bool, take operand: Bits) -> Bits {
-  claim result.value() == plus(total.value(), signed(is_subtracted, operand.value()))
-
-  if is_subtracted {
-    @tables.apply(:subtract, total, operand)
-  } else if total.bytes.size < operand.bytes.size {
-    if total.bytes.is_empty() { operand } else { @tables.apply(:add, operand, total) }
-  } else {
-    @tables.apply(:add, total, operand)
   }
 }
 
