@@ -103,7 +103,7 @@ Proved, for every count up to 2^63 - 1:
 - A shift is the value of its expression. A painting is refused just if a shift would take some point
   beyond 64 bits.
 - Otherwise the frame holds every point of every shifted copy, and fits the size at the largest whole
-  scale. With no shift, it's the smallest rectangle around the dragon.
+  scale, with a margin of at most a 64th. With no shift, it's the smallest rectangle around the dragon.
 - A point in the frame has the right column and row, with y upwards, and each cell has pixels of its own.
 
 Those are the parts, and no claim is about the finished picture. These are only tested:

@@ -29,22 +29,24 @@ pub spec fn is_in_cell(distance: Int, cell: Int, scale: Int) -> Bool {
   cell * scale <= distance < (cell + 1) * scale
 }
 
+// Its margin is thin, and it wouldn't fit with one point fewer to a pixel, or one pixel more to a
+// point.
+pub spec fn Frame.is_largest(self, width: Int, height: Int) -> Bool {
+  (across, down) = (@bounds.high.x - @bounds.low.x + 1, @bounds.high.y - @bounds.low.y + 1)
+  (room_x, room_y) = (width - 2 * @margin, height - 2 * @margin)
+  64 * @margin <= min(width, height)
+    and if @points_per_cell > 1 {
+      across > (@points_per_cell - 1) * room_x or down > (@points_per_cell - 1) * room_y
+    } else {
+      across * (@pixels_per_cell + 1) > room_x or down * (@pixels_per_cell + 1) > room_y
+    }
+}
+
 // Chooses the largest scale at which the bounds fit.
 pub fn Frame.new(bounds: Bounds, width: Side, height: Side) -> Frame {
   proved require bounds.low.x <= bounds.high.x, bounds.low.y <= bounds.high.y
-  spec across = bounds.high.x - bounds.low.x + 1
-  spec down = bounds.high.y - bounds.low.y + 1
   claim result.bounds == bounds and result.width() <= width and result.height() <= height
-
-  // It wouldn't fit with one point fewer to a pixel, or one pixel more to a point.
-  claim if result.points_per_cell > 1 {
-    across > (result.points_per_cell - 1) * (width - 2 * result.margin)
-      or down > (result.points_per_cell - 1) * (height - 2 * result.margin)
-  } else {
-    across * (result.pixels_per_cell + 1) > width - 2 * result.margin
-      or down * (result.pixels_per_cell + 1) > height - 2 * result.margin
-  }
-
+  claim result.is_largest(width, height)
   claim never panics
 
   margin = min(width, height) / 64

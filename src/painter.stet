@@ -51,7 +51,7 @@ pub fn paint(scene: Scene, width: Side, height: Side) -> Painting {
     scene.shifts.has(shift) and not stays_in_range(scene.count, shift)
   }
 
-  // Otherwise every point of every copy is in the picture, which fits its room.
+  // Otherwise every point of every copy is in the picture, which fills its room.
   claim if succeeds {
     every shift in scene.shifts { holds_copy(result.frame.bounds, scene.count, shift) }
   }
@@ -60,6 +60,7 @@ pub fn paint(scene: Scene, width: Side, height: Side) -> Painting {
     result.frame.width() <= width and result.frame.height() <= height
   }
 
+  claim if succeeds { result.frame.is_largest(width, height) }
   claim if succeeds and scene.shifts == [origin] { is_around(result.frame.bounds, 0, scene.count) }
 
   unshifted = dragon.bounds(scene.count)
