@@ -6,6 +6,11 @@
 - Is "counting upwards through the bit patterns and plotting each point" a method, or what the picture
   shows? Here it's what the picture shows. Counting goes by whole blocks, and leaves the same pixels.
   Adding by table is taken as a method, so every sum goes a carry and two bytes at a time.
+- Should `calc` take lines of any length at a terminal? Here it refuses those that the terminal may have
+  cut off. It can't tell if one was cut off and then shortened with Backspace. A line editor of its own
+  would end both limits.
+- Should `calc` refuse to append to the file that it's reading? Here it doesn't check, so
+  `calc --only bits < f >> f` can answer its own answers until the disk is full.
 
 ## Rules that must always hold
 1. A point that I convert to bits and back is the same point, and no two strings name one point,
@@ -34,7 +39,7 @@
 - A point is on the coast if the one to its left or right, or above or below it, isn't reached.
   Diagonals don't count.
 - `--bits` goes up to 62, and `--count` up to 2^63 - 1. `--size` is from 2 to 32,768, at which a
-  picture that's drawn as text takes up to about two gigabytes of memory. A PNG takes far less.
+  picture that's drawn as text takes up to about 2.5 gigabytes of memory. A PNG takes far less.
 - A picture has x to the right and y upwards, and is cropped to its dragons. Its scale is a whole
   number of points to a pixel, or of pixels to a point. Where points share a pixel, the last one wins.
 - Later shifts cover earlier ones, and hues repeat after seven. The shadow is left out if a shift is

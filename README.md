@@ -89,6 +89,7 @@ Proved, from the text of a line to the text of its answer, for strings of any le
 The proofs stop at the loop in main.stet that reads the pieces, hands batches to the cores and prints
 them in order. These are only tested:
 - That loop, reading the command line, and reporting input or output that fails.
+- Refusing a line that a terminal may have cut off. The proofs start from the bytes that arrive.
 - A mistake's message and column, and printing it on standard error.
 - That the quick way does answer ordinary lines. Giving up too often would only be slow.
 - That each operation has just fifteen carries.
@@ -111,7 +112,8 @@ Those are the parts, and no claim is about the finished picture. These are only 
   copies, the shadow and the axes. Up to 32,768 points, whole pictures are compared with plotting each
   point. From there to 2^63 - 1, a separate search finds each pixel's last point, in whole pictures of
   40 by 40 and in some rows of larger ones, both filled and outlined.
-- The terminal and PNG output, the caption and the default sizes.
+- Which rows each strip holds, and that a picture with shifts is cropped to its dragons.
+- Reading the options, the terminal and PNG output, the caption and the default sizes.
 
 Nothing proves that painting finishes or can't crash. Its indexes and arithmetic are checked at run
 time wherever the compiler couldn't prove them.
