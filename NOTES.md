@@ -1,16 +1,7 @@
 # Notes
 
 ## Open questions
-- SPEC.md doesn't say when a point is "too large to show as coordinates". Here that's when either
-  coordinate doesn't fit in a signed 64-bit integer. Bit strings have no limit.
-- Is "counting upwards through the bit patterns and plotting each point" a method, or what the picture
-  shows? Here it's what the picture shows. Counting goes by whole blocks, and leaves the same pixels.
-  Adding by table is taken as a method, so every sum goes a carry and two bytes at a time.
-- Should `calc` take lines of any length at a terminal? Here it refuses those that the terminal may have
-  cut off. It can't tell if one was cut off and then shortened with Backspace. A line editor of its own
-  would end both limits.
-- Should `calc` refuse to append to the file that it's reading? Here it doesn't check, so
-  `calc --only bits < f >> f` can answer its own answers until the disk is full.
+None.
 
 ## Rules that must always hold
 1. A point that I convert to bits and back is the same point, and no two strings name one point,
@@ -21,20 +12,33 @@
    they are.
 5. A picture shows the points that counting reaches, where they belong, and an outline shows exactly
    those on the coast.
-6. Strings of millions of bits, and pictures of millions of points, take seconds at most.
+6. Strings of millions of bits, and pictures of millions of points, take seconds at most. For
+   multiplying and dividing, that's two strings of up to a million bits, or one of 16 million and a
+   typed point. It's also any one power, whether it's answered or refused.
+7. A product or a power is exactly what ordinary arithmetic on x + yi gives, at any length.
+8. Unless b is zero, `(a / b) * b + a % b` is a, and the remainder's x² + y² is at most half of b's.
+9. A line with no `*`, `/`, `%` or `^` doesn't pay for them, in speed or in what's proved about it.
 
 ## Other rules
+- Adding and subtracting go by table. Multiplying, dividing and powers needn't, and painting may go by
+  blocks.
+- An exponent may have leading zeros. A power is "too long" just if its own string would have more than
+  4,000,000 bits, so `a^1` is refused if a has more. Products and sums have no limit.
+- Dividing by zero and "too long" give their operator's column, and refuse the whole line, even if
+  that part is then multiplied by zero. If a line has several mistakes, any one may be reported.
 - `calc` skips blank lines, and carries on after a line with a mistake. It answers each line as
   soon as it has arrived, and drops a byte-order mark at the start of its input.
 - A line that's typed or pasted at a terminal may have up to 4,094 bytes. The terminal may have cut off
-  a longer one, so `calc` stops there, says to pipe it in, and exits with 1.
+  a longer one, so `calc` stops there, says to pipe it in, and exits with 1. It has no line editor.
+- `calc` doesn't notice if it's appending to its own input, so `calc --only bits < f >> f` can answer
+  its own answers until the disk is full.
 - The exit code is 1 for a mistake in an expression, a shift that's too large, or a picture or input
   that can't be written or read. It's 2 for a bad command line, and 101 if `calc` can't write its
   answers, even if some lines had mistakes. Then it stops at once and says why. If a pipe's reader
   leaves, it stops quietly with 141.
-- An answer that's too large for coordinates still has its bits, so `calc` prints those, says so and
-  succeeds. With `--only point` it's an error.
-- A total may pass beyond 64 bits partway through an expression. A shift may not put any point of the
+- An answer is too large for coordinates if either is outside signed 64 bits. It still has its bits, so
+  `calc` prints those, says so and succeeds. With `--only point` it's an error.
+- A value may pass beyond 64 bits partway through an expression. A shift may not put any point of the
   dragon beyond them.
 - A point is on the coast if the one to its left or right, or above or below it, isn't reached.
   Diagonals don't count.
