@@ -1,6 +1,6 @@
 import big { Integer }
 import ./bit_text
-import ./plain { BigPoint }
+import ./plain { BigPoint, added, negated }
 
 const calculator = Calculator.new()
 
@@ -79,9 +79,6 @@ fn Tree.value(self) -> BigPoint {
     :difference(left, right) => added(left.value(), negated(right.value()))
   }
 }
-
-fn negated(a: BigPoint) -> BigPoint { BigPoint { x: a.x.neg(), y: a.y.neg() } }
-fn added(a: BigPoint, b: BigPoint) -> BigPoint { BigPoint { x: a.x.add(b.x), y: a.y.add(b.y) } }
 
 test "an expression has the value of its tree" (tree: Tree) {
   expect answer(tree.written()) == plain.string(tree.value())

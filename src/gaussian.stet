@@ -1,13 +1,104 @@
 // Points whose coordinates have no limit, which are known as Gaussian integers.
+part proofs/gaussian
+
 import big { Integer, Nat }
 import ./bits { Bits }
 import ./digit
-import ./meaning { Exact, after_digit, exact, value_of, value_under }
+import ./karatsuba { multiply }
+import ./meaning {
+  Exact, after_digit, divided, left_over, norm, plus, times, value_of, value_under,
+}
 import ./point { Point, origin }
 
 pub data Gaussian { x: Integer, y: Integer }
 
 pub spec fn Gaussian.value(self) -> Exact { Exact { x: @x.value(), y: @y.value() } }
+
+pub fn Gaussian.times(self, other: Gaussian) -> Gaussian {
+  claim result.value() == times(@value(), other.value())
+  claim terminates
+  claim never panics
+
+  Gaussian {
+    x: multiply(@x, other.x).sub(multiply(@y, other.y)),
+    y: multiply(@x, other.y).add(multiply(@y, other.x)),
+  }
+}
+
+// Rounds each coordinate to the nearest, and halves upwards. Returns none if the divisor is zero.
+pub fn Gaussian.quotient(self, divisor: Gaussian) -> Gaussian? {
+  claim (result is none) == (divided(@value(), divisor.value()) is none)
+  claim if result is some(found) { divided(@value(), divisor.value()) == found.value() }
+  claim terminates
+  claim never panics
+
+  scaled = @times(Gaussian { x: divisor.x, y: divisor.y.neg() })
+  scale = multiply(divisor.x, divisor.x).add(multiply(divisor.y, divisor.y))
+  Gaussian { x: try rounded(scaled.x, scale), y: try rounded(scaled.y, scale) }
+}
+
+fn rounded(numerator: Integer, denominator: Integer) -> Integer? {
+  proved require denominator.value() >= 0
+  claim (result is none) == (denominator.value() == 0)
+  claim if result is some(found) {
+    found.value() == meaning.nearest(numerator.value(), denominator.value())
+  }
+
+  // big's quicker division recurses. karatsuba.stet says why that matters.
+  raised = numerator.mul_int(2).add(denominator)
+  division = try raised.magnitude.long_div_rem(denominator.mul_int(2).magnitude)
+  proof rounding_down(raised.value(), 2 * denominator.value())
+  toward_zero = Integer.from_sign_and_magnitude(raised.negative, division.quotient)
+  if raised.negative and not division.remainder.is_zero() {
+    toward_zero.sub_int(1)
+  } else {
+    toward_zero
+  }
+}
+
+// Returns none if the divisor is zero.
+pub fn Gaussian.remainder(self, divisor: Gaussian) -> Gaussian? {
+  claim (result is none) == (left_over(@value(), divisor.value()) is none)
+  claim if result is some(found) { left_over(@value(), divisor.value()) == found.value() }
+  claim terminates
+  claim never panics
+
+  multiple = (try @quotient(divisor)).times(divisor)
+  Gaussian { x: @x.sub(multiple.x), y: @y.sub(multiple.y) }
+}
+
+// Only zero can't be divided by. So Euclid's algorithm always has a next step, and comes to an end.
+pub proof fn a_remainder_is_small(a: Exact, b: Exact) {
+  claim (divided(a, b) is none) == (b == meaning.zero())
+  claim (left_over(a, b) is none) == (b == meaning.zero())
+  claim if divided(a, b) is some(quotient) and left_over(a, b) is some(remainder) {
+    plus(times(quotient, b), remainder) == a and 2 * norm(remainder) <= norm(b)
+  }
+
+  only_zero_has_no_norm(b)
+  if left_over(a, b) is some(remainder) {
+    rounding_leaves_half(a, b)
+    a_short_remainder(remainder, b)
+  }
+}
+
+// So a remainder is zero just if one point divides the other.
+pub proof fn dividing_undoes_multiplying(a: Exact, b: Exact) {
+  require b != meaning.zero()
+  claim divided(times(a, b), b) == a and left_over(times(a, b), b) == meaning.zero()
+
+  only_zero_has_no_norm(b)
+  product = times(a, b)
+  prove product.x * b.x + product.y * b.y == a.x * norm(b)
+  prove product.y * b.x - product.x * b.y == a.y * norm(b)
+  a_whole_number_stays(a.x, norm(b))
+  a_whole_number_stays(a.y, norm(b))
+}
+
+pub proof fn dividing_by_the_base_drops_a_bit(above: Exact, bit: Int) {
+  require 0 <= bit <= 1
+  claim divided(meaning.after_bit(above, bit), Exact { x: -1, y: 1 }) == above
+}
 
 // Two bytes of a string are worth one digit in base 256 of each coordinate.
 pub fn Gaussian.of(bits: Bits) -> Gaussian {

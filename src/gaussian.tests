@@ -16,3 +16,28 @@ test "coordinates have the string that dividing again and again gives" (x: Integ
   point = Gaussian { x: x.shl(each(0, 200)), y: y.shl(each(0, 100)) }
   expect bit_text.format(point.bits()) == plain.string(point.plain())
 }
+
+fn small(x: Int, y: Int) -> Gaussian { Gaussian { x: Integer.from_int(x), y: Integer.from_int(y) } }
+
+expect small(3, 2).times(small(1, -1)) == small(5, -1)
+expect small(7, -7).quotient(small(2, 0)) == small(4, -3)
+expect small(27, -23).remainder(small(8, 1)) == small(0, -2)
+expect small(0, 0).quotient(small(0, 0)) is none
+
+fn check_arithmetic(a: Gaussian, b: Gaussian) {
+  expect a.times(b).plain() == plain.product(a.plain(), b.plain())
+  expect a.quotient(b).map(found => found.plain()) == plain.quotient(a.plain(), b.plain())
+  expect a.remainder(b).map(found => found.plain()) == plain.remainder(a.plain(), b.plain())
+}
+
+test "products, quotients and remainders are the plain ones" (a: Gaussian, b: Gaussian) {
+  check_arithmetic(a, b)
+}
+
+test "so they are near the origin, where there are many ties" {
+  for a in 0..11 * 11 {
+    for b in 0..7 * 7 {
+      check_arithmetic(small(a / 11 - 5, a % 11 - 5), small(b / 7 - 3, b % 7 - 3))
+    }
+  }
+}

@@ -13,6 +13,29 @@ pub spec fn plus(a: Exact, b: Exact) -> Exact { Exact { x: a.x + b.x, y: a.y + b
 
 pub spec fn opposite(value: Exact) -> Exact { Exact { x: -value.x, y: -value.y } }
 
+pub spec fn times(a: Exact, b: Exact) -> Exact {
+  Exact { x: a.x * b.x - a.y * b.y, y: a.x * b.y + a.y * b.x }
+}
+
+pub spec fn norm(value: Exact) -> Int { value.x * value.x + value.y * value.y }
+
+// The exact quotient, with each coordinate rounded. Returns none if b is zero.
+pub spec fn divided(a: Exact, b: Exact) -> Exact? {
+  if norm(b) == 0 { return none }
+  Exact { x: nearest(a.x * b.x + a.y * b.y, norm(b)), y: nearest(a.y * b.x - a.x * b.y, norm(b)) }
+}
+
+// A fraction plus a half, rounded down, so halves go upwards.
+pub spec fn nearest(numerator: Int, denominator: Int) -> Int {
+  require denominator != 0
+
+  (2 * numerator + denominator).floor_div(2 * denominator)
+}
+
+pub spec fn left_over(a: Exact, b: Exact) -> Exact? {
+  plus(a, opposite(times(try divided(a, b), b)))
+}
+
 // Coordinates can be shown if they're signed 64-bit integers.
 pub spec fn fits(value: Exact) -> Bool {
   -(1 << 63) <= value.x < 1 << 63 and -(1 << 63) <= value.y < 1 << 63

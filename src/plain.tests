@@ -32,6 +32,28 @@ pub fn string(point: BigPoint) -> Text {
 expect string(value("0011101")) == "11101"
 expect value("11101") == BigPoint { x: Integer.from_int(-1), y: Integer.from_int(0) }
 
+pub fn negated(a: BigPoint) -> BigPoint { BigPoint { x: a.x.neg(), y: a.y.neg() } }
+pub fn added(a: BigPoint, b: BigPoint) -> BigPoint { BigPoint { x: a.x.add(b.x), y: a.y.add(b.y) } }
+
+pub fn product(a: BigPoint, b: BigPoint) -> BigPoint {
+  BigPoint { x: a.x.mul(b.x).sub(a.y.mul(b.y)), y: a.x.mul(b.y).add(a.y.mul(b.x)) }
+}
+
+// Rounds down, and then goes up if a half or more is left.
+pub fn quotient(a: BigPoint, b: BigPoint) -> BigPoint? {
+  mirrored = BigPoint { x: b.x, y: b.y.neg() }
+  (scaled, scale) = (product(a, mirrored), product(b, mirrored).x)
+  (x, y) = (try scaled.x.div_rem_floor(scale), try scaled.y.div_rem_floor(scale))
+  BigPoint {
+    x: x.quotient.add_int(Int(x.remainder.mul_int(2).compare(scale) >= 0)),
+    y: y.quotient.add_int(Int(y.remainder.mul_int(2).compare(scale) >= 0)),
+  }
+}
+
+pub fn remainder(a: BigPoint, b: BigPoint) -> BigPoint? {
+  added(a, negated(product(try quotient(a, b), b)))
+}
+
 // The point that counting reaches at this counter.
 pub fn counted(counter: Int) -> (Int, Int) {
   var x = 0, y = 0

@@ -1,0 +1,71 @@
+// Why a rounded quotient leaves a small remainder.
+part of gaussian
+
+pub proof fn only_zero_has_no_norm(value: Exact) {
+  claim norm(value) >= 0 and (norm(value) == 0) == (value == meaning.zero())
+}
+
+pub proof fn norms_multiply(a: Exact, b: Exact) { claim norm(times(a, b)) == norm(a) * norm(b) }
+
+proof fn rounding_down(number: Int, divisor: Int) {
+  require divisor > 0
+
+  spec whole = number.abs() / divisor
+  claim number.floor_div(divisor)
+    == if number >= 0 { whole } else { -whole - Int(number.abs() % divisor != 0) }
+}
+
+proof fn a_whole_number_stays(number: Int, scale: Int) {
+  require scale > 0
+  claim meaning.nearest(number * scale, scale) == number
+}
+
+proof fn nearest_is_within_half(numerator: Int, denominator: Int) {
+  require denominator > 0
+  claim -denominator
+    <= 2 * (numerator - meaning.nearest(numerator, denominator) * denominator)
+    < denominator
+}
+
+// Each coordinate of the exact quotient is from -1/2 to 1/2.
+spec fn is_within_half(a: Exact, b: Exact) -> Bool {
+  scaled = times(a, Exact { x: b.x, y: -b.y })
+  -norm(b) <= 2 * scaled.x <= norm(b) and -norm(b) <= 2 * scaled.y <= norm(b)
+}
+
+proof fn rounding_leaves_half(a: Exact, b: Exact) {
+  require norm(b) > 0
+  claim left_over(a, b) is some(remainder) and is_within_half(remainder, b)
+
+  nearest_is_within_half(a.x * b.x + a.y * b.y, norm(b))
+  nearest_is_within_half(a.y * b.x - a.x * b.y, norm(b))
+  if divided(a, b) is some(quotient) { scaling_a_remainder(a, b, quotient) }
+}
+
+proof fn scaling_a_remainder(a: Exact, b: Exact, quotient: Exact) {
+  claim times(plus(a, meaning.opposite(times(quotient, b))), Exact { x: b.x, y: -b.y }) == Exact {
+    x: a.x * b.x + a.y * b.y - quotient.x * norm(b),
+    y: a.y * b.x - a.x * b.y - quotient.y * norm(b),
+  }
+}
+
+proof fn a_short_remainder(remainder: Exact, b: Exact) {
+  require norm(b) > 0, is_within_half(remainder, b)
+  claim 2 * norm(remainder) <= norm(b)
+
+  mirrored = Exact { x: b.x, y: -b.y }
+  scaled = times(remainder, mirrored)
+  norms_multiply(remainder, mirrored)
+  halves_are_short(scaled.x, scaled.y, norm(remainder), norm(b))
+}
+
+proof fn halves_are_short(x: Int, y: Int, size: Int, scale: Int) {
+  require scale > 0,
+    -scale <= 2 * x <= scale,
+    -scale <= 2 * y <= scale,
+    x * x + y * y == size * scale
+  claim 2 * size <= scale
+
+  mul_nonnegative(scale - 2 * x, scale + 2 * x)
+  mul_nonnegative(scale - 2 * y, scale + 2 * y)
+}
