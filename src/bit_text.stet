@@ -88,7 +88,7 @@ pub fn write_piece(bits: Bits, from: Size, edit buffer: [u8]) -> Size {
   64 * count
 }
 
-fn text_size(bits: Bits) -> Int {
+pub fn text_size(bits: Bits) -> Int {
   top = bits.bytes.last() else return 1
   8 * (bits.bytes.size - 1) + top.bit_width()
 }

@@ -47,7 +47,7 @@ fn long_multiply(a: Nat, b: Nat) -> Nat {
 fn multiply_by_halves(a: Nat, b: Nat) -> Nat {
   claim result.value() == a.value() * b.value()
 
-  var jobs: List<Job> = [:multiply(a, b)], products = List<Nat>()
+  var jobs: List<Job> = [:multiply(copy a, copy b)], products = List<Nat>()
   while jobs.pop() is some(job) {
     decreases work_left(jobs)
     invariant outcome(jobs, values(products)) == a.value() * b.value()

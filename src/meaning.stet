@@ -17,6 +17,10 @@ pub spec fn times(a: Exact, b: Exact) -> Exact {
   Exact { x: a.x * b.x - a.y * b.y, y: a.x * b.y + a.y * b.x }
 }
 
+pub spec fn raised(base: Exact, exponent: Int) -> Exact {
+  if exponent <= 0 { Exact { x: 1, y: 0 } } else { times(raised(base, exponent - 1), base) }
+}
+
 pub spec fn norm(value: Exact) -> Int { value.x * value.x + value.y * value.y }
 
 // The exact quotient, with each coordinate rounded. Returns none if b is zero.

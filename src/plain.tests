@@ -39,6 +39,12 @@ pub fn product(a: BigPoint, b: BigPoint) -> BigPoint {
   BigPoint { x: a.x.mul(b.x).sub(a.y.mul(b.y)), y: a.x.mul(b.y).add(a.y.mul(b.x)) }
 }
 
+pub fn power(base: BigPoint, exponent: Int) -> BigPoint {
+  var total = value("1")
+  for _ in 0..exponent { total = product(total, base) }
+  total
+}
+
 // Rounds down, and then goes up if a half or more is left.
 pub fn quotient(a: BigPoint, b: BigPoint) -> BigPoint? {
   mirrored = BigPoint { x: b.x, y: b.y.neg() }

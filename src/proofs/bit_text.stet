@@ -15,7 +15,7 @@ pub proof fn the_bits_are_the_string(text: [u8], bytes: [u8]) {
   notation.a_point_has_one_text(text)
 }
 
-proof fn the_string_is_the_bits(bits: Bits) {
+pub proof fn the_string_is_the_bits(bits: Bits) {
   spec text = string_for(bits.value())
   claim text.size == text_size(bits)
   claim every k in 0..text.size { text[k] == character_of(bits.bytes, text.size - 1 - k) }
