@@ -1,12 +1,17 @@
-// Works out expressions such as `1101 - ((3, -2) + 11)`. grammar.stet says what they mean.
+// Works out expressions such as `1101 - ((3, -2) + 11) * 10^2`. grammar.stet says what they mean.
 part proofs/calculator
 
 import ./bits { Bits }
 import ./carry_table { CarryTable }
-import ./grammar { Number, Reading, after_blanks, after_digits, is_digit, is_sign, value_of_line }
-import ./meaning { Exact, exact, opposite, plus }
+import ./factors { Factors }
+import ./gaussian { Gaussian }
+import ./grammar {
+  Number, Reading, after_blanks, after_digits, is_digit, is_sign, signed, value_of_line,
+}
+import ./meaning { Exact, exact, plus }
 import ./notation { is_bit }
 import ./point { Point }
+import ./powers
 import ./stand_in { LongString, Typed, are_packed, stands_for }
 import ./total { Total }
 
@@ -16,8 +21,14 @@ pub table Problem   | message: Str {
   expected_number   | "expected a whole number"
   too_large         | "this coordinate is too large, since it doesn't fit in 64 bits"
   expected_close    | "expected )"
-  expected_operator | "expected + or -"
+  expected_operator | "expected +, -, *, /, % or ^"
+  expected_exponent | "expected an exponent in plain digits, from 0 to 9223372036854775807"
+  second_exponent   | "a power of a power needs brackets, as in (11^2)^3"
+  divided_by_zero   | "can't divide by zero"
+  too_long          | "this power is too long, since it would have more than 4,000,000 bits"
 }
+
+const most_bits_in_a_power = 4_000_000
 
 // Columns count from 1.
 pub data Mistake { column: Int, problem: Problem }
@@ -42,8 +53,8 @@ pub fn Calculator.evaluate(self, expression: [u8]) -> Bits {
 
 // The expression may have stand-ins for long strings, which are used up.
 //
-// Brackets only decide whether each operand is added or subtracted, so one running total will do,
-// and they can be nested to any depth.
+// Most brackets only decide whether each term is added or subtracted, so one running total will do.
+// Those around a factor get a total of their own. Both kinds can be nested to any depth.
 pub fn Calculator.evaluate_with(
   self,
   expression: [u8],
@@ -54,42 +65,96 @@ pub fn Calculator.evaluate_with(
   claim succeeds == (value_of_line(typed.text) is not none)
   claim if succeeds { value_of_line(typed.text) == result.value() }
 
-  var input = Input { text: expression, typed }, total = Total.zero()
-  var open_groups = List<Bool>()  // This says whether each is subtracted from the total.
-  var is_subtracted = false
-  proof a_line_is_its_terms(typed.text)
+  factors = Factors.find(expression)
+  var input = Input { text: expression, typed }, sum = Sum {}, outer = List<Outer>()
   loop {
-    decreases expression.size - input.at
-    invariant are_packed(strings, expression, typed, input.at) and input.is_at_term()
-    invariant value_of_line(typed.text)
-      == from_term(typed.text, input.place(), total.value(), is_subtracted, open_groups)
-
-    is_subtracted = is_subtracted != input.eat_signs()
-    spec start = input.place()
+    is_negative = input.eat_signs()
     if not input.is_at_point() and input.eat('(') {
-      proof a_group_opens(typed.text, start, total.value(), is_subtracted, open_groups)
-      open_groups.push(is_subtracted)
+      if sum.product is none and not factors.has(input.at - 1) {
+        sum.open_group(is_negative)
+      } else {
+        outer.push(Outer { sum: replace(edit sum, Sum {}), is_negative })
+      }
+
       continue
     }
 
     operand = input.operand(edit strings)
-    total.apply(@tables, if is_subtracted { :subtract } else { :add }, operand)
-    spec end = input.at
-    while not open_groups.is_empty() and input.eat(')') {
-      decreases open_groups.size
-      invariant input.text == expression and input.typed == typed and input.at >= end
-      invariant value_of_line(typed.text)
-        == after_term(typed.text, input.place(), total.value(), open_groups)
-
-      _ = open_groups.pop()
-    }
-
-    is_subtracted = open_groups.last() == true
+    sum.add_operand(@tables, is_negative, operand, edit input)
+    sum.close_brackets(@tables, edit outer, edit input)
+    if sum.product is not none or sum.start_term(edit input) { continue }
     match input.peek() {
-      some('+') | some('-') => {}
+      some('^') => fail input.mistake(:second_exponent)
       some(_) => fail input.mistake(:expected_operator)
-      none if open_groups.is_empty() => return total.into_bits(@tables)
+      none if sum.open_groups.is_empty() and outer.is_empty() => return sum.total.into_bits(@tables)
       none => fail input.mistake(:expected_close)
+    }
+  }
+}
+
+// What's been read of the whole line, or of a factor in brackets.
+type Sum {
+  total: Total = Total.zero(),
+  open_groups: List<Bool> = [],  // This says whether each is subtracted from the total.
+  is_subtracted: Bool = false,   // This says it of the term that's being read.
+  product: Product? = none,
+}
+
+// The start of a term, up to an operator that's waiting for its right side.
+type Product { left: Gaussian, operator: u8, column: Int }
+
+// A sum that's waiting for a factor in brackets, and whether the signs in front come to a minus.
+type Outer { sum: Sum, is_negative: Bool }
+
+fn Sum.open_group(edit self, is_negative: Bool) {
+  @is_subtracted = @is_subtracted != is_negative
+  @open_groups.push(@is_subtracted)
+}
+
+// Returns false unless a sign comes next. It belongs to the whole term, where any after it belong
+// to the first factor. That matters to a quotient, since halves go upwards.
+fn Sum.start_term(edit self, edit input: Input) -> Bool {
+  is_minus = input.eat('-')
+  @is_subtracted = (@open_groups.last() == true) != is_minus
+  is_minus or input.eat('+')
+}
+
+// Reads any exponent after the operand, and any operator that carries its term on.
+fn Sum.add_operand(
+  edit self,
+  tables: CarryTable,
+  is_negative: Bool,
+  take operand: Bits,
+  edit input: Input,
+) {
+  if @product is none and input.peek() is not some('*') | some('/') | some('%') | some('^') {
+    @total.apply(tables, if @is_subtracted != is_negative { :subtract } else { :add }, operand)
+    return
+  }
+
+  var value = input.raise(Gaussian.of(operand))
+  if is_negative { value = value.opposite() }
+  if @product.take() is some(product) { value = product.with_right(value) }
+  if input.peek() is some(operator) and operator is '*' | '/' | '%' {
+    input.at += 1
+    @product = Product { left: value, operator, column: input.at }
+  } else {
+    @total.apply(tables, if @is_subtracted { :subtract } else { :add }, value.bits())
+  }
+}
+
+fn Product.with_right(self, right: Gaussian) -> Gaussian {
+  if @operator == '*' { return @left.times(right) }
+  answer = if @operator == '/' { @left.quotient(right) } else { @left.remainder(right) }
+  answer else fail Mistake { column: @column, problem: :divided_by_zero }
+}
+
+// When a factor's brackets close, the sum around them takes over.
+fn Sum.close_brackets(edit self, tables: CarryTable, edit outer: List<Outer>, edit input: Input) {
+  while @product is none and not (@open_groups.is_empty() and outer.is_empty()) and input.eat(')') {
+    if @open_groups.pop() is none and outer.pop() is some(around) {
+      inner = replace(edit self, around.sum)
+      @add_operand(tables, around.is_negative, inner.total.into_bits(tables), edit input)
     }
   }
 }
@@ -130,12 +195,12 @@ fn Input.eat(edit self, character: u8) -> Bool {
 fn Input.eat_signs(edit self) -> Bool {
   proved require @is_at_term()
   claim @follows(old self) and @is_at_term() and not is_sign(@next())
-  claim (old self).term() == signed_reading(result, @term())
+  claim (old self).factor() == signed_reading(result, @factor())
 
   var is_negative = false
   loop {
     decreases @text.size - @at
-    invariant (old self).term() == signed_reading(is_negative, @term())
+    invariant (old self).factor() == signed_reading(is_negative, @factor())
 
     if @eat('-') { is_negative = not is_negative } else if not @eat('+') { return is_negative }
   }
@@ -173,12 +238,13 @@ fn Input.operand(edit self, edit strings: [LongString]) -> Bits {
     has_comma(@typed.text, at)
   }
 
-  claim succeeds == ((old self).term() is not none)
+  claim succeeds == (grammar.operand((old self).typed.text, (old self).place()) is not none)
   claim if succeeds {
     @follows(old self)
       and @at > old @at
       and are_packed(strings, @text, @typed, @at)
-      and (old self).term() == Reading { value: result.value(), end: @place() }
+      and grammar.operand((old self).typed.text, (old self).place())
+        == Reading { value: result.value(), end: @place() }
   }
 
   if @eat('(') {
@@ -223,4 +289,18 @@ fn Input.coordinate(edit self) -> Int {
   coordinate = number.to_int() else fail @mistake(:too_large)
   @at = end
   coordinate
+}
+
+// Raises the base to a power, if `^` comes next.
+fn Input.raise(edit self, take base: Gaussian) -> Gaussian {
+  if not @eat('^') { return base }
+  too_long = Mistake { column: @at, problem: :too_long }
+  powers.raise(base, @exponent(), most_bits_in_a_power) else fail too_long
+}
+
+fn Input.exponent(edit self) -> Int {
+  end = @end_of_number()
+  exponent = @text[@at..end].parse_digits(10) else fail @mistake(:expected_exponent)
+  @at = end
+  exponent
 }

@@ -14,6 +14,12 @@ pub data Gaussian { x: Integer, y: Integer }
 
 pub spec fn Gaussian.value(self) -> Exact { Exact { x: @x.value(), y: @y.value() } }
 
+pub fn Gaussian.opposite(self) -> Gaussian {
+  claim result.value() == meaning.opposite(@value())
+
+  Gaussian { x: @x.neg(), y: @y.neg() }
+}
+
 pub fn Gaussian.times(self, other: Gaussian) -> Gaussian {
   claim result.value() == times(@value(), other.value())
   claim terminates
@@ -32,7 +38,7 @@ pub fn Gaussian.quotient(self, divisor: Gaussian) -> Gaussian? {
   claim terminates
   claim never panics
 
-  scaled = @times(Gaussian { x: divisor.x, y: divisor.y.neg() })
+  scaled = @times(Gaussian { x: copy divisor.x, y: divisor.y.neg() })
   scale = multiply(divisor.x, divisor.x).add(multiply(divisor.y, divisor.y))
   Gaussian { x: try rounded(scaled.x, scale), y: try rounded(scaled.y, scale) }
 }

@@ -1,15 +1,17 @@
 // What a typed line means. Only claims use this, and it shares no code with what they judge.
 //
-//     expression = term, and then any number of terms that start with a sign
-//     term       = + term, or - term, or (x, y), or (expression), or bits
-import ./meaning { Exact, fits, opposite, plus }
-import ./notation { are_bits, string_value }
+//     expression = term, and then any number of: + or -, and a term
+//     term       = factor, and then any number of: * or / or %, and a factor
+//     factor     = + factor, or - factor, or operand, or operand ^ digits
+//     operand    = (x, y), or (expression), or bits
+import ./meaning { Exact, divided, fits, left_over, opposite, plus, raised, times }
+import ./notation { are_bits, string_for, string_value }
 
 // A part of the text, and where it ends.
 pub spec data Reading { value: Exact, end: Int }
 pub spec data Number { value: Int, end: Int }
 
-// Returns none if the line has a mistake.
+// Returns none if the line has a mistake, divides by zero or has a power that's too long.
 pub spec fn value_of_line(text: [u8]) -> Exact? {
   whole = try expression(text, 0)
   if next(text, whole.end) is none { whole.value } else { none }
@@ -18,33 +20,99 @@ pub spec fn value_of_line(text: [u8]) -> Exact? {
 pub spec fn expression(text: [u8], at: Int) -> Reading? {
   require 0 <= at <= text.size
   claim if result is some(reading) { at < reading.end <= text.size }
-  decreases (text.size - at, 1)
+  decreases (text.size - at, 3)
 
   first = try term(text, at)
-  if not is_sign(next(text, first.end)) { return first }
-  rest = try expression(text, first.end)
+  rest = try later_terms(text, first.end)
   Reading { value: plus(first.value, rest.value), end: rest.end }
 }
 
-pub spec fn term(text: [u8], from: Int) -> Reading? {
-  require 0 <= from <= text.size
-  claim if result is some(reading) { from < reading.end <= text.size }
-  decreases (text.size - from, 0)
+// What the terms after the first add up to.
+pub spec fn later_terms(text: [u8], at: Int) -> Reading? {
+  require 0 <= at <= text.size
+  claim if result is some(reading) { at <= reading.end <= text.size }
+  decreases (text.size - at, 0)
 
-  at = after_blanks(text, from)
-  match try text.get(at) {
-    '+' => term(text, at + 1)
-    '-' => {
-      inner = try term(text, at + 1)
-      Reading { value: opposite(inner.value), end: inner.end }
-    }
-    '(' => {
-      if point(text, at + 1) is some(reading) { return reading }
-      inner = try expression(text, at + 1)
-      Reading { value: inner.value, end: try after(text, inner.end, ')') }
-    }
-    else => bit_string(text, at)
+  sign = next(text, at)
+  if not is_sign(sign) { return Reading { value: meaning.zero(), end: at } }
+  first = try term(text, after_blanks(text, at) + 1)
+  rest = try later_terms(text, first.end)
+  Reading { value: plus(signed(sign == '-', first.value), rest.value), end: rest.end }
+}
+
+pub spec fn term(text: [u8], at: Int) -> Reading? {
+  require 0 <= at <= text.size
+  claim if result is some(reading) { at < reading.end <= text.size }
+  decreases (text.size - at, 2)
+
+  first = try factor(text, at)
+  later_factors(text, first.end, first.value)
+}
+
+// Goes on from left to right.
+pub spec fn later_factors(text: [u8], at: Int, left: Exact) -> Reading? {
+  require 0 <= at <= text.size
+  claim if result is some(reading) { at <= reading.end <= text.size }
+  decreases (text.size - at, 0)
+
+  operator = next(text, at)
+  if not joins_factors(operator) { return Reading { value: left, end: at } }
+  right = try factor(text, after_blanks(text, at) + 1)
+  later_factors(text, right.end, try applied(operator, left, right.value))
+}
+
+pub spec fn applied(operator: u8?, left: Exact, right: Exact) -> Exact? {
+  opaque
+
+  match operator {
+    some('*') => times(left, right)
+    some('/') => divided(left, right)
+    some('%') => left_over(left, right)
+    else => none
   }
+}
+
+pub spec fn factor(text: [u8], at: Int) -> Reading? {
+  require 0 <= at <= text.size
+  claim if result is some(reading) { at < reading.end <= text.size }
+  decreases (text.size - at, 1)
+
+  sign = next(text, at)
+  if is_sign(sign) {
+    inner = try factor(text, after_blanks(text, at) + 1)
+    return Reading { value: signed(sign == '-', inner.value), end: inner.end }
+  }
+
+  base = try operand(text, at)
+  any_exponent(text, base.end, base.value)
+}
+
+pub spec fn any_exponent(text: [u8], at: Int, base: Exact) -> Reading? {
+  require 0 <= at <= text.size
+  claim if result is some(reading) { at <= reading.end <= text.size }
+
+  from = after(text, at, '^') else return Reading { value: base, end: at }
+  exponent = try number(text, from)
+  if is_sign(next(text, from)) or exponent.value >= 1 << 63 { return none }
+  Reading { value: try power(base, exponent.value), end: exponent.end }
+}
+
+pub spec fn power(base: Exact, exponent: Int) -> Exact? {
+  opaque
+
+  value = raised(base, exponent)
+  if string_for(value).size > 4_000_000 { none } else { value }
+}
+
+pub spec fn operand(text: [u8], at: Int) -> Reading? {
+  require 0 <= at <= text.size
+  claim if result is some(reading) { at < reading.end <= text.size }
+  decreases (text.size - at, 0)
+
+  inside = after(text, at, '(') else return bit_string(text, after_blanks(text, at))
+  if point(text, inside) is some(reading) { return reading }
+  inner = try expression(text, inside)
+  Reading { value: inner.value, end: try after(text, inner.end, ')') }
 }
 
 pub spec fn bit_string(text: [u8], at: Int) -> Reading? {
@@ -94,6 +162,12 @@ pub spec fn after(text: [u8], at: Int, wanted: u8) -> Int? {
 }
 
 pub spec fn is_sign(character: u8?) -> Bool { character == '+' or character == '-' }
+
+pub spec fn joins_factors(character: u8?) -> Bool { character is some('*') | some('/') | some('%') }
+
+pub spec fn signed(is_negative: Bool, value: Exact) -> Exact {
+  if is_negative { opposite(value) } else { value }
+}
 
 pub spec fn is_blank(character: u8) -> Bool { character is ' ' | '\t' | '\r' | '\n' }
 

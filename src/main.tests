@@ -30,7 +30,7 @@ test "calc says when an answer is too large for coordinates" with scenarios {
 
 test "calc points to a mistake" with scenarios {
   with_tool(() => {
-    expect run_command("calc 1 1") == complained("column 3: expected + or -")
+    expect run_command("calc 1 1") == complained("column 3: expected +, -, *, /, % or ^")
     expect run_command("calc --only both").exit_code == 2
   })
 }
@@ -41,6 +41,46 @@ test "calc answers each line of its input, and carries on after a mistake" with 
       exit_code: 1,
       stdout: "1100 = (2, 0)\n111 = (0, -1)\n",
       stderr: "twindragon: line 3: column 3: expected )\n",
+    }
+  })
+}
+
+test "calc multiplies, divides and raises to powers, within 64 bits and beyond" with scenarios {
+  zeros = "0".repeat(126)
+  with_tool(() => {
+    expect run_command("calc '(3, 2)' '*' '(1, -1)'") == printed("101010 = (5, -1)\n")
+    expect run_command("calc -11^2") == printed("1 = (1, 0)\n")
+    expect run_command("calc", input: "11 * 11\n10^10\n1101 / 10\n1101 % 10\n")
+      == printed("11101 = (-1, 0)\n10000000000 = (0, -32)\n110 = (-1, -1)\n1 = (1, 0)\n")
+    expect run_command("calc '(-2, 0)^63'") == printed("11{zeros} = (-9223372036854775808, 0)\n")
+    for line in ["(2, 0)^63", "(-9223372036854775808, 0) / (-1, 0)"] {
+      expect run_command("calc '{line}'")
+        == printed("111{zeros} = too large to show as coordinates\n")
+    }
+  })
+}
+
+test "calc refuses to divide by zero, and carries on" with scenarios {
+  with_tool(() => {
+    expect run_command("calc", input: "1 / (11 + 111)\n11 * 10\n0 * (1 % 0)\n0 / 11\n")
+      == CommandResult {
+        exit_code: 1,
+        stdout: "110 = (-1, -1)\n0 = (0, 0)\n",
+        stderr: "twindragon: line 1: column 3: can't divide by zero\n"
+          + "twindragon: line 3: column 8: can't divide by zero\n",
+      }
+  })
+}
+
+test "calc refuses a power of more than 4,000,000 bits, and carries on" with scenarios {
+  largest = Int.max_value()
+  input = "0 * 10^3999999\n0 * 10^4000000\n(3, 2)^{largest}\n11^{largest}\n0^{largest}\n"
+  too_long = "column 7: this power is too long, since it would have more than 4,000,000 bits"
+  with_tool(() => {
+    expect run_command("calc", input: input) == CommandResult {
+      exit_code: 1,
+      stdout: "0 = (0, 0)\n111 = (0, -1)\n0 = (0, 0)\n",
+      stderr: "twindragon: line 2: {too_long}\ntwindragon: line 3: {too_long}\n",
     }
   })
 }
@@ -81,12 +121,24 @@ test "paint shifts by any expression, and reports a shift that it can't show" wi
   with_tool(() => {
     expect run_command("paint --bits 2 --size 6 --shift '1100 + (1, 0)'")
       == CommandResult { stdout: "░░░▀█▄\n", stderr: "4 points, x from -1 to 4, y from 0 to 1\n" }
-    expect run_command("paint --shift '1 1'") == complained("--shift: column 3: expected + or -")
+    expect run_command("paint --shift '1 1'")
+      == complained("--shift: column 3: expected +, -, *, /, % or ^")
     expect run_command("paint --shift 1{"0".repeat(128)}")
       == complained("--shift: it's too large to show as coordinates")
     largest = "({Int.max_value()}, 0)"
     expect run_command("paint --shift '{largest}'")
       == complained("shifted by {largest}, the dragon is too large to show as coordinates")
+  })
+}
+
+test "a shift may have products and powers" with scenarios {
+  with_tool(() => {
+    expect run_command(
+      "paint --bits 4 --size 16 --shift 0 --shift 10^4 --shift '(2, 1) * (0, 2)'"
+    ).stdout == "    ▀█▄\n  ▀███▄\n  ▀█▄ ▀█▄\n▀███████▄\n▀█▄ ▀█▄\n"
+    expect run_command("paint --shift 1/0") == complained("--shift: column 2: can't divide by zero")
+    expect run_command("paint --shift 10^128")
+      == complained("--shift: it's too large to show as coordinates")
   })
 }
 

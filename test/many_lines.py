@@ -31,7 +31,7 @@ def case(rng):
 
 generator = random.Random(1)
 cases = [case(generator) for _ in range(10_000)] * 30
-expected = [answer or f"twindragon: line {number}: column 3: expected + or -"
+expected = [answer or f"twindragon: line {number}: column 3: expected +, -, *, /, % or ^"
             for number, (_, answer) in enumerate(cases, 1)]
 
 for cores in ("1", "2", "4"):

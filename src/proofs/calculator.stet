@@ -6,7 +6,7 @@ spec fn Input.place(self) -> Int { @typed.places[@at] }
 
 spec fn Input.next(self) -> u8? { grammar.next(@typed.text, @place()) }
 
-spec fn Input.term(self) -> Reading? { grammar.term(@typed.text, @place()) }
+spec fn Input.factor(self) -> Reading? { grammar.factor(@typed.text, @place()) }
 
 spec fn Input.follows(self, before: Input) -> Bool {
   @text == before.text and @typed == before.typed and @at >= before.at
@@ -15,10 +15,6 @@ spec fn Input.follows(self, before: Input) -> Bool {
 // It isn't partway through a run of digits.
 spec fn Input.is_at_term(self) -> Bool {
   @at == 0 or @at == @text.size or not is_digit(@text[@at - 1]) or not is_digit(@text[@at])
-}
-
-spec fn signed(is_negative: Bool, value: Exact) -> Exact {
-  if is_negative { opposite(value) } else { value }
 }
 
 spec fn signed_reading(is_negative: Bool, reading: Reading?) -> Reading? {
