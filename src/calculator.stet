@@ -65,12 +65,13 @@ pub fn Calculator.evaluate_with(
   claim succeeds == (value_of_line(typed.text) is not none)
   claim if succeeds { value_of_line(typed.text) == result.value() }
 
-  factors = Factors.find(expression)
   var input = Input { text: expression, typed }, sum = Sum {}, outer = List<Outer>()
+  var factors: Factors? = none  // Most lines have no group, and needn't be searched.
   loop {
     is_negative = input.eat_signs()
     if not input.is_at_point() and input.eat('(') {
-      if sum.product is none and not factors.has(input.at - 1) {
+      if factors is none { factors = Factors.find(expression) }
+      if sum.product is none and factors?.has(input.at - 1) == false {
         sum.open_group(is_negative)
       } else {
         outer.push(Outer { sum: replace(edit sum, Sum {}), is_negative })
@@ -120,7 +121,7 @@ fn Sum.start_term(edit self, edit input: Input) -> Bool {
 }
 
 // Reads any exponent after the operand, and any operator that carries its term on.
-fn Sum.add_operand(
+inline fn Sum.add_operand(
   edit self,
   tables: CarryTable,
   is_negative: Bool,
@@ -129,9 +130,19 @@ fn Sum.add_operand(
 ) {
   if @product is none and input.peek() is not some('*') | some('/') | some('%') | some('^') {
     @total.apply(tables, if @is_subtracted != is_negative { :subtract } else { :add }, operand)
-    return
+  } else {
+    @add_factor(tables, is_negative, operand, edit input)
   }
+}
 
+// A term stays as coordinates until its last factor.
+fn Sum.add_factor(
+  edit self,
+  tables: CarryTable,
+  is_negative: Bool,
+  operand: Bits,
+  edit input: Input,
+) {
   var value = input.raise(Gaussian.of(operand))
   if is_negative { value = value.opposite() }
   if @product.take() is some(product) { value = product.with_right(value) }

@@ -1,6 +1,7 @@
-// Finds the brackets that have `*`, `/`, `%` or `^` after them, before a line is worked out.
+// Finds the brackets that have `*`, `/`, `%` or `^` after them, so that the calculator knows as
+// soon as they open.
 
-pub const operators = ascii_set("*/%^")
+const operators = ascii_set("*/%^")
 
 // This is true where such brackets open. It's empty if the line has no such operator.
 pub type Factors { opens_at: List<Bool> = [] }
