@@ -31,6 +31,23 @@ pub spec fn Splitter.waiting(self) -> [u8] { @unfinished.typed() }
 
 pub spec fn Splitter.is_at_start(self) -> Bool { not @has_given_a_line }
 
+// A batch's answers are kept until they're all done, and each `^` may add four million bytes.
+const most_powers_in_a_piece = 8
+
+// Returns how much of the input to add as one piece.
+pub fn next_piece_size(input: [u8]) -> Size {
+  claim min(1, input.size) <= result <= input.size
+  claim terminates
+  claim never panics
+
+  var size = 0
+  for _ in 0..most_powers_in_a_piece {
+    size += 1 + (input[size..].find('^') else return input.size)
+  }
+
+  size
+}
+
 // Returns none if no line ends in this piece.
 pub fn Splitter.add(edit self, piece: [u8]) -> Batch? {
   // However the input is cut, each byte is in one batch or is still waiting.

@@ -51,7 +51,7 @@ fn any_line() -> Text {
   var line = ""
   for at in 0..Sim.below(4) {
     if at > 0 {
-      line.add(sim.one_of([" + ", "-", " - ", "+", " ", "", "--"]))
+      line.add(sim.one_of([" + ", "-", " - ", "+", " ", "", "--", "*", " / ", "%-", "^2 - "]))
     }
 
     line.add(match Sim.below(8) {
@@ -84,4 +84,9 @@ test "a byte-order mark may come before a long string, but only on the first lin
   long = "10".repeat(200)
   expect transcript("\u{feff}{long} - 0\n\u{feff}1\n", :bits, 5000)
     == "{long}\nline 2: column 1: {calculator.Problem.expected_term.message}\n"
+}
+
+test "a piece has only a few powers" {
+  expect next_piece_size("1^1\n".repeat(7)) == 28
+  expect next_piece_size("1^1\n".repeat(100)) == 30
 }

@@ -31,7 +31,7 @@ claim never uses Stdout except [
 
 // A calculator for base i - 1, in which every grid point is a string of zeros and ones.
 type Command =
-  // work out an expression such as '1101 + (3, -2)', or else each line of standard input
+  // work out an expression such as '1101 + (3, -2) * 11^2', or else each line of standard input
   | calc(expression: List<cli.AnyText>, Calc)
   // count upwards through the bit patterns, and plot each one's point
   | paint(Paint)
@@ -149,7 +149,9 @@ const piece_size = 128 * 1024
 
 type Input {
   is_terminal: Bool,
-  piece: List<u8> = List.filled(piece_size, 0),
+  buffer: List<u8> = List.filled(piece_size, 0),
+  start: Size = 0,  // The splitter hasn't yet had the buffer from here to `end`.
+  end: Size = 0,
   splitter: Splitter = Splitter.new(),
   has_ended: Bool = false,
 }
@@ -157,13 +159,20 @@ type Input {
 // Returns as soon as a line has arrived, since someone may be waiting for its answer.
 fn Input.next(edit self) -> Batch? {
   while not @has_ended {
-    match Stdin.read_into(edit @piece) {
+    while @start < @end {
+      waiting = @buffer[@start..@end]
+      piece = waiting[..batch.next_piece_size(waiting)]
+      @start += piece.size
+      if @splitter.add(piece) is some(lines) { return lines }
+    }
+
+    match Stdin.read_into(edit @buffer) {
       :ok(size) => {
-        if @is_terminal and @piece[..size].find_or_end('\n') >= terminal_line_size {
+        if @is_terminal and @buffer[..size].find_or_end('\n') >= terminal_line_size {
           fail CutOff {}
         }
 
-        if @splitter.add(@piece[..size]) is some(lines) { return lines }
+        (@start, @end) = (0, size)
       }
       :closed => @has_ended = true
       :failed(reason) => fail unreadable(reason)

@@ -85,6 +85,15 @@ test "calc refuses a power of more than 4,000,000 bits, and carries on" with sce
   })
 }
 
+test "calc answers many lines of powers in order" with scenarios {
+  input = List.filled_by(50, n => "10^{n} * 1^{n} * 1^0\n").join("") + "1^"
+  with_tool(() => {
+    done = run_command("calc --only bits", input: input)
+    expect done.stdout == List.filled_by(50, n => "1{"0".repeat(n)}\n").join("")
+    expect done.exit_code == 1 and done.stderr.starts_with("twindragon: line 51: column 3: ")
+  })
+}
+
 test "paint draws in plain blocks when its output isn't a terminal" with scenarios {
   with_tool(() => {
     expect run_command("paint --bits 3 --size 4") == CommandResult {
