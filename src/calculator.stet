@@ -66,15 +66,33 @@ pub fn Calculator.evaluate_with(
   claim if succeeds { value_of_line(typed.text) == result.value() }
 
   var input = Input { text: expression, typed }, sum = Sum {}, outer = List<Outer>()
-  var factors: Factors? = none  // Most lines have no group, and needn't be searched.
+  var found: Factors? = none  // Most lines have no group, and needn't be searched.
+  proof a_line_is_a_sum(sum, typed.text)
   loop {
+    decreases expression.size - input.at
+    invariant input.text == expression and input.typed == typed
+    invariant are_packed(strings, expression, typed, input.at) and input.is_at_term()
+    invariant if found is some(all) { all.are_all_of(expression) }
+    invariant value_of_line(typed.text)
+      == line_value(typed.text, sum.with_factor(typed.text, input.factor()), outer)
+
     is_negative = input.eat_signs()
+    spec start = input.place()
     if not input.is_at_point() and input.eat('(') {
-      if factors is none { factors = Factors.find(expression) }
-      if sum.product is none and factors?.has(input.at - 1) == false {
+      if found is none { found = Factors.find(expression) }
+      if sum.product is none and found?.has(input.at - 1) == false {
+        spec before = sum
         sum.open_group(is_negative)
+        proof {
+          if found is some(all) {
+            factors.no_factor_is_missed(all, expression, typed, input.at - 1)
+          }
+
+          a_group_opens(before, sum, is_negative, typed.text, start)
+        }
       } else {
         outer.push(Outer { sum: replace(edit sum, Sum {}), is_negative })
+        proof a_factor_opens(sum, outer, typed.text, start)
       }
 
       continue
@@ -83,12 +101,8 @@ pub fn Calculator.evaluate_with(
     operand = input.operand(edit strings)
     sum.add_operand(@tables, is_negative, operand, edit input)
     sum.close_brackets(@tables, edit outer, edit input)
-    if sum.product is not none or sum.start_term(edit input) { continue }
-    match input.peek() {
-      some('^') => fail input.mistake(:second_exponent)
-      some(_) => fail input.mistake(:expected_operator)
-      none if sum.open_groups.is_empty() and outer.is_empty() => return sum.total.into_bits(@tables)
-      none => fail input.mistake(:expected_close)
+    if sum.product is none and not sum.start_term(edit input) {
+      return sum.finish(@tables, outer, edit input)
     }
   }
 }
@@ -103,6 +117,7 @@ type Sum {
 
 // The start of a term, up to an operator that's waiting for its right side.
 type Product { left: Gaussian, operator: u8, column: Int }
+  claim grammar.joins_factors(@operator)
 
 // A sum that's waiting for a factor in brackets, and whether the signs in front come to a minus.
 type Outer { sum: Sum, is_negative: Bool }
@@ -115,8 +130,25 @@ fn Sum.open_group(edit self, is_negative: Bool) {
 // Returns false unless a sign comes next. It belongs to the whole term, where any after it belong
 // to the first factor. That matters to a quotient, since halves go upwards.
 fn Sum.start_term(edit self, edit input: Input) -> Bool {
+  proved require @product is none
+  claim input.follows(old input) and result == is_sign((old input).next())
+  claim @open_groups == old @open_groups
+    and @total.value() == (old @total).value()
+    and @product is none
+  claim if result {
+    input.is_at_term()
+      and @with_factor(input.typed.text, input.factor()) == (old self).outcome(old input)
+  } else {
+    input.next() == (old input).next() and @outcome(input) == (old self).outcome(old input)
+  }
+
   is_minus = input.eat('-')
   @is_subtracted = (@open_groups.last() == true) != is_minus
+  proof if is_sign((old input).next()) {
+    a_sign_starts_a_term(self, input.typed.text, (old input).place())
+  }
+
+  proof blanks_change_nothing(input.typed.text, (old input).place(), @total.value(), @open_groups)
   is_minus or input.eat('+')
 }
 
@@ -128,9 +160,34 @@ inline fn Sum.add_operand(
   take operand: Bits,
   edit input: Input,
 ) {
+  spec goal = (old self).after_operand(
+    (old input).typed.text,
+    (old input).place(),
+    is_negative,
+    (old operand).value(),
+  )
+  claim if succeeds {
+    input.follows(old input) and @is_ready(input) and @outcome(input) == goal
+  }
+
+  claim if fails { goal is none }
+
   if @product is none and input.peek() is not some('*') | some('/') | some('%') | some('^') {
+    proof a_term_ends(
+      self,
+      input.typed.text,
+      (old input).place(),
+      signed(is_negative, operand.value()),
+    )
     @total.apply(tables, if @is_subtracted != is_negative { :subtract } else { :add }, operand)
   } else {
+    proof blanks_leave_an_operand(
+      self,
+      input.typed.text,
+      (old input).place(),
+      is_negative,
+      operand.value(),
+    )
     @add_factor(tables, is_negative, operand, edit input)
   }
 }
@@ -143,18 +200,44 @@ fn Sum.add_factor(
   operand: Bits,
   edit input: Input,
 ) {
+  spec goal = (old self).after_operand(
+    (old input).typed.text,
+    (old input).place(),
+    is_negative,
+    operand.value(),
+  )
+  claim if succeeds {
+    input.follows(old input) and @is_ready(input) and @outcome(input) == goal
+  }
+
+  claim if fails { goal is none }
+
   var value = input.raise(Gaussian.of(operand))
   if is_negative { value = value.opposite() }
   if @product.take() is some(product) { value = product.with_right(value) }
+  spec end = input.place()
+  proof {
+    blanks_leave_a_product(self, input.typed.text, end, value.value())
+    if grammar.any_exponent(input.typed.text, (old input).place(), operand.value()) is some(power) {
+      blanks_leave_a_product(self, input.typed.text, power.end, value.value())
+    }
+  }
+
+  prove goal == @after_product(input.typed.text, end, value.value())
   if input.peek() is some(operator) and operator is '*' | '/' | '%' {
     input.at += 1
     @product = Product { left: value, operator, column: input.at }
   } else {
+    proof a_term_ends(self, input.typed.text, end, value.value())
     @total.apply(tables, if @is_subtracted { :subtract } else { :add }, value.bits())
   }
 }
 
 fn Product.with_right(self, right: Gaussian) -> Gaussian {
+  spec goal = grammar.applied(@operator, @left.value(), right.value())
+  claim succeeds == (goal is not none)
+  claim if succeeds { goal == result.value() }
+
   if @operator == '*' { return @left.times(right) }
   answer = if @operator == '/' { @left.quotient(right) } else { @left.remainder(right) }
   answer else fail Mistake { column: @column, problem: :divided_by_zero }
@@ -162,11 +245,45 @@ fn Product.with_right(self, right: Gaussian) -> Gaussian {
 
 // When a factor's brackets close, the sum around them takes over.
 fn Sum.close_brackets(edit self, tables: CarryTable, edit outer: List<Outer>, edit input: Input) {
+  spec text = (old input).typed.text
+  spec goal = line_value(text, (old self).outcome(old input), old outer)
+  proved require @is_ready(input)
+  claim if fails { goal is none }
+  claim if succeeds {
+    input.follows(old input)
+      and @is_ready(input)
+      and line_value(text, @outcome(input), outer) == goal
+      and (@product is not none
+        or (@open_groups.is_empty() and outer.is_empty())
+        or input.next() != ')')
+  }
+
   while @product is none and not (@open_groups.is_empty() and outer.is_empty()) and input.eat(')') {
+    decreases input.text.size - input.at
+    invariant input.follows(old input) and @is_ready(input)
+    invariant line_value(text, @outcome(input), outer) == goal
+
     if @open_groups.pop() is none and outer.pop() is some(around) {
       inner = replace(edit self, around.sum)
       @add_operand(tables, around.is_negative, inner.total.into_bits(tables), edit input)
     }
+  }
+}
+
+// Nothing that could carry the sum on comes next, so the line has to end here.
+inline fn Sum.finish(take self, tables: CarryTable, outer: [Outer], edit input: Input) -> Bits {
+  spec goal = line_value((old input).typed.text, (old self).outcome(old input), outer)
+  proved require @product is none, not is_sign(input.next())
+  proved require (@open_groups.is_empty() and outer.is_empty()) or input.next() != ')'
+  claim succeeds == (goal is not none)
+  claim if succeeds { goal == result.value() }
+
+  proof a_line_ends(input.typed.text, input.place(), @total.value(), @open_groups, outer)
+  match input.peek() {
+    some('^') => fail input.mistake(:second_exponent)
+    some(_) => fail input.mistake(:expected_operator)
+    none if @open_groups.is_empty() and outer.is_empty() => (take @total).into_bits(tables)
+    none => fail input.mistake(:expected_close)
   }
 }
 
@@ -304,13 +421,30 @@ fn Input.coordinate(edit self) -> Int {
 
 // Raises the base to a power, if `^` comes next.
 fn Input.raise(edit self, take base: Gaussian) -> Gaussian {
+  spec goal = grammar.any_exponent((old self).typed.text, (old self).place(), (old base).value())
+  claim succeeds == (goal is not none)
+  claim if succeeds {
+    @follows(old self)
+      and goal is some(power)
+      and power.value == result.value()
+      and after_blanks(@typed.text, power.end) == after_blanks(@typed.text, @place())
+  }
+
   if not @eat('^') { return base }
   too_long = Mistake { column: @at, problem: :too_long }
   powers.raise(base, @exponent(), most_bits_in_a_power) else fail too_long
 }
 
 fn Input.exponent(edit self) -> Int {
+  spec typed = grammar.number((old self).typed.text, (old self).place())
+  claim succeeds
+    == (not is_sign((old self).next()) and typed is some(found) and found.value < 1 << 63)
+  claim if succeeds {
+    @follows(old self) and result >= 0 and typed == Number { value: result, end: @place() }
+  }
+
   end = @end_of_number()
+  proof stand_in.numbers_are_alike(@text, @typed, @at, end)
   exponent = @text[@at..end].parse_digits(10) else fail @mistake(:expected_exponent)
   @at = end
   exponent

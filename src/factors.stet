@@ -1,5 +1,10 @@
 // Finds the brackets that have `*`, `/`, `%` or `^` after them, so that the calculator knows as
 // soon as they open.
+part proofs/factors
+
+import ./grammar { after, after_blanks, after_digits, next }
+import ./meaning
+import ./stand_in { Typed, stands_for }
 
 const operators = ascii_set("*/%^")
 
@@ -10,10 +15,24 @@ pub fn Factors.has(self, at: Int) -> Bool { @opens_at.get(at) == true }
 
 // Going backwards meets each operator before the brackets that it applies to.
 pub fn Factors.find(text: [u8]) -> Factors {
-  if text.find_in(operators) is none { return Factors {} }
+  claim result.are_all_of(text)
+  claim terminates
+  claim never panics
+
+  if text.find_in(operators) is none {
+    prove every at in 0..=text.size { not closers(text, at).has(true) } by {
+      sums_have_no_factors(text, at)
+    }
+
+    return Factors {}
+  }
 
   var opens_at = List.filled(text.size, false), closed = List<Bool>(), is_operator_next = false
   for at, character in reverse text {
+    invariant closed == closers(text, at) and is_operator_next == is_operator(next(text, at))
+    invariant opens_at.size == text.size
+      and every k in at..text.size { opens_at[k] == opens_a_factor(text, k) }
+
     match character {
       ' ' | '\t' | '\r' | '\n' => continue
       ')' => closed.push(is_operator_next)

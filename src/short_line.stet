@@ -3,7 +3,6 @@
 part proofs/short_line
 
 import ./answer { Form }
-import ./calculator { after_term, from_term }
 import ./carry_table { CarryTable, Operation, combined }
 import ./decimal
 import ./grammar { Number, Reading, after_blanks, after_digits, is_digit, value_of_line }
@@ -153,7 +152,7 @@ inline fn ShortLines.read_line(edit self, text: [u8], edit at: Int) -> Bool {
   total = @terms.size
   var sign: u8 = 0
   spec var so_far = meaning.zero()
-  proof calculator.a_line_is_its_terms(line)
+  proof a_line_is_its_terms(line)
   proof only_sums_change_a_total(@sums, total)
   loop {
     decreases text.size - at
@@ -163,9 +162,10 @@ inline fn ShortLines.read_line(edit self, text: [u8], edit at: Int) -> Bool {
       so_far == total_of(@terms, @sums, total)
     }
 
-    invariant value_of_line(line) == from_term(line, at - start, so_far, sign == '-', [])
+    invariant value_of_line(line) == from_term(line, at - start, so_far, sign == '-')
 
     term = @terms.size
+    spec from = at
     if not @read_term(text, edit at, proof_only(start)) { return false }
     spec worth = @terms[term].worth
     if term > total {
@@ -182,8 +182,10 @@ inline fn ShortLines.read_line(edit self, text: [u8], edit at: Int) -> Bool {
 
     // This tests for + and - with one branch, since which of them comes next can't be predicted.
     sign = next_character(text, edit at, proof_only(start))
-    prove if sign is '+' | '-' | '\n' | '\r' {
-      value_of_line(line) == after_term(line, end - start, so_far, [])
+    prove if grammar.next(line, end - start) is none | some('+') | some('-') {
+      value_of_line(line) == after_term(line, end - start, so_far)
+    } by {
+      a_lone_operand_is_a_term(line, from - start)
     }
 
     if ((sign -% '+') & ~u8('-' - '+')) != 0 {
@@ -207,7 +209,7 @@ inline fn ShortLines.read_term(edit self, text: [u8], edit at: Int, start: Proof
   }
 
   claim if result and not is_digit(text[at]) {
-    grammar.term(line, old at - start) == Reading { value: @terms[term].worth, end: at - start }
+    grammar.operand(line, old at - start) == Reading { value: @terms[term].worth, end: at - start }
   }
 
   skip_spaces(text, edit at, start)

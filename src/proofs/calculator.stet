@@ -1,4 +1,4 @@
-// Why one running total and a list of open groups give a line its value.
+// Why running totals and lists of open brackets give a line its value.
 part of calculator
 
 // Where the input has got to in what was typed.
@@ -22,84 +22,235 @@ spec fn signed_reading(is_negative: Bool, reading: Reading?) -> Reading? {
   Reading { value: signed(is_negative, value), end }
 }
 
-// What the line will be worth, if a term comes next.
-pub spec fn from_term(
+// What a sum will be worth, and where it ends after any blanks, if a term has just ended.
+spec fn after_term(text: [u8], at: Int, total: Exact, groups: [Bool]) -> Reading? {
+  require 0 <= at <= text.size
+  decreases groups.size
+
+  rest = try grammar.later_terms(text, at)
+  value = plus(total, signed(groups.last() == true, rest.value))
+  if groups.is_empty() { return Reading { value, end: after_blanks(text, rest.end) } }
+  after_term(text, try grammar.after(text, rest.end, ')'), value, groups[..groups.size - 1])
+}
+
+// The same, if a factor has just ended, and the term so far comes to `left`.
+spec fn Sum.after_product(self, text: [u8], at: Int, left: Exact) -> Reading? {
+  require 0 <= at <= text.size
+
+  term = try grammar.later_factors(text, at, left)
+  after_term(text, term.end, plus(@total.value(), signed(@is_subtracted, term.value)), @open_groups)
+}
+
+// The same, if this is the next factor.
+spec fn Sum.with_factor(self, text: [u8], factor: Reading?) -> Reading? {
+  Reading { value, end } = try factor
+  if not 0 <= end <= text.size { return none }
+  product = @product else return @after_product(text, end, value)
+  @after_product(text, end, try grammar.applied(product.operator, product.left.value(), value))
+}
+
+// The same, if this operand has just ended.
+spec fn Sum.after_operand(
+  self,
   text: [u8],
   at: Int,
-  total: Exact,
-  is_subtracted: Bool,
-  groups: [Bool],
-) -> Exact? {
+  is_negative: Bool,
+  operand: Exact,
+) -> Reading? {
   require 0 <= at <= text.size
 
-  term = try grammar.term(text, at)
-  after_term(text, term.end, plus(total, signed(is_subtracted, term.value)), groups)
+  @with_factor(text, signed_reading(is_negative, grammar.any_exponent(text, at, operand)))
 }
 
-// What it will be worth, if a term has just ended.
-pub spec fn after_term(text: [u8], at: Int, total: Exact, groups: [Bool]) -> Exact? {
-  require 0 <= at <= text.size
-  decreases text.size - at
-
-  if is_sign(grammar.next(text, at)) {
-    term = try grammar.term(text, at)
-    return after_term(
-      text,
-      term.end,
-      plus(total, signed(groups.last() == true, term.value)),
-      groups,
-    )
-  }
-
-  if groups.is_empty() {
-    return if grammar.next(text, at) is none { total } else { none }
-  }
-
-  after_term(text, try grammar.after(text, at, ')'), total, groups[..groups.size - 1])
-}
-
-proof fn an_expression_is_its_terms(text: [u8], at: Int, total: Exact, groups: [Bool]) {
-  require 0 <= at <= text.size
-
-  spec is_subtracted = groups.last() == true
-  spec outcome = from_term(text, at, total, is_subtracted, groups)
-  claim if grammar.expression(text, at) is some(whole) {
-    not is_sign(grammar.next(text, whole.end))
-      and outcome
-        == after_term(text, whole.end, plus(total, signed(is_subtracted, whole.value)), groups)
+// The same, once an operand has been added.
+spec fn Sum.outcome(self, input: Input) -> Reading? {
+  if @product is none {
+    after_term(input.typed.text, input.place(), @total.value(), @open_groups)
   } else {
-    outcome is none
-  }
-
-  decreases text.size - at
-
-  if grammar.term(text, at) is some(first) and is_sign(grammar.next(text, first.end)) {
-    an_expression_is_its_terms(
-      text,
-      first.end,
-      plus(total, signed(is_subtracted, first.value)),
-      groups,
-    )
+    @with_factor(input.typed.text, input.factor())
   }
 }
 
-pub proof fn a_line_is_its_terms(text: [u8]) {
-  claim value_of_line(text) == from_term(text, 0, meaning.zero(), false, [])
+// What the line will be worth, if this is its innermost sum.
+spec fn line_value(text: [u8], innermost: Reading?, outer: [Outer]) -> Exact? {
+  decreases outer.size
 
-  an_expression_is_its_terms(text, 0, meaning.zero(), [])
+  Reading { value, end } = try innermost
+  if not 0 <= end <= text.size { return none }
+  around = outer.last() else return if grammar.next(text, end) is none { value } else { none }
+  closed = try grammar.after(text, end, ')')
+  line_value(
+    text,
+    around.sum.after_operand(text, closed, around.is_negative, value),
+    outer[..outer.size - 1],
+  )
 }
 
-proof fn a_group_opens(text: [u8], at: Int, total: Exact, is_subtracted: Bool, groups: [Bool]) {
-  require 0 <= at <= text.size, grammar.next(text, at) == '('
+// An operator that waits for its right side isn't partway through a run of digits.
+spec fn Sum.is_ready(self, input: Input) -> Bool { @product is none or input.is_at_term() }
+
+proof fn blanks_change_nothing(text: [u8], at: Int, total: Exact, groups: [Bool]) {
+  require 0 <= at <= text.size
+  claim after_term(text, after_blanks(text, at), total, groups)
+    == after_term(text, at, total, groups)
+
+  prove after_blanks(text, after_blanks(text, at)) == after_blanks(text, at)
+}
+
+proof fn a_term_ends(sum: Sum, text: [u8], at: Int, left: Exact) {
+  require 0 <= at <= text.size, not grammar.joins_factors(grammar.next(text, at))
+
+  spec total = plus(sum.total.value(), signed(sum.is_subtracted, left))
+  claim sum.after_product(text, at, left)
+    == after_term(text, after_blanks(text, at), total, sum.open_groups)
+
+  blanks_change_nothing(text, at, total, sum.open_groups)
+}
+
+proof fn blanks_leave_a_product(sum: Sum, text: [u8], at: Int, left: Exact) {
+  require 0 <= at <= text.size
+  claim sum.after_product(text, after_blanks(text, at), left) == sum.after_product(text, at, left)
+
+  prove after_blanks(text, after_blanks(text, at)) == after_blanks(text, at)
+
+  if not grammar.joins_factors(grammar.next(text, at)) {
+    a_term_ends(sum, text, at, left)
+    a_term_ends(sum, text, after_blanks(text, at), left)
+  }
+}
+
+proof fn blanks_leave_an_operand(sum: Sum, text: [u8], at: Int, is_negative: Bool, operand: Exact) {
+  require 0 <= at <= text.size
+  claim sum.after_operand(text, after_blanks(text, at), is_negative, operand)
+    == sum.after_operand(text, at, is_negative, operand)
+
+  prove after_blanks(text, after_blanks(text, at)) == after_blanks(text, at)
+
+  value = signed(is_negative, operand)
+  blanks_leave_a_product(sum, text, at, value)
+  if sum.product is some(product)
+      and grammar.applied(product.operator, product.left.value(), value) is some(left) {
+    blanks_leave_a_product(sum, text, at, left)
+  }
+}
+
+// A sum with no product reads a term, and goes on from there.
+proof fn a_term_comes_next(sum: Sum, text: [u8], at: Int) {
+  require 0 <= at <= text.size, sum.product is none
+  claim sum.with_factor(text, grammar.factor(text, at))
+    == if grammar.term(text, at) is some(term) {
+      after_term(
+        text,
+        term.end,
+        plus(sum.total.value(), signed(sum.is_subtracted, term.value)),
+        sum.open_groups,
+      )
+    } else {
+      none
+    }
+}
+
+proof fn a_sign_starts_a_term(sum: Sum, text: [u8], at: Int) {
+  require 0 <= at <= text.size, sum.product is none, is_sign(grammar.next(text, at))
+  require sum.is_subtracted == ((sum.open_groups.last() == true) != (grammar.next(text, at) == '-'))
+  claim sum.with_factor(text, grammar.factor(text, after_blanks(text, at) + 1))
+    == after_term(text, at, sum.total.value(), sum.open_groups)
+
+  a_term_comes_next(sum, text, after_blanks(text, at) + 1)
+}
+
+spec fn Sum.is_new(self) -> Bool {
+  @total.value() == meaning.zero()
+    and @open_groups.is_empty()
+    and not @is_subtracted
+    and @product is none
+}
+
+proof fn a_new_sum_is_an_expression(sum: Sum, text: [u8], at: Int) {
+  require 0 <= at <= text.size, sum.is_new()
+  claim sum.with_factor(text, grammar.factor(text, at))
+    == if grammar.expression(text, at) is some(whole) {
+      Reading { value: whole.value, end: after_blanks(text, whole.end) }
+    } else {
+      none
+    }
+
+  a_term_comes_next(sum, text, at)
+}
+
+proof fn a_line_is_a_sum(sum: Sum, text: [u8]) {
+  require sum.is_new()
+  claim value_of_line(text) == line_value(text, sum.with_factor(text, grammar.factor(text, 0)), [])
+
+  a_new_sum_is_an_expression(sum, text, 0)
+}
+
+proof fn a_line_ends(text: [u8], at: Int, total: Exact, groups: [Bool], outer: [Outer]) {
+  spec is_closed = groups.is_empty() and outer.is_empty()
+
+  require 0 <= at <= text.size, not is_sign(grammar.next(text, at))
+  require is_closed or grammar.next(text, at) != ')'
+
+  claim line_value(text, after_term(text, at, total, groups), outer)
+    == if is_closed and grammar.next(text, at) is none { total } else { none }
+
+  prove after_blanks(text, after_blanks(text, at)) == after_blanks(text, at)
+}
+
+spec fn is_at_group(text: [u8], at: Int) -> Bool {
+  0 <= at <= text.size
+    and grammar.after(text, at, '(') is some(inside)
+    and not has_comma(text, inside)
+}
+
+proof fn a_group_is_a_factor(text: [u8], at: Int) {
+  require is_at_group(text, at)
+  claim grammar.factor(text, at)
+    == if grammar.expression(text, after_blanks(text, at) + 1) is some(inner)
+        and grammar.after(text, inner.end, ')') is some(end) {
+          grammar.any_exponent(text, end, inner.value)
+        } else {
+          none
+        }
+
+  prove grammar.point(text, after_blanks(text, at) + 1) is none
+}
+
+proof fn a_group_opens(before: Sum, after: Sum, is_negative: Bool, text: [u8], at: Int) {
+  require is_at_group(text, at)
 
   spec inside = after_blanks(text, at) + 1
 
-  require not has_comma(text, inside)
+  require factors.is_a_whole_term(text, inside)
+  require before.product is none, after.product is none, after.total.value() == before.total.value()
+  require after.is_subtracted == (before.is_subtracted != is_negative)
+  require after.open_groups == before.open_groups + [after.is_subtracted]
 
-  claim from_term(text, at, total, is_subtracted, groups)
-    == from_term(text, inside, total, is_subtracted, groups + [is_subtracted])
+  claim before.with_factor(text, signed_reading(is_negative, grammar.factor(text, at)))
+    == after.with_factor(text, grammar.factor(text, inside))
 
-  an_expression_is_its_terms(text, inside, total, groups + [is_subtracted])
+  a_group_is_a_factor(text, at)
+  a_term_comes_next(after, text, inside)
+  prove after.open_groups[..after.open_groups.size - 1] == before.open_groups
+}
+
+proof fn a_factor_opens(sum: Sum, outer: [Outer], text: [u8], at: Int) {
+  require is_at_group(text, at), sum.is_new(), outer.size > 0
+
+  spec around = outer[outer.size - 1]
+  spec factor = signed_reading(around.is_negative, grammar.factor(text, at))
+  claim line_value(text, around.sum.with_factor(text, factor), outer[..outer.size - 1])
+    == line_value(
+      text,
+      sum.with_factor(text, grammar.factor(text, after_blanks(text, at) + 1)),
+      outer,
+    )
+
+  a_group_is_a_factor(text, at)
+  a_new_sum_is_an_expression(sum, text, after_blanks(text, at) + 1)
+  if grammar.expression(text, after_blanks(text, at) + 1) is some(inner) {
+    prove after_blanks(text, after_blanks(text, inner.end)) == after_blanks(text, inner.end)
+  }
 }
 
 // A comma comes after any sign and digits.
@@ -115,5 +266,8 @@ proof fn a_group_has_no_comma(text: [u8], at: Int) {
   claim if grammar.expression(text, at) is some(inner) { grammar.next(text, inner.end) == ',' }
 
   start = after_blanks(text, at) + Int(is_sign(grammar.next(text, at)))
-  prove if grammar.term(text, start) is some(first) { first.end == after_digits(text, start) }
+  prove if grammar.operand(text, start) is some(first) { first.end == after_digits(text, start) }
+  prove if grammar.factor(text, start) is some(first) { first.end == after_digits(text, start) }
+  prove if grammar.factor(text, at) is some(first) { first.end == after_digits(text, start) }
+  prove if grammar.term(text, at) is some(first) { first.end == after_digits(text, start) }
 }

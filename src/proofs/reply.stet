@@ -62,29 +62,89 @@ proof fn points_are_alike(line: [u8], at: Int) {
   numbers_are_alike(line, at)
 }
 
-proof fn terms_are_alike(line: [u8], from: Int) {
-  require 0 <= from <= line.size
-  claim grammar.term(line + "\r", from) == grammar.term(line, from)
-  decreases (line.size - from, 0)
+proof fn operands_are_alike(line: [u8], at: Int) {
+  require 0 <= at <= line.size
+  claim grammar.operand(line + "\r", at) == grammar.operand(line, at)
+  decreases (line.size - at, 0)
 
-  next_is_alike(line, from)
-  at = grammar.after_blanks(line, from)
-  if at < line.size {
-    digits_are_alike(line, at)
-    points_are_alike(line, at + 1)
-    terms_are_alike(line, at + 1)
-    expressions_are_alike(line, at + 1)
-    if grammar.expression(line, at + 1) is some(inner) { next_is_alike(line, inner.end) }
+  next_is_alike(line, at)
+  digits_are_alike(line, grammar.after_blanks(line, at))
+  if grammar.after(line, at, '(') is some(inside) {
+    points_are_alike(line, inside)
+    expressions_are_alike(line, inside)
+    if grammar.expression(line, inside) is some(inner) { next_is_alike(line, inner.end) }
+  }
+}
+
+proof fn exponents_are_alike(line: [u8], at: Int, base: Exact) {
+  require 0 <= at <= line.size
+  claim grammar.any_exponent(line + "\r", at, base) == grammar.any_exponent(line, at, base)
+
+  next_is_alike(line, at)
+  if grammar.after(line, at, '^') is some(from) {
+    next_is_alike(line, from)
+    numbers_are_alike(line, from)
+  }
+}
+
+proof fn factors_are_alike(line: [u8], at: Int) {
+  require 0 <= at <= line.size
+  claim grammar.factor(line + "\r", at) == grammar.factor(line, at)
+  decreases (line.size - at, 1)
+
+  next_is_alike(line, at)
+  operands_are_alike(line, at)
+  if grammar.is_sign(grammar.next(line, at)) {
+    factors_are_alike(line, grammar.after_blanks(line, at) + 1)
+  }
+
+  if grammar.operand(line, at) is some(base) { exponents_are_alike(line, base.end, base.value) }
+}
+
+proof fn later_factors_are_alike(line: [u8], at: Int, left: Exact) {
+  require 0 <= at <= line.size
+  claim grammar.later_factors(line + "\r", at, left) == grammar.later_factors(line, at, left)
+  decreases (line.size - at, 0)
+
+  next_is_alike(line, at)
+  if not grammar.joins_factors(grammar.next(line, at)) { return }
+  factors_are_alike(line, grammar.after_blanks(line, at) + 1)
+  right = grammar.factor(line, grammar.after_blanks(line, at) + 1) else return
+  value = grammar.applied(grammar.next(line, at), left, right.value) else return
+  later_factors_are_alike(line, right.end, value)
+}
+
+proof fn terms_are_alike(line: [u8], at: Int) {
+  require 0 <= at <= line.size
+  claim grammar.term(line + "\r", at) == grammar.term(line, at)
+  decreases (line.size - at, 2)
+
+  factors_are_alike(line, at)
+  if grammar.factor(line, at) is some(first) {
+    later_factors_are_alike(line, first.end, first.value)
+  }
+}
+
+proof fn later_terms_are_alike(line: [u8], at: Int) {
+  require 0 <= at <= line.size
+  claim grammar.later_terms(line + "\r", at) == grammar.later_terms(line, at)
+  decreases (line.size - at, 0)
+
+  next_is_alike(line, at)
+  if not grammar.is_sign(grammar.next(line, at)) { return }
+  terms_are_alike(line, grammar.after_blanks(line, at) + 1)
+  if grammar.term(line, grammar.after_blanks(line, at) + 1) is some(first) {
+    later_terms_are_alike(line, first.end)
   }
 }
 
 proof fn expressions_are_alike(line: [u8], at: Int) {
   require 0 <= at <= line.size
   claim grammar.expression(line + "\r", at) == grammar.expression(line, at)
-  decreases (line.size - at, 1)
+  decreases (line.size - at, 3)
 
   terms_are_alike(line, at)
-  if grammar.term(line, at) is some(first) { expressions_are_alike(line, first.end) }
+  if grammar.term(line, at) is some(first) { later_terms_are_alike(line, first.end) }
 }
 
 pub proof fn the_first_line_is_cut_off(line: [u8], rest: [u8], is_at_start: Bool, only: Form?) {

@@ -72,10 +72,38 @@ spec fn is_in_line(text: [u8], start: Int, at: Int) -> Bool {
   padding <= start <= at <= text.size and at <= line_end(text, start) < text.size - padding
 }
 
+// What the line will be worth, if a term comes next.
+spec fn from_term(line: [u8], at: Int, total: Exact, is_subtracted: Bool) -> Exact? {
+  require 0 <= at <= line.size
+
+  term = try grammar.term(line, at)
+  after_term(line, term.end, plus(total, grammar.signed(is_subtracted, term.value)))
+}
+
+// What it will be worth, if a term has just ended.
+spec fn after_term(line: [u8], at: Int, total: Exact) -> Exact? {
+  require 0 <= at <= line.size
+
+  rest = try grammar.later_terms(line, at)
+  if grammar.next(line, rest.end) is none { plus(total, rest.value) } else { none }
+}
+
+proof fn a_line_is_its_terms(line: [u8]) {
+  claim value_of_line(line) == from_term(line, 0, meaning.zero(), false)
+}
+
+proof fn a_lone_operand_is_a_term(line: [u8], at: Int) {
+  require 0 <= at <= line.size
+  claim if grammar.operand(line, at) is some(found)
+      and grammar.next(line, found.end) is none | some('+') | some('-') {
+    grammar.term(line, at) == found
+  }
+}
+
 proof fn a_sign_joins_a_term(line: [u8], at: Int, total: Exact) {
   require 0 <= at <= line.size, grammar.is_sign(grammar.next(line, at))
-  claim after_term(line, at, total, [])
-    == from_term(line, after_blanks(line, at) + 1, total, grammar.next(line, at) == '-', [])
+  claim after_term(line, at, total)
+    == from_term(line, after_blanks(line, at) + 1, total, grammar.next(line, at) == '-')
 }
 
 // The quick answers are what the lines should get.
