@@ -67,12 +67,9 @@ pub fn Calculator.evaluate_with(
 
   var input = Input { text: expression, typed }, sum = Sum {}, outer = List<Outer>()
   var found: Factors? = none  // Most lines have no group, and needn't be searched.
-  proof a_line_is_a_sum(sum, typed.text)
   loop {
     decreases expression.size - input.at
-    invariant input.text == expression and input.typed == typed
     invariant are_packed(strings, expression, typed, input.at) and input.is_at_term()
-    invariant if found is some(all) { all.are_all_of(expression) }
     invariant value_of_line(typed.text)
       == line_value(typed.text, sum.with_factor(typed.text, input.factor()), outer)
 
@@ -148,7 +145,6 @@ fn Sum.start_term(edit self, edit input: Input) -> Bool {
     a_sign_starts_a_term(self, input.typed.text, (old input).place())
   }
 
-  proof blanks_change_nothing(input.typed.text, (old input).place(), @total.value(), @open_groups)
   is_minus or input.eat('+')
 }
 
@@ -181,13 +177,6 @@ inline fn Sum.add_operand(
     )
     @total.apply(tables, if @is_subtracted != is_negative { :subtract } else { :add }, operand)
   } else {
-    proof blanks_leave_an_operand(
-      self,
-      input.typed.text,
-      (old input).place(),
-      is_negative,
-      operand.value(),
-    )
     @add_factor(tables, is_negative, operand, edit input)
   }
 }
@@ -278,7 +267,6 @@ inline fn Sum.finish(take self, tables: CarryTable, outer: [Outer], edit input: 
   claim succeeds == (goal is not none)
   claim if succeeds { goal == result.value() }
 
-  proof a_line_ends(input.typed.text, input.place(), @total.value(), @open_groups, outer)
   match input.peek() {
     some('^') => fail input.mistake(:second_exponent)
     some(_) => fail input.mistake(:expected_operator)

@@ -19,13 +19,7 @@ pub fn Factors.find(text: [u8]) -> Factors {
   claim terminates
   claim never panics
 
-  if text.find_in(operators) is none {
-    prove every at in 0..=text.size { not closers(text, at).has(true) } by {
-      sums_have_no_factors(text, at)
-    }
-
-    return Factors {}
-  }
+  if text.find_in(operators) is none { return Factors {} }
 
   var opens_at = List.filled(text.size, false), closed = List<Bool>(), is_operator_next = false
   for at, character in reverse text {

@@ -81,7 +81,6 @@ pub proof fn a_remainder_is_small(a: Exact, b: Exact) {
     plus(times(quotient, b), remainder) == a and 2 * norm(remainder) <= norm(b)
   }
 
-  only_zero_has_no_norm(b)
   if left_over(a, b) is some(remainder) {
     rounding_leaves_half(a, b)
     a_short_remainder(remainder, b)
@@ -93,7 +92,6 @@ pub proof fn dividing_undoes_multiplying(a: Exact, b: Exact) {
   require b != meaning.zero()
   claim divided(times(a, b), b) == a and left_over(times(a, b), b) == meaning.zero()
 
-  only_zero_has_no_norm(b)
   product = times(a, b)
   prove product.x * b.x + product.y * b.y == a.x * norm(b)
   prove product.y * b.x - product.x * b.y == a.y * norm(b)
@@ -152,7 +150,6 @@ pub fn Gaussian.bits(self) -> Bits {
   var x = Digits.of(@x), y = Digits.of(@y), bytes = List<u8>(), carry = origin
   while not x.bytes.is_empty() or not y.bytes.is_empty() {
     decreases x.bytes.size + y.bytes.size
-    invariant carry.x.abs() <= 2 and carry.y.abs() <= 2
     invariant value_under(bytes, Exact { x: x.value() + carry.x, y: y.value() + carry.y })
       == @value()
 
@@ -162,7 +159,6 @@ pub fn Gaussian.bits(self) -> Bits {
 
     spec above = Exact { x: x.value() + carry.x, y: y.value() + carry.y }
     proof meaning.byte_moves_down(bytes, low.byte, after_digit(above, high.byte))
-    proof meaning.byte_moves_down(bytes + [low.byte], high.byte, above)
     bytes.push(low.byte)
     bytes.push(high.byte)
   }

@@ -77,16 +77,15 @@ fn split(a: Nat, b: Nat, edit jobs: List<Job>, products: ProofOnly<List<Nat>>) {
   shift = 64 * (size / 128)
   (a_high, a_low) = (a.shr(shift), a.low_bits(shift))
   (b_high, b_low) = (b.shr(shift), b.low_bits(shift))
-  prove a.value() == a_high.value() * power(2, shift) + a_low.value()
-  prove b.value() == b_high.value() * power(2, shift) + b_low.value()
   proof halves_are_smaller(a.value(), b.value(), size, shift)
+
+  // The sums' product holds both cross products, so three products do the work of four.
   proof three_products_will_do(a_high.value(), a_low.value(), b_high.value(), b_low.value(), shift)
   jobs.push(:join(shift))
   jobs.push(:multiply(a_high.add(a_low), b_high.add(b_low)))
   jobs.push(:multiply(a_low, b_low))
   jobs.push(:multiply(a_high, b_high))
   proof three_jobs_and_a_join(jobs, values(products), shift, a.value() * b.value())
-  prove jobs[..jobs.size - 4] == old jobs
 }
 
 fn join(edit products: List<Nat>, shift: Size) {

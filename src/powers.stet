@@ -21,6 +21,8 @@ pub fn raise(base: Gaussian, exponent: Int, most_bits: Size) -> Gaussian? {
   while left > 0 {
     decreases left
     invariant times(product.value(), raised(square.value(), left)) == goal
+
+    // So the product never brings a far power of the square back towards the origin.
     invariant norm(product.value()) > 0 or norm(square.value()) == 0
 
     if is_far_too_long(square, left, most_bits, proof_only(product.value())) { return none }

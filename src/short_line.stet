@@ -152,7 +152,6 @@ inline fn ShortLines.read_line(edit self, text: [u8], edit at: Int) -> Bool {
   total = @terms.size
   var sign: u8 = 0
   spec var so_far = meaning.zero()
-  proof a_line_is_its_terms(line)
   proof only_sums_change_a_total(@sums, total)
   loop {
     decreases text.size - at
@@ -194,7 +193,6 @@ inline fn ShortLines.read_line(edit self, text: [u8], edit at: Int) -> Bool {
     }
 
     prove sign == '+' or sign == '-'
-    proof a_sign_joins_a_term(line, end - start, so_far)
   }
 }
 

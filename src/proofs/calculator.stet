@@ -89,65 +89,17 @@ spec fn line_value(text: [u8], innermost: Reading?, outer: [Outer]) -> Exact? {
 // An operator that waits for its right side isn't partway through a run of digits.
 spec fn Sum.is_ready(self, input: Input) -> Bool { @product is none or input.is_at_term() }
 
-proof fn blanks_change_nothing(text: [u8], at: Int, total: Exact, groups: [Bool]) {
-  require 0 <= at <= text.size
-  claim after_term(text, after_blanks(text, at), total, groups)
-    == after_term(text, at, total, groups)
-
-  prove after_blanks(text, after_blanks(text, at)) == after_blanks(text, at)
-}
-
 proof fn a_term_ends(sum: Sum, text: [u8], at: Int, left: Exact) {
   require 0 <= at <= text.size, not grammar.joins_factors(grammar.next(text, at))
 
   spec total = plus(sum.total.value(), signed(sum.is_subtracted, left))
   claim sum.after_product(text, at, left)
     == after_term(text, after_blanks(text, at), total, sum.open_groups)
-
-  blanks_change_nothing(text, at, total, sum.open_groups)
 }
 
 proof fn blanks_leave_a_product(sum: Sum, text: [u8], at: Int, left: Exact) {
   require 0 <= at <= text.size
   claim sum.after_product(text, after_blanks(text, at), left) == sum.after_product(text, at, left)
-
-  prove after_blanks(text, after_blanks(text, at)) == after_blanks(text, at)
-
-  if not grammar.joins_factors(grammar.next(text, at)) {
-    a_term_ends(sum, text, at, left)
-    a_term_ends(sum, text, after_blanks(text, at), left)
-  }
-}
-
-proof fn blanks_leave_an_operand(sum: Sum, text: [u8], at: Int, is_negative: Bool, operand: Exact) {
-  require 0 <= at <= text.size
-  claim sum.after_operand(text, after_blanks(text, at), is_negative, operand)
-    == sum.after_operand(text, at, is_negative, operand)
-
-  prove after_blanks(text, after_blanks(text, at)) == after_blanks(text, at)
-
-  value = signed(is_negative, operand)
-  blanks_leave_a_product(sum, text, at, value)
-  if sum.product is some(product)
-      and grammar.applied(product.operator, product.left.value(), value) is some(left) {
-    blanks_leave_a_product(sum, text, at, left)
-  }
-}
-
-// A sum with no product reads a term, and goes on from there.
-proof fn a_term_comes_next(sum: Sum, text: [u8], at: Int) {
-  require 0 <= at <= text.size, sum.product is none
-  claim sum.with_factor(text, grammar.factor(text, at))
-    == if grammar.term(text, at) is some(term) {
-      after_term(
-        text,
-        term.end,
-        plus(sum.total.value(), signed(sum.is_subtracted, term.value)),
-        sum.open_groups,
-      )
-    } else {
-      none
-    }
 }
 
 proof fn a_sign_starts_a_term(sum: Sum, text: [u8], at: Int) {
@@ -155,8 +107,6 @@ proof fn a_sign_starts_a_term(sum: Sum, text: [u8], at: Int) {
   require sum.is_subtracted == ((sum.open_groups.last() == true) != (grammar.next(text, at) == '-'))
   claim sum.with_factor(text, grammar.factor(text, after_blanks(text, at) + 1))
     == after_term(text, at, sum.total.value(), sum.open_groups)
-
-  a_term_comes_next(sum, text, after_blanks(text, at) + 1)
 }
 
 spec fn Sum.is_new(self) -> Bool {
@@ -174,27 +124,6 @@ proof fn a_new_sum_is_an_expression(sum: Sum, text: [u8], at: Int) {
     } else {
       none
     }
-
-  a_term_comes_next(sum, text, at)
-}
-
-proof fn a_line_is_a_sum(sum: Sum, text: [u8]) {
-  require sum.is_new()
-  claim value_of_line(text) == line_value(text, sum.with_factor(text, grammar.factor(text, 0)), [])
-
-  a_new_sum_is_an_expression(sum, text, 0)
-}
-
-proof fn a_line_ends(text: [u8], at: Int, total: Exact, groups: [Bool], outer: [Outer]) {
-  spec is_closed = groups.is_empty() and outer.is_empty()
-
-  require 0 <= at <= text.size, not is_sign(grammar.next(text, at))
-  require is_closed or grammar.next(text, at) != ')'
-
-  claim line_value(text, after_term(text, at, total, groups), outer)
-    == if is_closed and grammar.next(text, at) is none { total } else { none }
-
-  prove after_blanks(text, after_blanks(text, at)) == after_blanks(text, at)
 }
 
 spec fn is_at_group(text: [u8], at: Int) -> Bool {
@@ -212,8 +141,6 @@ proof fn a_group_is_a_factor(text: [u8], at: Int) {
         } else {
           none
         }
-
-  prove grammar.point(text, after_blanks(text, at) + 1) is none
 }
 
 proof fn a_group_opens(before: Sum, after: Sum, is_negative: Bool, text: [u8], at: Int) {
@@ -230,8 +157,6 @@ proof fn a_group_opens(before: Sum, after: Sum, is_negative: Bool, text: [u8], a
     == after.with_factor(text, grammar.factor(text, inside))
 
   a_group_is_a_factor(text, at)
-  a_term_comes_next(after, text, inside)
-  prove after.open_groups[..after.open_groups.size - 1] == before.open_groups
 }
 
 proof fn a_factor_opens(sum: Sum, outer: [Outer], text: [u8], at: Int) {
@@ -248,9 +173,6 @@ proof fn a_factor_opens(sum: Sum, outer: [Outer], text: [u8], at: Int) {
 
   a_group_is_a_factor(text, at)
   a_new_sum_is_an_expression(sum, text, after_blanks(text, at) + 1)
-  if grammar.expression(text, after_blanks(text, at) + 1) is some(inner) {
-    prove after_blanks(text, after_blanks(text, inner.end)) == after_blanks(text, inner.end)
-  }
 }
 
 // A comma comes after any sign and digits.
@@ -266,8 +188,5 @@ proof fn a_group_has_no_comma(text: [u8], at: Int) {
   claim if grammar.expression(text, at) is some(inner) { grammar.next(text, inner.end) == ',' }
 
   start = after_blanks(text, at) + Int(is_sign(grammar.next(text, at)))
-  prove if grammar.operand(text, start) is some(first) { first.end == after_digits(text, start) }
   prove if grammar.factor(text, start) is some(first) { first.end == after_digits(text, start) }
-  prove if grammar.factor(text, at) is some(first) { first.end == after_digits(text, start) }
-  prove if grammar.term(text, at) is some(first) { first.end == after_digits(text, start) }
 }

@@ -51,14 +51,6 @@ pub proof fn no_factor_is_missed(found: Factors, text: [u8], typed: Typed, at: I
   }
 }
 
-proof fn sums_have_no_factors(text: [u8], at: Int) {
-  require 0 <= at <= text.size, every character in text { not is_operator(character) }
-  claim not closers(text, at).has(true)
-  decreases text.size - at
-
-  if at < text.size { sums_have_no_factors(text, at + 1) }
-}
-
 proof fn closers_are_alike(text: [u8], typed: Typed, at: Int) {
   require stands_for(text, typed), 0 <= at <= text.size
   claim closers(text, at) == closers(typed.text, typed.places[at])
@@ -67,8 +59,6 @@ proof fn closers_are_alike(text: [u8], typed: Typed, at: Int) {
   if at == text.size { return }
   closers_are_alike(text, typed, at + 1)
   stand_in.blanks_end_alike(text, typed, at + 1)
-  stand_in.bytes_are_alike(text, typed, after_blanks(text, at + 1))
-  prove is_operator(next(text, at + 1)) == is_operator(next(typed.text, typed.places[at + 1]))
   if text[at] is not '(' | ')' {
     passing_no_bracket(typed.text, typed.places[at], typed.places[at + 1])
   }
@@ -93,8 +83,6 @@ proof fn passing_a_character(text: [u8], at: Int) {
       else => later
     }
   }
-
-  passing_no_bracket(text, at, after_blanks(text, at))
 }
 
 // What was read has as many brackets opened as closed.
@@ -109,8 +97,6 @@ spec fn balances(text: [u8], at: Int, reading: grammar.Reading?) -> Bool {
 proof fn numbers_balance(text: [u8], at: Int) {
   require 0 <= at <= text.size
   claim if grammar.number(text, at) is some(found) { closers(text, at) == closers(text, found.end) }
-
-  if grammar.number(text, at) is some(found) { passing_no_bracket(text, at, found.end) }
 }
 
 proof fn points_close_one(text: [u8], at: Int) {
@@ -124,7 +110,6 @@ proof fn points_close_one(text: [u8], at: Int) {
   y = grammar.number(text, comma) else return
   numbers_balance(text, at)
   passing_a_character(text, x.end)
-  numbers_balance(text, comma)
   passing_a_character(text, y.end)
 }
 
@@ -138,8 +123,6 @@ proof fn operands_balance(text: [u8], at: Int) {
     points_close_one(text, inside)
     expressions_balance(text, inside)
     if grammar.expression(text, inside) is some(inner) { passing_a_character(text, inner.end) }
-  } else {
-    passing_no_bracket(text, at, after_digits(text, after_blanks(text, at)))
   }
 }
 
@@ -149,7 +132,6 @@ proof fn factors_balance(text: [u8], at: Int) {
   decreases (text.size - at, 1)
 
   if grammar.is_sign(next(text, at)) {
-    passing_a_character(text, at)
     factors_balance(text, after_blanks(text, at) + 1)
   } else if grammar.operand(text, at) is some(base) {
     operands_balance(text, at)
@@ -164,7 +146,6 @@ proof fn later_factors_balance(text: [u8], at: Int, left: meaning.Exact) {
   decreases (text.size - at, 0)
 
   if not grammar.joins_factors(next(text, at)) { return }
-  passing_a_character(text, at)
   factors_balance(text, after_blanks(text, at) + 1)
   right = grammar.factor(text, after_blanks(text, at) + 1) else return
   value = grammar.applied(next(text, at), left, right.value) else return
@@ -186,7 +167,6 @@ proof fn later_terms_balance(text: [u8], at: Int) {
   decreases (text.size - at, 0)
 
   if not grammar.is_sign(next(text, at)) { return }
-  passing_a_character(text, at)
   terms_balance(text, after_blanks(text, at) + 1)
   if grammar.term(text, after_blanks(text, at) + 1) is some(first) {
     later_terms_balance(text, first.end)

@@ -20,13 +20,6 @@ proof fn a_whole_number_stays(number: Int, scale: Int) {
   claim meaning.nearest(number * scale, scale) == number
 }
 
-proof fn nearest_is_within_half(numerator: Int, denominator: Int) {
-  require denominator > 0
-  claim -denominator
-    <= 2 * (numerator - meaning.nearest(numerator, denominator) * denominator)
-    < denominator
-}
-
 // Each coordinate of the exact quotient is from -1/2 to 1/2.
 spec fn is_within_half(a: Exact, b: Exact) -> Bool {
   scaled = times(a, Exact { x: b.x, y: -b.y })
@@ -37,8 +30,6 @@ proof fn rounding_leaves_half(a: Exact, b: Exact) {
   require norm(b) > 0
   claim left_over(a, b) is some(remainder) and is_within_half(remainder, b)
 
-  nearest_is_within_half(a.x * b.x + a.y * b.y, norm(b))
-  nearest_is_within_half(a.y * b.x - a.x * b.y, norm(b))
   if divided(a, b) is some(quotient) { scaling_a_remainder(a, b, quotient) }
 }
 
@@ -55,7 +46,6 @@ proof fn a_short_remainder(remainder: Exact, b: Exact) {
 
   mirrored = Exact { x: b.x, y: -b.y }
   scaled = times(remainder, mirrored)
-  norms_multiply(remainder, mirrored)
   halves_are_short(scaled.x, scaled.y, norm(remainder), norm(b))
 }
 
@@ -65,7 +55,4 @@ proof fn halves_are_short(x: Int, y: Int, size: Int, scale: Int) {
     -scale <= 2 * y <= scale,
     x * x + y * y == size * scale
   claim 2 * size <= scale
-
-  mul_nonnegative(scale - 2 * x, scale + 2 * x)
-  mul_nonnegative(scale - 2 * y, scale + 2 * y)
 }

@@ -48,14 +48,6 @@ proof fn three_jobs_and_a_join(jobs: [Job], products: [Int], shift: Int, product
     and whole(highs, lows, sums, power(2, shift)) == product
 
   claim outcome(jobs, products) == outcome(jobs[..at], products + [product])
-
-  sums = product_of(jobs[at + 1]) else 0
-  lows = product_of(jobs[at + 2]) else 0
-  highs = product_of(jobs[at + 3]) else 0
-  prove outcome(jobs, products) == outcome(jobs[..at + 3], products + [highs])
-  prove outcome(jobs, products) == outcome(jobs[..at + 2], products + [highs] + [lows])
-  prove outcome(jobs, products) == outcome(jobs[..at + 1], products + [highs] + [lows] + [sums])
-  prove joined(products + [highs] + [lows] + [sums], shift) == products + [product]
 }
 
 proof fn three_products_will_do(a_high: Int, a_low: Int, b_high: Int, b_low: Int, shift: Int) {
@@ -76,9 +68,6 @@ proof fn halves_are_smaller(a: Int, b: Int, size: Int, shift: Int) {
 
   big.power_of_two_is_monotonic(3, shift)
   big.power_of_two_is_monotonic(shift + 2, size - 1)
-  prove place >= 8 and max(a, b) >= 4 * place
-  prove a / place + b / place >= 4
-  mul_monotonic(4, a / place + b / place, place - 2)
 }
 
 proof fn a_product_fits(a: Int, a_size: Int, b: Int, b_size: Int) {

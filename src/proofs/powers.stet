@@ -13,7 +13,6 @@ proof fn a_power_of_a_square(base: Exact, half: Int) {
   if half > 0 {
     a_power_of_a_square(base, half - 1)
     factors_regroup(raised(base, 2 * half - 2), base, base)
-    prove raised(base, 2 * half - 1) == times(raised(base, 2 * half - 2), base)
   }
 }
 
@@ -25,11 +24,6 @@ proof fn halving_the_exponent(product: Exact, square: Exact, left: Int) {
   claim norm(next) > 0 or (norm(square) == 0 and norm(times(square, square)) == 0)
 
   a_power_of_a_square(square, left / 2)
-  factors_regroup(product, square, raised(square, left - 1))
-  factors_regroup(square, raised(square, left - 1), product)
-  gaussian.norms_multiply(product, square)
-  gaussian.norms_multiply(square, square)
-  gaussian.only_zero_has_no_norm(square)
 }
 
 proof fn a_coordinate_is_far(value: Exact, doublings: Int) {
@@ -37,7 +31,6 @@ proof fn a_coordinate_is_far(value: Exact, doublings: Int) {
   claim norm(value) >= power(2, 2 * doublings)
 
   big.exponents_add(2, doublings, doublings)
-  squares_keep_order(power(2, doublings), max(value.x.abs(), value.y.abs()))
 }
 
 proof fn squares_keep_order(low: Int, high: Int) {
@@ -55,8 +48,6 @@ proof fn norms_grow(base: Exact, doublings: Int, exponent: Int) {
     norms_grow(base, doublings, exponent - 1)
     gaussian.norms_multiply(lower, base)
     big.exponents_add(2, doublings * (exponent - 1), doublings)
-    mul_monotonic(power(2, doublings * (exponent - 1)), norm(lower), norm(base))
-    mul_monotonic(power(2, doublings), norm(base), power(2, doublings * (exponent - 1)))
   }
 }
 
@@ -68,7 +59,6 @@ proof fn a_power_is_far(factor: Exact, base: Exact, doublings: Int, exponent: In
   a_coordinate_is_far(base, doublings)
   norms_grow(base, 2 * doublings, exponent)
   gaussian.norms_multiply(factor, raised(base, exponent))
-  mul_monotonic(1, norm(factor), norm(raised(base, exponent)))
 }
 
 // Two more bits turn a point by a right angle, double it, and move each coordinate by one at most.
@@ -93,6 +83,5 @@ proof fn a_far_point_is_long(value: Exact, doublings: Int) {
     squares_keep_order(value.x.abs(), power(2, doublings - 1))
     squares_keep_order(value.y.abs(), power(2, doublings - 1))
     big.exponents_add(2, doublings - 1, doublings - 1)
-    prove power(2, 2 * doublings) == 4 * power(2, 2 * doublings - 2)
   }
 }

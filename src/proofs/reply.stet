@@ -39,27 +39,9 @@ proof fn next_is_alike(line: [u8], at: Int) {
   if at < line.size and grammar.is_blank(line[at]) { next_is_alike(line, at + 1) }
 }
 
-proof fn digits_are_alike(line: [u8], at: Int) {
-  require 0 <= at <= line.size
-
-  spec end = grammar.after_digits(line, at)
-  claim grammar.after_digits(line + "\r", at) == end and (line + "\r")[at..end] == line[at..end]
-
-  decreases line.size - at
-
-  if at < line.size and grammar.is_digit(line[at]) { digits_are_alike(line, at + 1) }
-}
-
-proof fn numbers_are_alike(line: [u8], at: Int) {
-  require 0 <= at <= line.size
-  claim grammar.number(line + "\r", at) == grammar.number(line, at)
-}
-
 proof fn points_are_alike(line: [u8], at: Int) {
   require 0 <= at <= line.size
   claim grammar.point(line + "\r", at) == grammar.point(line, at)
-
-  numbers_are_alike(line, at)
 }
 
 proof fn operands_are_alike(line: [u8], at: Int) {
@@ -68,22 +50,9 @@ proof fn operands_are_alike(line: [u8], at: Int) {
   decreases (line.size - at, 0)
 
   next_is_alike(line, at)
-  digits_are_alike(line, grammar.after_blanks(line, at))
   if grammar.after(line, at, '(') is some(inside) {
     points_are_alike(line, inside)
     expressions_are_alike(line, inside)
-    if grammar.expression(line, inside) is some(inner) { next_is_alike(line, inner.end) }
-  }
-}
-
-proof fn exponents_are_alike(line: [u8], at: Int, base: Exact) {
-  require 0 <= at <= line.size
-  claim grammar.any_exponent(line + "\r", at, base) == grammar.any_exponent(line, at, base)
-
-  next_is_alike(line, at)
-  if grammar.after(line, at, '^') is some(from) {
-    next_is_alike(line, from)
-    numbers_are_alike(line, from)
   }
 }
 
@@ -92,13 +61,10 @@ proof fn factors_are_alike(line: [u8], at: Int) {
   claim grammar.factor(line + "\r", at) == grammar.factor(line, at)
   decreases (line.size - at, 1)
 
-  next_is_alike(line, at)
   operands_are_alike(line, at)
   if grammar.is_sign(grammar.next(line, at)) {
     factors_are_alike(line, grammar.after_blanks(line, at) + 1)
   }
-
-  if grammar.operand(line, at) is some(base) { exponents_are_alike(line, base.end, base.value) }
 }
 
 proof fn later_factors_are_alike(line: [u8], at: Int, left: Exact) {
@@ -106,7 +72,6 @@ proof fn later_factors_are_alike(line: [u8], at: Int, left: Exact) {
   claim grammar.later_factors(line + "\r", at, left) == grammar.later_factors(line, at, left)
   decreases (line.size - at, 0)
 
-  next_is_alike(line, at)
   if not grammar.joins_factors(grammar.next(line, at)) { return }
   factors_are_alike(line, grammar.after_blanks(line, at) + 1)
   right = grammar.factor(line, grammar.after_blanks(line, at) + 1) else return
@@ -130,7 +95,6 @@ proof fn later_terms_are_alike(line: [u8], at: Int) {
   claim grammar.later_terms(line + "\r", at) == grammar.later_terms(line, at)
   decreases (line.size - at, 0)
 
-  next_is_alike(line, at)
   if not grammar.is_sign(grammar.next(line, at)) { return }
   terms_are_alike(line, grammar.after_blanks(line, at) + 1)
   if grammar.term(line, grammar.after_blanks(line, at) + 1) is some(first) {

@@ -88,22 +88,12 @@ spec fn after_term(line: [u8], at: Int, total: Exact) -> Exact? {
   if grammar.next(line, rest.end) is none { plus(total, rest.value) } else { none }
 }
 
-proof fn a_line_is_its_terms(line: [u8]) {
-  claim value_of_line(line) == from_term(line, 0, meaning.zero(), false)
-}
-
 proof fn a_lone_operand_is_a_term(line: [u8], at: Int) {
   require 0 <= at <= line.size
   claim if grammar.operand(line, at) is some(found)
       and grammar.next(line, found.end) is none | some('+') | some('-') {
     grammar.term(line, at) == found
   }
-}
-
-proof fn a_sign_joins_a_term(line: [u8], at: Int, total: Exact) {
-  require 0 <= at <= line.size, grammar.is_sign(grammar.next(line, at))
-  claim after_term(line, at, total)
-    == from_term(line, after_blanks(line, at) + 1, total, grammar.next(line, at) == '-')
 }
 
 // The quick answers are what the lines should get.
