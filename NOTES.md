@@ -27,7 +27,8 @@ None.
 - Dividing by zero and "too long" give their operator's column, and refuse the whole line, even if
   that part is then multiplied by zero. If a line has several mistakes, any one may be reported.
 - `calc` skips blank lines, and carries on after a line with a mistake. It answers each line as
-  soon as it has arrived, and drops a byte-order mark at the start of its input.
+  soon as it has arrived, though lines that arrive together may be answered together. It drops a
+  byte-order mark at the start of its input.
 - A line that's typed or pasted at a terminal may have up to 4,094 bytes. The terminal may have cut off
   a longer one, so `calc` stops there, says to pipe it in, and exits with 1. It has no line editor.
 - `calc` doesn't notice if it's appending to its own input, so `calc --only bits < f >> f` can answer

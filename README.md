@@ -1,7 +1,8 @@
 # Twin Dragon Calculator
 
 In base i − 1, every grid point has its own string of zeros and ones, with no sign. This calculator
-converts both ways, adds and subtracts by table, and paints the twin dragons that counting traces.
+converts both ways, adds and subtracts by table, multiplies, divides and raises to powers, and paints
+the twin dragons that counting traces.
 
 Build it with `stet build -o twindragon`.
 
@@ -13,8 +14,27 @@ Build it with `stet build -o twindragon`.
     0 = (0, 0)
     $ ./twindragon calc --only point '1101 - ((3, -2) + 11)'
     (0, 1)
+    $ ./twindragon calc '11 * 11'
+    11101 = (-1, 0)
+    $ ./twindragon calc --only point '(27, -23) / (8, 1)'
+    (3, -3)
+    $ ./twindragon calc --only point '(27, -23) % (8, 1)'
+    (0, -2)
+    $ ./twindragon calc '10^10'
+    10000000000 = (0, -32)
 
-Bare digits are a bit string, and `(x, y)` is the point x + yi. Join them with `+`, `-` and brackets.
+Bare digits are a bit string, and `(x, y)` is the point x + yi. Join them with brackets and the
+operators below. Quote the expression, or the shell will take `*` for the names of files.
+
+| From first to last | |
+|-|-|
+| `a ^ n` | A power. n is plain decimal digits, up to 9223372036854775807, and `a^0` is always 1. For a power of a power, write `(a^2)^3`. |
+| `-a`, `+a` | So `-11^2` is 1, and `-a / b` divides minus a by b. |
+| `a * b`, `a / b`, `a % b` | From left to right. `*` multiplies as complex numbers. `/` rounds each coordinate of the exact quotient to the nearest whole number, and halves upwards. `%` is `a - (a / b) * b`. |
+| `a + b`, `a - b` | From left to right. |
+
+A line is refused if it divides by zero, or has a power of more than 4,000,000 bits.
+
 `--only bits` or `--only point` prints half of the answer. Strings may be any length, but
 coordinates are signed 64-bit integers, and larger ones are reported as too large.
 
@@ -22,6 +42,9 @@ With no expression, it answers each line that you type or pipe in. A terminal on
 characters of a line, so pipe in very long strings, such as those in the files a and b:
 
     paste -d+ a b | ./twindragon calc --only bits > sum
+
+`calc` stops at a line that the terminal may have cut off. But if you shorten such a line with
+Backspace before you enter it, `calc` can't tell, and the answer can be wrong.
 
 ## Painting
 
@@ -48,6 +71,23 @@ the time follows the number of pixels. So `--bits 62` takes about 0.1 s at the d
 | 5 million short lines (550 MB) | 0.7 s | 13 MB |
 | 100 paintings of 1 to 64 million points | 0.6 s | about 8 MB for a large one |
 
+Each product, quotient or power is worked out on one core. A remainder takes about as long as its
+quotient. Dividing is slowest when both the divisor and the quotient are long.
+
+| Lengths in bits | `*` | `/` |
+|-|-|-|
+| 1 million and 1 million | 0.07 s | 0.1 s |
+| 1 million and 600,000 | 0.05 s | 0.2 s |
+| 16 million and a typed point | 0.06 s | 0.08 s |
+| a typed point and 16 million | 0.08 s | 2.4 s |
+| 4 million and 2 million | 0.2 s | 1.5 s |
+| 16 million and 1 million | 0.5 s | 6 s |
+| 16 million and 8 million | 1.9 s | 33 s |
+| 16 million and 16 million | 3.8 s | 4.2 s |
+
+Those take under 30 MB. A power near the limit takes up to 0.4 s, whether it's answered or refused, and
+one that's far beyond it is refused at once.
+
 ## How it adds
 
 Since (i − 1)^8 is 16, a byte is a digit in base 16 whose value is a point. Only fifteen carries can
@@ -55,6 +95,11 @@ arise in adding, and fifteen in subtracting. At startup, it builds tables from a
 a byte and the next carry. Those with the same total share an entry, so the tables take just 12 KB.
 The last carry is a point too, so its own string finishes the sum. On a line of many terms, short
 ones are added together before they meet a long one, so a long carry isn't run again for each.
+
+## How it multiplies
+
+It turns strings into coordinates of any size, works on those, and turns each term back into a string
+to add it. Products go by Karatsuba's method, quotients by long division, and powers by squaring.
 
 ## How it paints
 
@@ -70,9 +115,12 @@ grammar, reply and counting, in src/.
 ### Calculating
 
 Proved, from the text of a line to the text of its answer, for strings of any length:
-- A line is answered with the value that ordinary arithmetic on coordinates gives it, signs and brackets
-  included. It's refused just if it isn't an expression, has a typed coordinate beyond 64 bits, or needs
+- A line is answered with the value that ordinary arithmetic on x + yi gives it, with the order and the
+  rounding above. It's refused just if it isn't an expression, has a typed coordinate or exponent beyond
+  signed 64 bits, divides by zero, has a power whose string would have more than 4,000,000 bits, or needs
   coordinates for `--only point` that are too large. Blank lines of input are skipped.
+- Unless b is zero, `(a / b) * b + a % b` is a, and the remainder's x² + y² is at most half of b's.
+  `(a * b) / b` is a, with no remainder. Dividing by `10` drops a string's last bit.
 - The answer's string has no leading zeros, and no other such string is worth the same. A sum that
   cancels is `0`.
 - Its coordinates are exact if both fit in 64 bits, and otherwise none are shown.
@@ -86,13 +134,16 @@ Proved, from the text of a line to the text of its answer, for strings of any le
 - Splitting lines and working out their answers always finish, and can't crash, short of running out
   of memory. The one exception is counting a mistake's column, which could only overflow past 2^63.
 
+The proofs of `*`, `/`, `%` and `^` rely on the claims of Stet's library for big integers.
+
 The proofs stop at the loop in main.stet that reads the pieces, hands batches to the cores and prints
 them in order. These are only tested:
 - That loop, reading the command line, and reporting input or output that fails.
 - Refusing a line that a terminal may have cut off. The proofs start from the bytes that arrive.
 - A mistake's message and column, and printing it on standard error.
 - That the quick way does answer ordinary lines. Giving up too often would only be slow.
-- That each operation has just fifteen carries.
+- That a power that's far too long is refused quickly.
+- That adding and subtracting each have just fifteen carries.
 
 ### Painting
 
@@ -120,7 +171,8 @@ time wherever the compiler couldn't prove them.
 
 ### The built program
 
-The scripts in test/, which need Python 3.11, add strings of 16 million bits, answer 300,000 lines on
-several cores and paint 4 million points, and check the results with Python's own integers and zlib.
-They also draw on a real terminal, and paste lines into one. They fail if a long sum or a picture takes
-5 seconds, which is the only check on speed.
+The scripts in test/, which need Python 3.11, add strings of 16 million bits, multiply and divide them by
+a point, and do the same to pairs of a million bits. They raise powers on both sides of the limit, answer
+300,000 lines on several cores and paint 4 million points, and check the results with Python's own
+integers and zlib. They also draw on a real terminal, and paste lines into one. They fail if a long
+calculation or a picture takes 5 seconds, which is the only check on speed.
