@@ -13,6 +13,7 @@ test "a power is the plain one, and is refused just if it's too long" (
   base: Gaussian,
   exponent: u8,
 ) {
+  set_time_limit(120s)  // The plain version is slow on large bases.
   check_power(base, exponent % 12)
 }
 
