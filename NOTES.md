@@ -1,7 +1,9 @@
 # Notes
 
 ## Open questions
-None.
+- What should `--width N` do with an answer of more than N bits? The ticket doesn't say. For now it's
+  printed whole, out of line with the rest, and isn't a mistake. Cutting it would name another point,
+  against rules 1, 2 and 7, and refusing it would make a mistake of a line that wasn't one.
 
 ## Rules that must always hold
 1. A point that I convert to bits and back is the same point, and no two strings name one point,
@@ -18,8 +20,13 @@ None.
 7. A product or a power is exactly what ordinary arithmetic on x + yi gives, at any length.
 8. Unless b is zero, `(a / b) * b + a % b` is a, and the remainder's x² + y² is at most half of b's.
 9. A line with no `*`, `/`, `%` or `^` doesn't pay for them, in speed or in what's proved about it.
+10. A line gets the same answer at a given width, whether it's given as arguments or stands anywhere in
+    the input.
+11. `--width` only puts zeros in front of a string. Without it, an answer has none, and is no slower
+    for the option being there.
 
 ## Other rules
+- `--width` is read like `paint`'s numbers, so `08` and `+8` are both 8.
 - Adding and subtracting go by table. Multiplying, dividing and powers needn't, and painting may go by
   blocks.
 - An exponent may have leading zeros. A power is "too long" just if its own string would have more than
