@@ -1,5 +1,5 @@
 // Cuts input into batches of whole lines, and answers them.
-import ./answer { Form }
+import ./answer { Style }
 import ./bits { Bits }
 import ./calculator { Calculator }
 import ./line { Line }
@@ -13,8 +13,8 @@ pub type Batch { first: Line, others: List<u8> }
   claim short_line.is_padded(@others)
 
 // What a batch's lines should get.
-pub spec fn Batch.transcript(self, only: Form?) -> Transcript {
-  finished(Transcript {}.after_line(@first.typed(), only), @others, padding, only)
+pub spec fn Batch.transcript(self, style: Style) -> Transcript {
+  finished(Transcript {}.after_line(@first.typed(), style), @others, padding, style)
 }
 
 // Holds the start of a line until its end arrives.
@@ -57,9 +57,9 @@ pub fn Splitter.add(edit self, piece: [u8]) -> Batch? {
   claim (result is not none) == piece.has('\n')
   claim @is_at_start() == ((old self).is_at_start() and result is none)
   claim if result is some(batch) {
-    input[given - 1] == '\n' and every only: Form? {
-      batch.transcript(only)
-        == Transcript {}.after(reply.without_mark(input[..given], (old self).is_at_start()), only)
+    input[given - 1] == '\n' and every style: Style {
+      batch.transcript(style)
+        == Transcript {}.after(reply.without_mark(input[..given], (old self).is_at_start()), style)
     }
   }
 
@@ -78,12 +78,12 @@ pub fn Splitter.add(edit self, piece: [u8]) -> Batch? {
   batch = Batch { first, others: padded(lines) }
   proof {
     prove input[..given] == raw + "\n" + lines
-    prove every only: Form? {
-      Transcript {}.after(reply.without_mark(raw + "\n" + lines, (old self).is_at_start()), only)
-        == batch.transcript(only)
+    prove every style: Style {
+      Transcript {}.after(reply.without_mark(raw + "\n" + lines, (old self).is_at_start()), style)
+        == batch.transcript(style)
     } by {
-      reply.the_first_line_is_cut_off(raw, lines, (old self).is_at_start(), only)
-      reply.a_carriage_return_changes_nothing(Transcript {}, batch.first.typed(), only)
+      reply.the_first_line_is_cut_off(raw, lines, (old self).is_at_start(), style)
+      reply.a_carriage_return_changes_nothing(Transcript {}, batch.first.typed(), style)
     }
   }
 
@@ -95,8 +95,8 @@ pub fn Splitter.finish(edit self) -> Batch? {
   spec last = reply.without_mark((old self).waiting(), (old self).is_at_start())
   claim (result is none) == (old self).waiting().is_empty() and @waiting().is_empty()
   claim if result is some(batch) {
-    every only: Form? {
-      batch.transcript(only) == Transcript {}.after_line(last, only)
+    every style: Style {
+      batch.transcript(style) == Transcript {}.after_line(last, style)
     }
   }
 
@@ -160,16 +160,16 @@ pub spec fn Replies.are_in_order(self, end: Int) -> Bool {
     and every i in 1..@mistakes.size { @mistakes[i - 1].at <= @mistakes[i].at }
 }
 
-pub fn Batch.replies(take self, calculator: Calculator, only: Form?) -> Replies {
+pub fn Batch.replies(take self, calculator: Calculator, style: Style) -> Replies {
   // Every line gets the right answer or is refused, by the quick way or by the calculator.
-  claim result.transcript(result.text.size) == @transcript(only)
+  claim result.transcript(result.text.size) == @transcript(style)
   claim result.are_in_order(result.text.size)
   claim terminates
   claim never panics except [line.typed_column]
 
-  spec goal = @transcript(only)
+  spec goal = @transcript(style)
   Batch { first, others } = take self
-  var replies = first_reply(first, calculator, only), end = replies.text.size, at = padding
+  var replies = first_reply(first, calculator, style), end = replies.text.size, at = padding
 
   // Answers are usually a little longer than their lines.
   replies.text.reserve(3 * others.size / 2)
@@ -178,7 +178,7 @@ pub fn Batch.replies(take self, calculator: Calculator, only: Form?) -> Replies 
     decreases others.size - at
     invariant padding <= at <= others.size - padding and 0 <= replies.lines <= at
     invariant replies.are_in_order(end)
-      and finished(replies.transcript(end), others, at, only) == goal
+      and finished(replies.transcript(end), others, at, style) == goal
 
     spec from = at
     lines.work_out(calculator.tables, others, edit at)
@@ -187,11 +187,11 @@ pub fn Batch.replies(take self, calculator: Calculator, only: Form?) -> Replies 
       decreases lines.count() - done
       invariant 0 <= done <= lines.count() and 0 <= replies.lines <= lines.place(done, at)
       invariant replies.are_in_order(end)
-        and finished(replies.transcript(end), others, lines.place(done, at), only) == goal
+        and finished(replies.transcript(end), others, lines.place(done, at), style) == goal
 
       spec before = replies.transcript(end)
-      unanswered = replies.add_quickly(lines, done, only, edit end)
-      proof short_line.answers_are_right(lines, others, from, at, done, unanswered, before, only)
+      unanswered = replies.add_quickly(lines, done, style, edit end)
+      proof short_line.answers_are_right(lines, others, from, at, done, unanswered, before, style)
       if unanswered == lines.count() { break }
 
       line = others[lines.start(unanswered)..].cut('\n').0
@@ -200,12 +200,12 @@ pub fn Batch.replies(take self, calculator: Calculator, only: Form?) -> Replies 
         replies.transcript(end),
         others,
         lines.place(unanswered, at),
-        only,
+        style,
       )
       bare = line.strip_suffix("\r") else line
       prove bare == line or bare + "\r" == line
-      proof reply.a_carriage_return_changes_nothing(replies.transcript(end), bare, only)
-      replies.add_line(calculator, bare, only, edit end)
+      proof reply.a_carriage_return_changes_nothing(replies.transcript(end), bare, style)
+      replies.add_line(calculator, bare, style, edit end)
       done = unanswered + 1
     }
   }
@@ -214,15 +214,15 @@ pub fn Batch.replies(take self, calculator: Calculator, only: Form?) -> Replies 
   replies
 }
 
-fn first_reply(take line: Line, calculator: Calculator, only: Form?) -> Replies {
-  claim result.transcript(result.text.size) == Transcript {}.after_line(line.typed(), only)
+fn first_reply(take line: Line, calculator: Calculator, style: Style) -> Replies {
+  claim result.transcript(result.text.size) == Transcript {}.after_line(line.typed(), style)
   claim result.are_in_order(result.text.size) and result.lines == 1
 
   if line.is_blank() { return Replies { lines: 1 } }
   {
     total = line.evaluate(calculator)
-    text = (answer.after_bits(total, only) + "\n").into_bytes()
-    Replies { first_bits: if only == :point { none } else { total }, text, lines: 1 }
+    text = (answer.after_bits(total, style) + "\n").into_bytes()
+    Replies { first_bits: if style.only == :point { none } else { total }, text, lines: 1 }
   } catch e {
     Replies { mistakes: [Complaint { at: 0, line: 1, message: "{e}" }], lines: 1 }
   }
@@ -233,7 +233,7 @@ inline fn Replies.add_quickly(
   edit self,
   lines: ShortLines,
   first: Int,
-  only: Form?,
+  style: Style,
   edit end: Int,
 ) -> Int {
   spec before = (old self).transcript(old end)
@@ -242,28 +242,28 @@ inline fn Replies.add_quickly(
     0 <= first <= lines.count(),
     0 <= @lines < 1 << 62
   claim @are_in_order(end) and first <= result <= lines.count()
-  claim every line in first..result { lines.answer(line, only) is not none }
+  claim every line in first..result { lines.answer(line, style) is not none }
   claim @transcript(end) == Transcript {
     ..before,
-    text: before.text + lines.answers(first, result, only),
+    text: before.text + lines.answers(first, result, style),
     lines: before.lines + result - first,
   }
 
   @text.grow_to(end + (lines.count() - first) * short_line.room, 0)
-  unanswered = lines.write(first, only, edit @text, edit end)
+  unanswered = lines.write(first, style, edit @text, edit end)
   @lines += unanswered - first
   unanswered
 }
 
 // Answers any line. The text from `end` onwards is spare room.
-fn Replies.add_line(edit self, calculator: Calculator, line: [u8], only: Form?, edit end: Int) {
+fn Replies.add_line(edit self, calculator: Calculator, line: [u8], style: Style, edit end: Int) {
   proved require @are_in_order(end), 0 <= @lines < 1 << 62
   claim @are_in_order(end)
-    and @transcript(end) == (old self).transcript(old end).after_line(line, only)
+    and @transcript(end) == (old self).transcript(old end).after_line(line, style)
 
   @lines += 1
   if line.trim().is_empty() { return }
-  text = answer.text(calculator.evaluate(line), only) catch e {
+  text = answer.text(calculator.evaluate(line), style) catch e {
     @mistakes.push(Complaint { at: end, line: @lines, message: "{e}" })
     return
   }

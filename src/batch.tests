@@ -4,7 +4,7 @@ import ./bit_text
 const ready = Calculator.new()
 
 // Returns the answers with the mistakes among them, for input that arrives in pieces of any size.
-fn transcript(input: [u8], only: Form?, largest_piece: Int) -> Text {
+fn transcript(input: [u8], style: Style, largest_piece: Int) -> Text {
   var splitter = Splitter.new(), batches = List<Batch>(), at = 0
   while at < input.size {
     end = min(at + 1 + Sim.below(largest_piece), input.size)
@@ -16,7 +16,7 @@ fn transcript(input: [u8], only: Form?, largest_piece: Int) -> Text {
 
   var text = "", lines = 0
   for batch in take batches {
-    replies = batch.replies(ready, only)
+    replies = batch.replies(ready, style)
     if replies.first_bits is some(bits) { text.add(bit_text.format(bits)) }
     var printed = 0
     for mistake in replies.mistakes {
@@ -32,11 +32,11 @@ fn transcript(input: [u8], only: Form?, largest_piece: Int) -> Text {
   text
 }
 
-fn plain_transcript(input: Str, only: Form?) -> Text {
+fn plain_transcript(input: Str, style: Style) -> Text {
   var text = ""
   for at, line in input.lines() {
     if line.trim().is_empty() { continue }
-    text.add(answer.text(ready.evaluate(line), only) catch e { "line {at + 1}: {e}" })
+    text.add(answer.text(ready.evaluate(line), style) catch e { "line {at + 1}: {e}" })
     text.push('\n')
   }
 
@@ -67,22 +67,22 @@ fn any_line() -> Text {
   line + sim.one_of(["\n", "\n", "\r\n"])
 }
 
-test "input is answered a line at a time, however it's cut" (lines: u8, only: Form?) {
+test "input is answered a line at a time, however it's cut" (lines: u8, style: Style) {
   input =
     "1\n" + List.filled_by(lines % 12, _ => any_line()).join("") + sim.one_of(["", "1+", "1+\r"])
-  expected = plain_transcript(input, only)
-  expect transcript(input, only, sim.one_of([3, 100, 500, 5000])) == expected
-  expect transcript("\u{feff}" + input, only, sim.one_of([2, 500])) == expected
+  expected = plain_transcript(input, style)
+  expect transcript(input, style, sim.one_of([3, 100, 500, 5000])) == expected
+  expect transcript("\u{feff}" + input, style, sim.one_of([2, 500])) == expected
 }
 
 test "answers may be much longer than their lines" {
   input = "1\n(9,9)\n".repeat(300)
-  expect transcript(input, none, 100_000) == plain_transcript(input, none)
+  expect transcript(input, Style {}, 100_000) == plain_transcript(input, Style {})
 }
 
 test "a byte-order mark may come before a long string, but only on the first line" {
   long = "10".repeat(200)
-  expect transcript("\u{feff}{long} - 0\n\u{feff}1\n", :bits, 5000)
+  expect transcript("\u{feff}{long} - 0\n\u{feff}1\n", Style { only: :bits }, 5000)
     == "{long}\nline 2: column 1: {calculator.Problem.expected_term.message}\n"
 }
 

@@ -3,7 +3,7 @@ import cores
 import io
 import system
 import terminal
-import ./answer { Form, too_large }
+import ./answer { Form, Style, too_large }
 import ./batch { Batch, Replies, Splitter }
 import ./bit_text
 import ./bits { Bits }
@@ -73,7 +73,7 @@ const pipe_closed: u8 = 141
 fn main() -> u8 {
   command = cli.read<Command>("twindragon") catch e { return cli.report(e) }
   match command {
-    :calc(words, options) => calc(words, options.only)
+    :calc(words, options) => calc(words, Style { only: options.only })
     :paint(options) => {
       paint(options) catch e { return complain("{e}") }
       0
@@ -85,13 +85,13 @@ fn complain(message: Str, code: u8 = refused) -> u8 {
   io.report(code, "twindragon: {system.unquoted_line(message)}")
 }
 
-fn calc(words: [cli.AnyText], only: Form?) -> u8 {
+fn calc(words: [cli.AnyText], style: Style) -> u8 {
   calculator = Calculator.new()
   {
     if words.is_empty() {
-      calc_lines(calculator, only)
+      calc_lines(calculator, style)
     } else {
-      calc_one(calculator, words.map(word => word.text()).join(" "), only)
+      calc_one(calculator, words.map(word => word.text()).join(" "), style)
     }
   } catch e {
     match e {
@@ -112,20 +112,20 @@ fn write(text: [u8]) {
   io.write_stdout(text) catch error { fail Unwritten { error } }
 }
 
-fn calc_one(calculator: Calculator, expression: Str, only: Form?) -> u8 {
-  claim if reply.to_line(expression, only) is some(text) {
+fn calc_one(calculator: Calculator, expression: Str, style: Style) -> u8 {
+  claim if reply.to_line(expression, style) is some(text) {
     fails Unwritten or (succeeds and result == 0 and io.printed() == text + "\n")
   } else {
     succeeds and result == refused and io.write_stdout never called
   }
 
-  text = answer.text(calculator.evaluate(expression), only) catch e { return complain("{e}") }
+  text = answer.text(calculator.evaluate(expression), style) catch e { return complain("{e}") }
   write(text + "\n")
   0
 }
 
 // Carries on after a line with a mistake, and reports it in the exit code.
-fn calc_lines(calculator: Calculator, only: Form?) -> u8 {
+fn calc_lines(calculator: Calculator, style: Style) -> u8 {
   is_terminal = Terminal.is_terminal(:input)
   if is_terminal {
     io.print_error("Type a sum such as 1101 + (3, -2) on each line, and Ctrl-D to stop.")
@@ -137,7 +137,7 @@ fn calc_lines(calculator: Calculator, only: Form?) -> u8 {
     Input.next,
     :in_order,
     Output {},
-    (take lines) => lines.replies(calculator, only),
+    (take lines) => lines.replies(calculator, style),
     (edit output, take replies) => output.print(replies),
   )
 

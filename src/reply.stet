@@ -2,29 +2,29 @@
 // they judge.
 part proofs/reply
 
-import ./answer { Form }
+import ./answer { Style }
 import ./grammar { value_of_line }
 import ./meaning { Exact, fits }
 import ./notation { string_for }
 
 // Returns none if the line is refused.
-pub spec fn to_line(line: [u8], only: Form?) -> [u8]? { shown(try value_of_line(line), only) }
+pub spec fn to_line(line: [u8], style: Style) -> [u8]? { shown(try value_of_line(line), style) }
 
 // What's printed on standard output, and the numbers of the lines that are refused.
 pub spec data Transcript { text: List<u8> = [], refused: List<Int> = [], lines: Int = 0 }
 
 // Carries a transcript on through some input, whose last line needn't have an LF.
-pub spec fn Transcript.after(self, input: [u8], only: Form?) -> Transcript {
+pub spec fn Transcript.after(self, input: [u8], style: Style) -> Transcript {
   decreases input.size
 
   if input.is_empty() { return self }
   end = input.find_or_end('\n')
-  @after_line(input[..end], only).after(input[min(end + 1, input.size)..], only)
+  @after_line(input[..end], style).after(input[min(end + 1, input.size)..], style)
 }
 
-pub spec fn Transcript.after_line(self, line: [u8], only: Form?) -> Transcript {
+pub spec fn Transcript.after_line(self, line: [u8], style: Style) -> Transcript {
   lines = @lines + 1
-  if to_line(line, only) is some(text) {
+  if to_line(line, style) is some(text) {
     return Transcript { ..self, text: @text + text + "\n", lines }
   }
 
@@ -49,13 +49,13 @@ pub spec fn Transcript.joined(self, next: Transcript) -> Transcript {
 }
 
 // So it doesn't matter where one batch of lines ends and the next begins.
-pub proof fn batches_join(first: [u8], second: [u8], only: Form?) {
+pub proof fn batches_join(first: [u8], second: [u8], style: Style) {
   require first.last() == '\n'
-  claim Transcript {}.after(first + second, only)
-    == Transcript {}.after(first, only).joined(Transcript {}.after(second, only))
+  claim Transcript {}.after(first + second, style)
+    == Transcript {}.after(first, style).joined(Transcript {}.after(second, style))
 
-  input_is_cut_at_a_line(Transcript {}, first, second, only)
-  earlier_lines_stay(Transcript {}.after(first, only), Transcript {}, second, only)
+  input_is_cut_at_a_line(Transcript {}, first, second, style)
+  earlier_lines_stay(Transcript {}.after(first, style), Transcript {}, second, style)
 }
 
 pub spec fn is_blank(line: [u8]) -> Bool {
@@ -64,8 +64,8 @@ pub spec fn is_blank(line: [u8]) -> Bool {
 
 pub spec fn is_space(character: u8) -> Bool { character is ' ' | '\t' | '\r' | '\n' | 0x0c }
 
-pub spec fn shown(value: Exact, only: Form?) -> [u8]? {
-  match only {
+pub spec fn shown(value: Exact, style: Style) -> [u8]? {
+  match style.only {
     some(:bits) => string_for(value)
     some(:point) => if fits(value) { coordinates(value) } else { none }
     none => string_for(value)
@@ -97,4 +97,4 @@ pub proof fn coordinates_read_back(value: Exact) {
 }
 
 // A sum that cancels is just 0.
-pub proof fn zero_is_shown_plainly() { claim shown(meaning.zero(), none) == "0 = (0, 0)".bytes }
+pub proof fn zero_is_shown_plainly() { claim shown(meaning.zero(), Style {}) == "0 = (0, 0)".bytes }

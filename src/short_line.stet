@@ -2,7 +2,7 @@
 // and totals fit in 128 bits. It gives up on anything else, and leaves that to the calculator.
 part proofs/short_line
 
-import ./answer { Form }
+import ./answer { Style }
 import ./carry_table { CarryTable, Operation, combined }
 import ./decimal
 import ./grammar { Number, Reading, after_blanks, after_digits, is_digit, value_of_line }
@@ -342,12 +342,12 @@ inline fn Term.add(edit self, tables: CarryTable, operation: Operation, term: Te
 
 // Writes the answers from line `first` onwards, at `end`, and moves that along. Returns the first
 // line that it couldn't answer, or else the count. There has to be room for them all.
-pub simd fn ShortLines.write(self, first: Int, only: Form?, edit out: [u8], edit end: Int) -> Int {
+pub simd fn ShortLines.write(self, first: Int, style: Style, edit out: [u8], edit end: Int) -> Int {
   proved require 0 <= first <= @count(), 0 <= end <= out.size - (@count() - first) * room
   proved require @have_totals()
   claim first <= result <= @count() and old end <= end <= out.size
-  claim out[..end] == (old out)[..old end] + @answers(first, result, only)
-  claim every line in first..result { @answer(line, only) is not none }
+  claim out[..end] == (old out)[..old end] + @answers(first, result, style)
+  claim every line in first..result { @answer(line, style) is not none }
   claim terminates
   claim never panics
 
@@ -358,7 +358,7 @@ pub simd fn ShortLines.write(self, first: Int, only: Form?, edit out: [u8], edit
 
     total = @terms[@lines[line].total]
     if total.is_spoiled { break }
-    size = write_line(edit out[to..to + room], total.string, only) else break
+    size = write_line(edit out[to..to + room], total.string, style) else break
     to += size
     line += 1
   }
@@ -372,36 +372,36 @@ pub spec fn ShortLines.have_totals(self) -> Bool {
 }
 
 // Returns none if the line is left to the calculator.
-pub spec fn ShortLines.answer(self, line: Int, only: Form?) -> [u8]? {
+pub spec fn ShortLines.answer(self, line: Int, style: Style) -> [u8]? {
   total = try @terms.get((try @lines.get(line)).total)
-  if total.is_spoiled { none } else { reply.shown(value_of(total.string), only) }
+  if total.is_spoiled { none } else { reply.shown(value_of(total.string), style) }
 }
 
-pub spec fn ShortLines.answers(self, first: Int, end: Int, only: Form?) -> [u8] {
+pub spec fn ShortLines.answers(self, first: Int, end: Int, style: Style) -> [u8] {
   decreases end - first
 
   if end <= first { return [] }
-  @answers(first, end - 1, only) + (@answer(end - 1, only) else []) + "\n"
+  @answers(first, end - 1, style) + (@answer(end - 1, style) else []) + "\n"
 }
 
 // Returns how many bytes it wrote, or none if it needs coordinates and they're too large.
-inline fn write_line(edit out: [u8], total: Short, only: Form?) -> Int? {
+inline fn write_line(edit out: [u8], total: Short, style: Style) -> Int? {
   require out.size == room
-  claim (result is not none) == (only == :bits or meaning.fits(value_of(total)))
+  claim (result is not none) == (style.only == :bits or meaning.fits(value_of(total)))
   claim if result is some(size) {
     0 < size <= room
-      and reply.shown(value_of(total), only) is some(text)
+      and reply.shown(value_of(total), style) is some(text)
       and out[..size] == text + "\n"
   }
 
   var end = 0
-  if only != :point { end = short_bits.write(edit out[..128], total) }
-  if only is none {
+  if style.only != :point { end = short_bits.write(edit out[..128], total) }
+  if style.only is none {
     out[end..end + 3].copy_from(" = ")
     end += 3
   }
 
-  if only != :bits {
+  if style.only != :bits {
     end += write_point(edit out[end..], try short_bits.point_of(total))
   }
 

@@ -20,8 +20,8 @@ pub proof fn a_blank_line_has_no_value(line: [u8]) {
   claim if is_blank(line) { value_of_line(line) is none }
 }
 
-pub proof fn a_carriage_return_changes_nothing(transcript: Transcript, line: [u8], only: Form?) {
-  claim transcript.after_line(line + "\r", only) == transcript.after_line(line, only)
+pub proof fn a_carriage_return_changes_nothing(transcript: Transcript, line: [u8], style: Style) {
+  claim transcript.after_line(line + "\r", style) == transcript.after_line(line, style)
 
   expressions_are_alike(line, 0)
 }
@@ -111,42 +111,42 @@ proof fn expressions_are_alike(line: [u8], at: Int) {
   if grammar.term(line, at) is some(first) { later_terms_are_alike(line, first.end) }
 }
 
-pub proof fn the_first_line_is_cut_off(line: [u8], rest: [u8], is_at_start: Bool, only: Form?) {
+pub proof fn the_first_line_is_cut_off(line: [u8], rest: [u8], is_at_start: Bool, style: Style) {
   require not line.has('\n')
 
   spec bare = without_mark(line, is_at_start)
-  claim Transcript {}.after(without_mark(line + "\n" + rest, is_at_start), only)
-    == Transcript {}.after_line(bare, only).after(rest, only)
+  claim Transcript {}.after(without_mark(line + "\n" + rest, is_at_start), style)
+    == Transcript {}.after_line(bare, style).after(rest, style)
 
   input = bare + "\n" + rest
   prove without_mark(line + "\n" + rest, is_at_start) == input
 }
 
-proof fn input_is_cut_at_a_line(before: Transcript, first: [u8], second: [u8], only: Form?) {
+proof fn input_is_cut_at_a_line(before: Transcript, first: [u8], second: [u8], style: Style) {
   require first.is_empty() or first.last() == '\n'
-  claim before.after(first + second, only) == before.after(first, only).after(second, only)
+  claim before.after(first + second, style) == before.after(first, style).after(second, style)
   decreases first.size
 
   if not first.is_empty() {
     end = first.find_or_end('\n')
     prove end < first.size and (first + second)[end] == '\n'
-    input_is_cut_at_a_line(before.after_line(first[..end], only), first[end + 1..], second, only)
+    input_is_cut_at_a_line(before.after_line(first[..end], style), first[end + 1..], second, style)
   }
 }
 
-proof fn earlier_lines_stay(earlier: Transcript, later: Transcript, input: [u8], only: Form?) {
-  claim earlier.joined(later).after(input, only) == earlier.joined(later.after(input, only))
+proof fn earlier_lines_stay(earlier: Transcript, later: Transcript, input: [u8], style: Style) {
+  claim earlier.joined(later).after(input, style) == earlier.joined(later.after(input, style))
   decreases input.size
 
   if not input.is_empty() {
     end = input.find_or_end('\n')
-    prove earlier.joined(later).after_line(input[..end], only)
-      == earlier.joined(later.after_line(input[..end], only))
+    prove earlier.joined(later).after_line(input[..end], style)
+      == earlier.joined(later.after_line(input[..end], style))
     earlier_lines_stay(
       earlier,
-      later.after_line(input[..end], only),
+      later.after_line(input[..end], style),
       input[min(end + 1, input.size)..],
-      only,
+      style,
     )
   }
 }

@@ -105,49 +105,53 @@ pub proof fn answers_are_right(
   first: Int,
   last: Int,
   before: Transcript,
-  only: Form?,
+  style: Style,
 ) {
   require is_padded(text), lines.go_from(text, start, end), lines.are_right(text)
   require 0 <= first <= last <= lines.count(),
-    every line in first..last { lines.answer(line, only) is not none }
+    every line in first..last { lines.answer(line, style) is not none }
 
   spec after = Transcript {
     ..before,
-    text: before.text + lines.answers(first, last, only),
+    text: before.text + lines.answers(first, last, style),
     lines: before.lines + last - first,
   }
 
-  claim finished(before, text, lines.place(first, end), only)
-    == finished(after, text, lines.place(last, end), only)
+  claim finished(before, text, lines.place(first, end), style)
+    == finished(after, text, lines.place(last, end), style)
   claim lines.place(last, end) - lines.place(first, end) >= last - first
 
   decreases last - first
 
   if first < last {
-    answers_are_right(lines, text, start, end, first, last - 1, before, only)
+    answers_are_right(lines, text, start, end, first, last - 1, before, style)
     middle = Transcript {
       ..before,
-      text: before.text + lines.answers(first, last - 1, only),
+      text: before.text + lines.answers(first, last - 1, style),
       lines: before.lines + last - 1 - first,
     }
 
     at = lines.place(last - 1, end)
-    one_line_more(middle, text, at, only)
-    prove reply.to_line(line_at(text, at), only) == lines.answer(last - 1, only)
+    one_line_more(middle, text, at, style)
+    prove reply.to_line(line_at(text, at), style) == lines.answer(last - 1, style)
   }
 }
 
 // A transcript, carried on from `at` to the end of the padded lines.
-pub spec fn finished(transcript: Transcript, text: [u8], at: Int, only: Form?) -> Transcript {
+pub spec fn finished(transcript: Transcript, text: [u8], at: Int, style: Style) -> Transcript {
   if 0 <= at <= text.size - padding {
-    transcript.after(text[at..text.size - padding], only)
+    transcript.after(text[at..text.size - padding], style)
   } else {
     transcript
   }
 }
 
-pub proof fn one_line_more(transcript: Transcript, text: [u8], at: Int, only: Form?) {
+pub proof fn one_line_more(transcript: Transcript, text: [u8], at: Int, style: Style) {
   require is_padded(text), padding <= at < text.size - padding
-  claim finished(transcript, text, at, only)
-    == finished(transcript.after_line(line_at(text, at), only), text, line_end(text, at) + 1, only)
+  claim finished(transcript, text, at, style) == finished(
+    transcript.after_line(line_at(text, at), style),
+    text,
+    line_end(text, at) + 1,
+    style,
+  )
 }
