@@ -1,13 +1,15 @@
 // The ways to show a total.
 import ./bit_text
 import ./bits { Bits }
-import ./notation { string_for }
 import ./reply
 
 pub type Form = bits | point
 
+// The fewest digits to show. Every string has at least one, so 1 adds no zeros.
+pub type Width = Int where 1 <= it <= 1000
+
 // An answer has both forms, unless only one is wanted.
-pub data Style { only: Form? = none }
+pub data Style { only: Form? = none, width: Width = 1 }
 
 pub const too_large = "too large to show as coordinates"
 
@@ -24,12 +26,17 @@ pub fn text(total: Bits, style: Style) -> Text {
   claim never panics
 
   rest = after_bits(total, style)
-  if style.only == :point { rest } else { bit_text.format(total) + rest }
+  if style.only == :point { return rest }
+
+  // Padding copies the string, so it's left alone if it's wide enough.
+  var bits = bit_text.format(total)
+  if bits.size < style.width { bits = bits.pad_start(style.width, '0') }
+  bits + rest
 }
 
 // Returns all of the answer but its bits.
 pub fn after_bits(total: Bits, style: Style) -> Text {
-  spec bits = if style.only == :point { [] } else { string_for(total.value()) }
+  spec bits = if style.only == :point { [] } else { reply.digits(total.value(), style.width) }
   claim succeeds == (reply.shown(total.value(), style) is not none)
   claim if succeeds { reply.shown(total.value(), style) == bits + result }
 

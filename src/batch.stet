@@ -1,5 +1,6 @@
 // Cuts input into batches of whole lines, and answers them.
 import ./answer { Style }
+import ./bit_text
 import ./bits { Bits }
 import ./calculator { Calculator }
 import ./line { Line }
@@ -130,7 +131,7 @@ fn padded(lines: [u8]) -> List<u8> {
 
 // What to print, with the mistakes in order. Their lines count from 1 in each batch.
 pub data Replies {
-  // These start the first line's answer, and may be too long to keep as text.
+  // These start the first line's answer if it needs no zeros, and may be too long to keep as text.
   first_bits: Bits? = none,
   text: List<u8> = [],
   mistakes: List<Complaint> = [],
@@ -221,8 +222,12 @@ fn first_reply(take line: Line, calculator: Calculator, style: Style) -> Replies
   if line.is_blank() { return Replies { lines: 1 } }
   {
     total = line.evaluate(calculator)
+    if style.only == :point or bit_text.text_size(total) < style.width {
+      return Replies { text: (answer.text(total, style) + "\n").into_bytes(), lines: 1 }
+    }
+
     text = (answer.after_bits(total, style) + "\n").into_bytes()
-    Replies { first_bits: if style.only == :point { none } else { total }, text, lines: 1 }
+    Replies { first_bits: total, text, lines: 1 }
   } catch e {
     Replies { mistakes: [Complaint { at: 0, line: 1, message: "{e}" }], lines: 1 }
   }
@@ -249,7 +254,7 @@ inline fn Replies.add_quickly(
     lines: before.lines + result - first,
   }
 
-  @text.grow_to(end + (lines.count() - first) * short_line.room, 0)
+  @text.grow_to(end + (lines.count() - first) * short_line.room(style), 0)
   unanswered = lines.write(first, style, edit @text, edit end)
   @lines += unanswered - first
   unanswered

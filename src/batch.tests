@@ -77,7 +77,8 @@ test "input is answered a line at a time, however it's cut" (lines: u8, style: S
 
 test "answers may be much longer than their lines" {
   input = "1\n(9,9)\n".repeat(300)
-  expect transcript(input, Style {}, 100_000) == plain_transcript(input, Style {})
+  style = Style { width: each(1, 1000) }
+  expect transcript(input, style, 100_000) == plain_transcript(input, style)
 }
 
 test "a byte-order mark may come before a long string, but only on the first line" {

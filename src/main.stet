@@ -3,7 +3,7 @@ import cores
 import io
 import system
 import terminal
-import ./answer { Form, Style, too_large }
+import ./answer { Form, Style, Width, too_large }
 import ./batch { Batch, Replies, Splitter }
 import ./bit_text
 import ./bits { Bits }
@@ -37,7 +37,8 @@ type Command =
   | paint(Paint)
 
 data Calc {
-  only: Form?,  // print just the bits, or just the point
+  only: Form?,       // print just the bits, or just the point
+  width: Width = 1,  // put zeros in front of bit strings of fewer than N digits
 }
 
 data Paint {
@@ -53,7 +54,7 @@ data Paint {
 type Places = Int where 0 <= it <= 62
 
 Command is cli.Cli
-Calc is cli.Cli { only as "--only" }
+Calc is cli.Cli { only as "--only", width as "--width N" }
 
 Paint is cli.Cli {
   bits as "--bits N",
@@ -73,7 +74,7 @@ const pipe_closed: u8 = 141
 fn main() -> u8 {
   command = cli.read<Command>("twindragon") catch e { return cli.report(e) }
   match command {
-    :calc(words, options) => calc(words, Style { only: options.only })
+    :calc(words, options) => calc(words, Style { only: options.only, width: options.width })
     :paint(options) => {
       paint(options) catch e { return complain("{e}") }
       0

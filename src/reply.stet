@@ -66,12 +66,17 @@ pub spec fn is_space(character: u8) -> Bool { character is ' ' | '\t' | '\r' | '
 
 pub spec fn shown(value: Exact, style: Style) -> [u8]? {
   match style.only {
-    some(:bits) => string_for(value)
+    some(:bits) => digits(value, style.width)
     some(:point) => if fits(value) { coordinates(value) } else { none }
-    none => string_for(value)
+    none => digits(value, style.width)
       + " = "
       + if fits(value) { coordinates(value) } else { "too large to show as coordinates" }
   }
+}
+
+// A point's string, with as many zeros in front as it's short of the width.
+pub spec fn digits(value: Exact, width: Int) -> [u8] {
+  List.filled(max(width - string_for(value).size, 0), u8('0')) + string_for(value)
 }
 
 pub spec fn coordinates(value: Exact) -> [u8] {

@@ -2,7 +2,7 @@
 // and totals fit in 128 bits. It gives up on anything else, and leaves that to the calculator.
 part proofs/short_line
 
-import ./answer { Style }
+import ./answer { Style, Width }
 import ./carry_table { CarryTable, Operation, combined }
 import ./decimal
 import ./grammar { Number, Reading, after_blanks, after_digits, is_digit, value_of_line }
@@ -16,7 +16,9 @@ import ./short_bits { Short }
 pub const padding = 128
 
 // An answer may change this many bytes.
-pub const room = 128 + " = (, )\n".size + 2 * decimal.room
+pub inline fn room(style: Style) -> Int {
+  max(128, style.width) + " = (, )\n".size + 2 * decimal.room
+}
 
 // This many terms stay in the nearest cache from one pass to the next.
 const terms_at_once = 128
@@ -343,7 +345,7 @@ inline fn Term.add(edit self, tables: CarryTable, operation: Operation, term: Te
 // Writes the answers from line `first` onwards, at `end`, and moves that along. Returns the first
 // line that it couldn't answer, or else the count. There has to be room for them all.
 pub simd fn ShortLines.write(self, first: Int, style: Style, edit out: [u8], edit end: Int) -> Int {
-  proved require 0 <= first <= @count(), 0 <= end <= out.size - (@count() - first) * room
+  proved require 0 <= first <= @count(), 0 <= end <= out.size - (@count() - first) * room(style)
   proved require @have_totals()
   claim first <= result <= @count() and old end <= end <= out.size
   claim out[..end] == (old out)[..old end] + @answers(first, result, style)
@@ -354,11 +356,11 @@ pub simd fn ShortLines.write(self, first: Int, style: Style, edit out: [u8], edi
   var line = first, to = end
   while line < @lines.size {
     decreases @lines.size - line
-    invariant first <= line <= @lines.size and end <= to <= end + (line - first) * room
+    invariant first <= line <= @lines.size and end <= to <= end + (line - first) * room(style)
 
     total = @terms[@lines[line].total]
     if total.is_spoiled { break }
-    size = write_line(edit out[to..to + room], total.string, style) else break
+    size = write_line(edit out[to..to + room(style)], total.string, style) else break
     to += size
     line += 1
   }
@@ -386,16 +388,16 @@ pub spec fn ShortLines.answers(self, first: Int, end: Int, style: Style) -> [u8]
 
 // Returns how many bytes it wrote, or none if it needs coordinates and they're too large.
 inline fn write_line(edit out: [u8], total: Short, style: Style) -> Int? {
-  require out.size == room
+  require out.size == room(style)
   claim (result is not none) == (style.only == :bits or meaning.fits(value_of(total)))
   claim if result is some(size) {
-    0 < size <= room
+    0 < size <= room(style)
       and reply.shown(value_of(total), style) is some(text)
       and out[..size] == text + "\n"
   }
 
   var end = 0
-  if style.only != :point { end = short_bits.write(edit out[..128], total) }
+  if style.only != :point { end = write_digits(edit out, total, style.width) }
   if style.only is none {
     out[end..end + 3].copy_from(" = ")
     end += 3
@@ -407,6 +409,17 @@ inline fn write_line(edit out: [u8], total: Short, style: Style) -> Int? {
 
   out[end] = '\n'
   end + 1
+}
+
+inline fn write_digits(edit out: [u8], total: Short, width: Width) -> Int {
+  require out.size >= max(128, width)
+  claim 0 < result <= max(128, width) and out[..result] == reply.digits(value_of(total), width)
+
+  size = short_bits.write(edit out[..128], total)
+  if size >= width { return size }
+  out.copy_items(0, width - size, size)
+  out[..width - size].fill('0')
+  width
 }
 
 inline fn write_point(edit out: [u8], point: Point) -> Int {

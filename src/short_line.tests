@@ -6,7 +6,7 @@ const ready = Calculator.new()
 fn quick_answer(line: Str, style: Style) -> Text? {
   // Digits in the padding would show if a number took in its surroundings.
   text = "1".repeat(padding) + line + "\n" + "1".repeat(padding)
-  var lines = ShortLines.new(), out = List.filled(room, u8(0)), at = padding, end = 0
+  var lines = ShortLines.new(), out = List.filled(room(style), u8(0)), at = padding, end = 0
   lines.work_out(ready.tables, text, edit at)
   expect lines.count() == 1 and at == text.size - padding
   if lines.write(0, style, edit out, edit end) == 0 { return none }
@@ -38,6 +38,23 @@ test "a string of any length up to 128 is read and written" {
       expect quick_answer(line, Style { only: :bits }) == plain_answer(line, Style { only: :bits })
     }
   }
+}
+
+test "a string of any length up to 128 gets the zeros that it's short of" {
+  for size in 1..=128 {
+    line = "110".repeat(43).first_bytes(size).text()
+    for width in [max(size - 1, 1), size, size + 1, 128, 129, 1000] {
+      expect quick_answer(line, Style { only: :bits, width })
+        == "0".repeat(width - size) + line + "\n"
+    }
+  }
+}
+
+test "there's room for the longest coordinates after the widest string" {
+  point = "(-999999999999999999, -999999999999999999)"
+  line = point + " + {point}"
+  style = Style { width: each(128, 129, 1000) }
+  expect quick_answer(line, style) == plain_answer(line, style)
 }
 
 test "near the limits, an answer is right or is left to the calculator" (style: Style) {
