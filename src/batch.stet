@@ -1,5 +1,5 @@
 // Cuts input into batches of whole lines, and answers them.
-import ./answer { Style }
+import ./answer { Style, Width }
 import ./bit_text
 import ./bits { Bits }
 import ./calculator { Calculator }
@@ -35,15 +35,19 @@ pub spec fn Splitter.is_at_start(self) -> Bool { not @has_given_a_line }
 // A batch's answers are kept until they're all done, and each `^` may add four million bytes.
 const most_powers_in_a_piece = 8
 
+// Likewise, a line of two bytes may get nearly a whole width of zeros.
+const most_zeros_in_a_piece = 1 << 21
+
 // Returns how much of the input to add as one piece.
-pub fn next_piece_size(input: [u8]) -> Size {
+pub fn next_piece_size(input: [u8], width: Width) -> Size {
   claim min(1, input.size) <= result <= input.size
   claim terminates
   claim never panics
 
+  piece = input.first_items(2 * most_zeros_in_a_piece / width)
   var size = 0
   for _ in 0..most_powers_in_a_piece {
-    size += 1 + (input[size..].find('^') else return input.size)
+    size += 1 + (piece[size..].find('^') else return piece.size)
   }
 
   size

@@ -134,7 +134,7 @@ fn calc_lines(calculator: Calculator, style: Style) -> u8 {
 
   // One core reads while others calculate and print.
   (output, _) = cores.fold_stream(
-    Input { is_terminal },
+    Input { is_terminal, width: style.width },
     Input.next,
     :in_order,
     Output {},
@@ -150,6 +150,7 @@ const piece_size = 128 * 1024
 
 type Input {
   is_terminal: Bool,
+  width: Width,
   buffer: List<u8> = List.filled(piece_size, 0),
   start: Size = 0,  // The splitter hasn't yet had the buffer from here to `end`.
   end: Size = 0,
@@ -162,7 +163,7 @@ fn Input.next(edit self) -> Batch? {
   while not @has_ended {
     while @start < @end {
       waiting = @buffer[@start..@end]
-      piece = waiting[..batch.next_piece_size(waiting)]
+      piece = waiting[..batch.next_piece_size(waiting, @width)]
       @start += piece.size
       if @splitter.add(piece) is some(lines) { return lines }
     }

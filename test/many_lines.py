@@ -2,6 +2,7 @@
 """Checks that `calc` keeps its lines in order on several cores, and answers each as it arrives."""
 import os
 import random
+import re
 import select
 import subprocess
 
@@ -48,3 +49,12 @@ for cores in ("1", "2", "4"):
             assert select.select([calc.stdout], [], [], 10)[0], "it's waiting for more input"
             assert calc.stdout.readline().decode() == f"{string(x, 0)} = ({x}, 0)\n"
     assert calc.returncode == 0
+
+# The wider the answers, the more batches there are, so different lines come first in one.
+for width in (64, 129, 1000):
+    done = subprocess.run([*CALC, "--width", str(width)], text=True,
+                          input="\n".join(line for line, _ in cases[:30_000]),
+                          stdout=subprocess.PIPE, stderr=subprocess.STDOUT)
+    assert done.returncode == 1
+    assert done.stdout.splitlines() == [re.sub("^[01]+", lambda bits: bits[0].zfill(width), answer)
+                                        for answer in expected[:30_000]]
