@@ -353,6 +353,21 @@ pub simd fn ShortLines.write(self, first: Int, style: Style, edit out: [u8], edi
   claim terminates
   claim never panics
 
+  // With no width, a copy of the loop that's built for that case does none of the work for zeros.
+  if style.width == 1 {
+    return @write_lines(first, Style { only: style.only }, edit out, edit end)
+  }
+
+  @write_lines(first, style, edit out, edit end)
+}
+
+inline fn ShortLines.write_lines(
+  self,
+  first: Int,
+  style: Style,
+  edit out: [u8],
+  edit end: Int,
+) -> Int {
   var line = first, to = end
   while line < @lines.size {
     decreases @lines.size - line
