@@ -1,6 +1,7 @@
 // The ways to show a total.
 import ./bit_text
 import ./bits { Bits }
+import ./notation
 import ./reply
 
 pub type Form = bits | point
@@ -29,9 +30,12 @@ pub fn text(total: Bits, style: Style) -> Text {
   if style.only == :point { return rest }
 
   // Padding copies the string, so it's left alone if it's wide enough.
-  var bits = bit_text.format(total)
-  if bits.size < style.width { bits = bits.pad_start(style.width, '0') }
-  bits + rest
+  bits = bit_text.format(total)
+  if bits.size >= style.width { return bits + rest }
+
+  zeros = "0".repeat(style.width - bits.size)
+  prove zeros.bytes == notation.zeros(style.width - bits.size)
+  zeros + bits + rest
 }
 
 // Returns all of the answer but its bits.

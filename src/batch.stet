@@ -230,6 +230,7 @@ fn first_reply(take line: Line, calculator: Calculator, style: Style) -> Replies
       return Replies { text: (answer.text(total, style) + "\n").into_bytes(), lines: 1 }
     }
 
+    proof bit_text.the_string_is_the_bits(total)
     text = (answer.after_bits(total, style) + "\n").into_bytes()
     Replies { first_bits: total, text, lines: 1 }
   } catch e {

@@ -47,3 +47,20 @@ pub proof fn a_point_has_one_text(text: [u8]) {
   require are_bits(text), text.size > 0, text[0] == '1' or text.size == 1
   claim text == string_for(string_value(text))
 }
+
+pub spec fn zeros(count: Int) -> [u8] {
+  claim result.size == max(count, 0) and every at in 0..result.size { result[at] == '0' }
+
+  if count <= 0 { [] } else { zeros(count - 1) + ['0'] }
+}
+
+pub proof fn leading_zeros_are_worth_nothing(count: Int, text: [u8]) {
+  claim string_value(zeros(count) + text) == string_value(text)
+  decreases max(count, 0) + text.size
+
+  if not text.is_empty() {
+    leading_zeros_are_worth_nothing(count, text[..text.size - 1])
+  } else if count > 0 {
+    leading_zeros_are_worth_nothing(count - 1, text)
+  }
+}

@@ -76,7 +76,7 @@ pub spec fn shown(value: Exact, style: Style) -> [u8]? {
 
 // A point's string, with as many zeros in front as it's short of the width.
 pub spec fn digits(value: Exact, width: Int) -> [u8] {
-  List.filled(max(width - string_for(value).size, 0), u8('0')) + string_for(value)
+  notation.zeros(width - string_for(value).size) + string_for(value)
 }
 
 pub spec fn coordinates(value: Exact) -> [u8] {
@@ -88,6 +88,14 @@ pub proof fn bits_read_back(value: Exact) {
   claim value_of_line(string_for(value)) == value
 
   notation.a_string_is_worth_its_point(value)
+}
+
+// So it is at any width, even one that's too narrow for it.
+pub proof fn digits_read_back(value: Exact, width: Int) {
+  claim value_of_line(digits(value, width)) == value
+
+  notation.a_string_is_worth_its_point(value)
+  notation.leading_zeros_are_worth_nothing(width - string_for(value).size, string_for(value))
 }
 
 pub proof fn coordinates_read_back(value: Exact) {
@@ -103,3 +111,12 @@ pub proof fn coordinates_read_back(value: Exact) {
 
 // A sum that cancels is just 0.
 pub proof fn zero_is_shown_plainly() { claim shown(meaning.zero(), Style {}) == "0 = (0, 0)".bytes }
+
+pub proof fn answers_that_fit_line_up(value: Exact, width: Int) {
+  require string_for(value).size <= width
+  claim digits(value, width).size == width
+}
+
+pub proof fn no_width_adds_no_zeros(value: Exact) {
+  claim digits(value, Style {}.width) == string_for(value)
+}

@@ -368,6 +368,9 @@ inline fn ShortLines.write_lines(
   edit out: [u8],
   edit end: Int,
 ) -> Int {
+  proved require 0 <= first <= @count(), 0 <= end <= out.size - (@count() - first) * room(style)
+  proved require @have_totals()
+
   var line = first, to = end
   while line < @lines.size {
     decreases @lines.size - line
