@@ -1,7 +1,6 @@
 // The ways to show a total.
 import ./bit_text
 import ./bits { Bits }
-import ./notation
 import ./reply
 
 pub type Form = bits | point
@@ -34,7 +33,6 @@ pub fn text(total: Bits, style: Style) -> Text {
   if bits.size >= style.width { return bits + rest }
 
   zeros = "0".repeat(style.width - bits.size)
-  prove zeros.bytes == notation.zeros(style.width - bits.size)
   zeros + bits + rest
 }
 
