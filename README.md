@@ -46,6 +46,18 @@ characters of a line, so pipe in very long strings, such as those in the files a
 `calc` stops at a line that the terminal may have cut off. But if you shorten such a line with
 Backspace before you enter it, `calc` can't tell, and the answer can be wrong.
 
+`--width N` lines answers up, by putting zeros in front of each string until it has N digits. N is from
+1 to 1000.
+
+    $ printf '(%d, 0)\n' 0 1 2 4 | ./twindragon calc --width 9
+    000000000 = (0, 0)
+    000000001 = (1, 0)
+    000001100 = (2, 0)
+    111010000 = (4, 0)
+
+A string of more than N bits is printed whole, so it sticks out. With `--only point`, the width changes
+nothing.
+
 ## Painting
 
     ./twindragon paint
@@ -121,10 +133,11 @@ Proved, from the text of a line to the text of its answer, for strings of any le
   coordinates for `--only point` that are too large. Blank lines of input are skipped.
 - Unless b is zero, `(a / b) * b + a % b` is a, and the remainder's x² + y² is at most half of b's.
   `(a * b) / b` is a, with no remainder. Dividing by `10` drops a string's last bit.
-- The answer's string has no leading zeros, and no other such string is worth the same. A sum that
-  cancels is `0`.
+- Without `--width`, the answer's string has no leading zeros, and no other such string is worth the
+  same. A sum that cancels is `0`.
+- With `--width N`, it's that same string, with zeros in front to make N digits if it has fewer.
 - Its coordinates are exact if both fit in 64 bits, and otherwise none are shown.
-- Either half of an answer, typed back in, is the same point.
+- Either half of an answer, typed back in, is the same point, at any width.
 - That holds on the command line, and on standard input whichever way a line goes: by the quick way for
   short lines, by the calculator when the quick way gives up, or with its long strings packed as they
   arrive.
