@@ -121,8 +121,8 @@ over blocks that can't change the picture, which ends up as if each point had be
 
 ## What's proved, and what's tested
 
-The claims are stated in the terms of five short files, which no running code uses: meaning, notation,
-grammar, reply and counting, in src/.
+Five short files in src/ say what a right answer is, for the proofs: meaning, notation, grammar, reply
+and counting. No running code uses them.
 
 ### Calculating
 
@@ -138,12 +138,9 @@ Proved, from the text of a line to the text of its answer, for strings of any le
 - With `--width N`, it's that same string, with zeros in front to make N digits if it has fewer.
 - Its coordinates are exact if both fit in 64 bits, and otherwise none are shown.
 - Either half of an answer, typed back in, is the same point, at any width.
-- That holds on the command line, and on standard input whichever way a line goes: by the quick way for
-  short lines, by the calculator when the quick way gives up, or with its long strings packed as they
-  arrive.
-- However the input is cut into pieces, it's split into the right lines, in batches. A batch's answers
-  are written to standard output whole and in order, or else printing it fails. A refused line sets
-  the exit code to 1.
+- All of that holds whether a line is given as arguments or stands anywhere in the input.
+- However the input is cut into pieces, it's split into the right lines. They're answered in batches,
+  and each batch's answers are written to standard output whole and in order, unless writing fails.
 - Splitting lines and working out their answers always finish, and can't crash, short of running out
   of memory. The one exception is counting a mistake's column, which could only overflow past 2^63.
 
@@ -151,32 +148,39 @@ The proofs of `*`, `/`, `%` and `^` rely on the claims of Stet's library for big
 
 The proofs stop at the loop in main.stet that reads the pieces, hands batches to the cores and prints
 them in order. These are only tested:
-- That loop, reading the command line, and reporting input or output that fails.
+- That loop, and reporting input or output that fails.
+- Reading the command line, including `--only`, `--width` and their defaults.
+- The exit codes. A refused line is proved to set the code for a mistake, but not that the code is 1,
+  or that the program then exits with it.
 - Refusing a line that a terminal may have cut off. The proofs start from the bytes that arrive.
 - A mistake's message and column, and printing it on standard error.
-- That the quick way does answer ordinary lines. Giving up too often would only be slow.
+- That ordinary short lines take the faster of the two ways to an answer, both of which are proved right.
 - That a power that's far too long is refused quickly.
 - That adding and subtracting each have just fifteen carries.
 
 ### Painting
 
-Proved, for every count up to 2^63 - 1:
-- Each block that counting reaches has its first counter's point, and the smallest rectangle around its
-  points. Each step goes into a block or just past it, so no counter is missed or met twice.
-- A single point is taken to be on the coast exactly if it is. A block that's passed over as inland, or
-  as above or below a strip, has nothing to paint there.
-- A shift is the value of its expression. A painting is refused just if a shift would take some point
-  beyond 64 bits.
-- Otherwise the frame holds every point of every shifted copy, and fits the size at the largest whole
-  scale, with a margin of at most a 64th. With no shift, it's the smallest rectangle around the dragon.
-- A point in the frame has the right column and row, with y upwards, and each cell has pixels of its own.
+Parts of painting are proved, but nothing is proved about the finished picture. For every count up to
+2^63 - 1:
+- Each step of counting by blocks goes into a block or just past it, so it misses no pattern and meets
+  none twice. Each block is placed at its first pattern's point, and has the smallest rectangle around
+  its points.
+- A point is judged to be on the coast just if it is. A block that's passed over as inland, or as above
+  or below the rows being painted, has nothing to paint there.
+- A shift is the value of its expression. It's refused just if `calc --only point` would refuse it, or
+  if it would take some point of the dragon beyond 64 bits.
+- The part of the grid that's chosen for the picture holds every point of every shifted copy. It fits
+  the size at the largest whole scale, with a margin of at most a 64th of the size on each side. With no
+  shift, it's the smallest rectangle around the dragon.
+- The column and row that are worked out for a point there are right, with y upwards. No two columns or
+  rows share a pixel.
 
-Those are the parts, and no claim is about the finished picture. These are only tested:
+These are only tested:
 - Putting ink in the pixels: stamps, plotting, covering a small block at once, colours, the order of
   copies, the shadow and the axes. Up to 32,768 points, whole pictures are compared with plotting each
   point. From there to 2^63 - 1, a separate search finds each pixel's last point, in whole pictures of
   40 by 40 and in some rows of larger ones, both filled and outlined.
-- Which rows each strip holds, and that a picture with shifts is cropped to its dragons.
+- Sharing the rows out among the cores, and that a picture with shifts is cropped to its dragons.
 - Reading the options, the terminal and PNG output, the caption and the default sizes.
 
 Nothing proves that painting finishes or can't crash. Its indexes and arithmetic are checked at run
