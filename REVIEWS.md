@@ -34,3 +34,38 @@ All of it was on the built program.
    `111010000 = (4, 0)` and exits with 0. The value is right, but the ticket says that each string is
    printed as N digits, so a script that cuts out N columns would get another point, unwarned. This is
    the open question in NOTES.md.
+
+## 2027-01-06, a second look (75279dd)
+
+No bug found. Three small things are below, for the owner to decide.
+
+### What I tried
+All of it was on the built program, and is what the review above left out.
+- 13,700 PNGs and their captions, against plotting each point, on one to four cores. Most had 7 to 200
+  shifts, so that hues repeat. About 100 had sizes from 4,000 to 32,768, and about 160 had from a million
+  to 3.8 billion points. I compared no pixels at larger counts.
+- 1,500 pictures on terminals of many shapes, with 16 colours, 256 or none, against the same plotting.
+- 200,000 lines, with long powers and mistakes among them, and `STET_CORES` at 1, 2, 3, 4 and 16. They
+  went through files, sockets and non-blocking pipes, and through a `calc` that was stopped and resumed.
+  Answers, messages and line numbers were exact and in order. A caller that waits for each answer got it.
+- Input that breaks in the middle of a line, a terminal that hangs up, and a limit on a file's size.
+  Each was reported, and no half line was answered.
+- Six `paint`s saving one file at once, and 500 sent a fatal signal at a random moment. The file was
+  always a whole picture.
+- For time and memory: remainders and powers of 16 million bits, a million lines of products or powers,
+  1,024 shifts, and text at `--size 32768`. All were within what README.md and NOTES.md say. The slowest
+  was again a long chain of products: `((1*10+1)*10+0)...` for 100,000 bits took 8 s.
+
+### For the owner to decide, worst first
+1. **Ctrl-W opens the same gap as Backspace, and README.md names only Backspace.** Run `calc` at a
+   terminal, paste `1 +1 +1 ...` with 2,003 ones, erase the last with Ctrl-W, type it again and press
+   Enter. That's (2003, 0). It answered (1365, 0) and exited with 0. Should the warning name any erasing?
+2. **Lines that end with CR alone are read as one line.** That's usually reported as a mistake, but not
+   if each later line starts with a sign. `printf '(1, 0)\r-(2, 0)\r' | calc` prints just
+   `11101 = (-1, 0)`, and exits with 0. Nothing promises to read such files.
+3. **`calc` can take an option for an expression, and the reverse.** `calc --widht 8` says "column 3:
+   expected a bit string" and exits with 1, where `paint` says "unknown option" and exits with 2. And an
+   unquoted `--` ends the options, as is usual, so it isn't read as two signs: `calc 0 -- +1/1100` gives
+   1, where the same line gives 0 if it's quoted or piped in.
+
+The ticket in c9b902a has already accepted the first two gaps in the review above.
