@@ -181,6 +181,30 @@ test "a width is from 1 to 1000, and only calc takes one" with scenarios {
   })
 }
 
+test "once the expression has begun, -- is two minus signs" with scenarios {
+  no_term = "expected a bit string such as 1101, or a point such as (3, -2)"
+  with_tool(() => {
+    expect run_command("calc 0 -- +1/1100") == printed("0 = (0, 0)\n")
+    expect run_command("calc 1101 -- 1") == printed("111010000 = (4, 0)\n")
+    expect run_command("calc 1101 -- '*' 11") == complained("column 9: {no_term}")
+    expect run_command("calc 1 --") == complained("column 5: {no_term}")
+    expect run_command("calc 1101 -- 1 --width 12") == printed("000111010000 = (4, 0)\n")
+    expect run_command("calc 1 -- -h") == run_command("help calc")
+  })
+}
+
+test "a first -- before the expression just ends the options" with scenarios {
+  with_tool(() => {
+    expect run_command("calc -- -1") == printed("11101 = (-1, 0)\n")
+    expect run_command("calc --", input: "1\n") == printed("1 = (1, 0)\n")
+    expect run_command("calc --only point -- --11 -- '-(3,2)'") == printed("(-3, -1)\n")
+    expect run_command("calc -- 1 --width 3") == run_command("calc '1 --width 3'")
+    expect run_command("calc -- --", input: "1\n").exit_code == 1
+    expect run_command("calc --width 3 --", input: "1101\r+1\r\n1 -- 11\n")
+      == printed("111010000 = (4, 0)\n1110 = (1, 1)\n")
+  })
+}
+
 test "paint draws in plain blocks when its output isn't a terminal" with scenarios {
   with_tool(() => {
     expect run_command("paint --bits 3 --size 4") == CommandResult {
