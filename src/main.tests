@@ -1,4 +1,6 @@
 // These tests run the real main on a simulated machine.
+import shlex
+import sim { one_of }
 import server/scenarios { CommandResult, read_file_bytes, run_command }
 import ./plain_png
 
@@ -202,6 +204,54 @@ test "a first -- before the expression just ends the options" with scenarios {
     expect run_command("calc -- --", input: "1\n").exit_code == 1
     expect run_command("calc --width 3 --", input: "1101\r+1\r\n1 -- 11\n")
       == printed("111010000 = (4, 0)\n1110 = (1, 1)\n")
+  })
+}
+
+// Returns an expression's words, as split at its blanks. Now and then it has a mistake.
+fn draw_words(terms: Int) -> List<Text> {
+  var parts = List<Text>()
+  for term in 0..terms {
+    if term > 0 { parts.push(one_of(["-", "-", "+", "*", "/", "%"])) }
+    for _ in 0..Sim.below(4) { parts.push(one_of(["-", "-", "+"])) }
+    parts.push(one_of(["0", "1", "11", "1100", "1101", "11 ^ 3", "(3, -2)", "( -- 1 - 10 )"]))
+  }
+
+  if Sim.below(4) == 0 {
+    parts.insert(Sim.below(parts.size + 1), one_of(["--", "*", "-i"]))
+  }
+
+  parts.map(part => part + one_of(["", " "])).join("").words().map(word => "{word}")
+}
+
+// Returns the words as a command line, with each option somewhere among them.
+fn scatter(options: [Str], words: [Text]) -> Text {
+  var arguments = words.map(word => shlex.join([word]))
+  if arguments.first() == "--" {
+    // This one ends the options, so they have to come before it.
+    return "{options.join(" ")} {arguments.join(" ")}"
+  }
+
+  for option in options { arguments.insert(Sim.below(arguments.size + 1), option) }
+  arguments.join(" ")
+}
+
+type Terms = Int where 1 <= it <= 4
+
+test "a line gets the same answer whether it's quoted, split or piped in" (terms: Terms)
+    with scenarios {
+  words = draw_words(terms)
+  line = words.join(" ")
+  options = [one_of(["", "--width 12", "--width=9"]), one_of(["", "--only bits", "--only=point"])]
+  with_tool(() => {
+    piped = run_command("calc {options.join(" ")}", input: line)
+    expected = CommandResult { ..piped, stderr: piped.stderr.replace("line 1: ", "") }
+    expect run_command("calc {scatter(options, [line])}") == expected
+    expect run_command("calc {options.join(" ")} -- {shlex.join(words)}") == expected
+
+    // A -- that ends the options isn't counted in a mistake's column.
+    split = run_command("calc {scatter(options, words)}")
+    expect split.exit_code == expected.exit_code and split.stdout == expected.stdout
+    if words[0] != "--" { expect split.stderr == expected.stderr }
   })
 }
 
