@@ -20,13 +20,15 @@
 7. A product or a power is exactly what ordinary arithmetic on x + yi gives, at any length.
 8. Unless b is zero, `(a / b) * b + a % b` is a, and the remainder's x² + y² is at most half of b's.
 9. A line with no `*`, `/`, `%` or `^` doesn't pay for them, in speed or in what's proved about it.
-10. A line gets the same answer at a given width, whether it's given as arguments or stands anywhere in
-    the input.
+10. A line gets the same answer at a given width, whether it's quoted as one argument, is split into
+    arguments at its blanks, or stands anywhere in the input.
 11. `--width` only puts zeros in front of a string. Without it, an answer has none, and is no slower
     for the option being there.
 
 ## Other rules
 - `--width` is read like `paint`'s numbers, so `08` and `+8` are both 8.
+- Any argument that isn't an option or an option's value begins the expression, even an empty one. A `--`
+  that ends the options isn't counted in a mistake's column.
 - Adding and subtracting go by table. Multiplying, dividing and powers needn't, and painting may go by
   blocks.
 - An exponent may have leading zeros. A power is "too long" just if its own string would have more than

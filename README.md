@@ -38,6 +38,9 @@ A line is refused if it divides by zero, or has a power of more than 4,000,000 b
 `--only bits` or `--only point` prints half of the answer. Strings may be any length, but
 coordinates are signed 64-bit integers, and larger ones are reported as too large.
 
+Options may come before, among or after the parts of an expression. A first `--` ends them if it comes
+before the expression. Any other is two minus signs, so `calc 1101 -- 1` is (4, 0).
+
 With no expression, it answers each line that you type or pipe in. A terminal only holds about 4,000
 characters of a line, so pipe in very long strings, such as those in the files a and b:
 

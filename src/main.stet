@@ -4,6 +4,7 @@ import io
 import system
 import terminal
 import ./answer { Form, Style, Width, too_large }
+import ./arguments
 import ./batch { Batch, Replies, Splitter }
 import ./bit_text
 import ./bits { Bits }
@@ -32,9 +33,14 @@ claim never uses Stdout except [
 // A calculator for base i - 1, in which every grid point is a string of zeros and ones.
 type Command =
   // work out an expression such as '1101 + (3, -2) * 11^2', or else each line of standard input
-  | calc(expression: List<cli.AnyText>, Calc)
+  | calc(expression: List<Text>, Calc)
   // count upwards through the bit patterns, and plot each one's point
   | paint(Paint)
+
+// cli.parse can't take a whole Command, since paint names a file. This gives `calc --help`.
+type CalcCommand =
+  // work out an expression such as '1101 + (3, -2) * 11^2', or else each line of standard input
+  | calc(expression: List<Text>, Calc)
 
 data Calc {
   only: Form?,       // print just the bits, or just the point
@@ -54,6 +60,7 @@ data Paint {
 type Places = Int where 0 <= it <= 62
 
 Command is cli.Cli
+CalcCommand is cli.Cli
 Calc is cli.Cli { only as "--only", width as "--width N" }
 
 Paint is cli.Cli {
@@ -72,7 +79,7 @@ const lost: u8 = 101
 const pipe_closed: u8 = 141
 
 fn main() -> u8 {
-  command = cli.read<Command>("twindragon") catch e { return cli.report(e) }
+  command = read_command() catch e { return cli.report(e) }
   match command {
     :calc(words, options) => calc(words, Style { only: options.only, width: options.width })
     :paint(options) => {
@@ -82,17 +89,26 @@ fn main() -> u8 {
   }
 }
 
+fn read_command() -> Command {
+  words = Env.args().map(word => "{word}")
+  if words.first() != "calc" { return cli.read<Command>("twindragon") }
+
+  parts = arguments.separate(words[1..])
+  :calc(_, options) = cli.parse<CalcCommand>("twindragon", ["calc"] + parts.options)
+  :calc(parts.expression, options)
+}
+
 fn complain(message: Str, code: u8 = refused) -> u8 {
   io.report(code, "twindragon: {system.unquoted_line(message)}")
 }
 
-fn calc(words: [cli.AnyText], style: Style) -> u8 {
+fn calc(words: [Text], style: Style) -> u8 {
   calculator = Calculator.new()
   {
     if words.is_empty() {
       calc_lines(calculator, style)
     } else {
-      calc_one(calculator, words.map(word => word.text()).join(" "), style)
+      calc_one(calculator, words.join(" "), style)
     }
   } catch e {
     match e {
