@@ -255,6 +255,41 @@ test "a line gets the same answer whether it's quoted, split or piped in" (terms
   })
 }
 
+test "a mistyped option is a bad command line" with scenarios {
+  unknown = CommandResult {
+    exit_code: 2,
+    stderr: "twindragon: unknown option --widht (see --help)\n",
+  }
+
+  with_tool(() => {
+    expect run_command("calc --widht 8", input: "1 + 1\n") == unknown
+    expect run_command("calc 1 + --widht=8 1") == unknown
+    done = run_command("calc 1 -- 1 --Only bits")
+    expect done.exit_code == 2 and done.stdout == ""
+    expect done.stderr.contains("unknown option --Only")
+  })
+}
+
+test "other arguments with a dash aren't mistyped options" with scenarios {
+  with_tool(() => {
+    expect run_command("calc --11") == printed("11 = (0, 1)\n")
+    expect run_command("calc --only point '-(3, 2)'") == printed("(-3, -2)\n")
+    for (rest, column) in [("-i", 2), ("---x", 4), ("--é", 3), ("--_", 3), ("-- --widht 8", 3)] {
+      done = run_command("calc {rest}")
+      expect done.exit_code == 1 and done.stderr.starts_with("twindragon: column {column}: ")
+    }
+
+    for rest in ["-h", "--help"] {
+      expect run_command("calc {rest}") == run_command("help calc")
+    }
+
+    for rest in ["-help", "-only bits", "-width=8"] {
+      done = run_command("calc 1 {rest}")
+      expect done.exit_code == 2 and done.stderr.contains("needs two dashes")
+    }
+  })
+}
+
 test "paint draws in plain blocks when its output isn't a terminal" with scenarios {
   with_tool(() => {
     expect run_command("paint --bits 3 --size 4") == CommandResult {
