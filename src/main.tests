@@ -290,6 +290,21 @@ test "other arguments with a dash aren't mistyped options" with scenarios {
   })
 }
 
+test "any unknown long option is reported, wherever it stands" (terms: Terms) with scenarios {
+  // The 1 keeps a -- from ending the options.
+  words = if Sim.below(4) == 0 { [] } else { ["1", "+"] + draw_words(terms) }
+  options = [one_of(["", "--width 12"]), one_of(["", "--only=bits"])]
+  with_tool(() => {
+    for letter in "abcdefghijklmnopqrstuvwxyzABCDEFGHIJKLMNOPQRSTUVWXYZ".chars {
+      name = "--{letter}{one_of(["", "1", "nlyy", "idht", "-help", "only"])}"
+      mistyped = name + one_of(["", " 8", "=8"])
+      done = run_command("calc {scatter(options + [mistyped], words)}", input: "1\n")
+      expect done.exit_code == 2 and done.stdout == ""
+      expect done.stderr.starts_with("twindragon: unknown option {name}")
+    }
+  })
+}
+
 test "paint draws in plain blocks when its output isn't a terminal" with scenarios {
   with_tool(() => {
     expect run_command("paint --bits 3 --size 4") == CommandResult {
