@@ -24,11 +24,15 @@
     arguments at its blanks, or stands anywhere in the input.
 11. `--width` only puts zeros in front of a string. Without it, an answer has none, and is no slower
     for the option being there.
+12. A mistyped long option is reported as a bad command line, and no valid expression is ever taken for
+    an option.
 
 ## Other rules
 - `--width` is read like `paint`'s numbers, so `08` and `+8` are both 8.
 - Any argument that isn't an option or an option's value begins the expression, even an empty one. A `--`
   that ends the options isn't counted in a mistake's column.
+- Options are read from left to right, so `--help` before a mistyped one gives the help, as in `paint`.
+  `-help`, `-only` and `-width` are a bad command line too, and are said to need two dashes.
 - Adding and subtracting go by table. Multiplying, dividing and powers needn't, and painting may go by
   blocks.
 - An exponent may have leading zeros. A power is "too long" just if its own string would have more than

@@ -39,7 +39,9 @@ A line is refused if it divides by zero, or has a power of more than 4,000,000 b
 coordinates are signed 64-bit integers, and larger ones are reported as too large.
 
 Options may come before, among or after the parts of an expression. A first `--` ends them if it comes
-before the expression. Any other is two minus signs, so `calc 1101 -- 1` is (4, 0).
+before the expression. Any other is two minus signs, so `calc 1101 -- 1` is (4, 0). Until the options
+are ended, two dashes and a letter begin an option. So `--widht` is reported as unknown, while `--11`
+and `-(3, 2)` are expressions.
 
 With no expression, it answers each line that you type or pipe in. A terminal only holds about 4,000
 characters of a line, so pipe in very long strings, such as those in the files a and b:

@@ -20,8 +20,10 @@ pub fn separate(arguments: [Text]) -> Arguments {
   Arguments { options, expression }
 }
 
-// A long name with one dash counts, so that std/cli can say that it needs two.
+// This includes mistyped ones, for std/cli to report: a long name that's unknown, or has one dash.
 fn is_option(argument: Str) -> Bool {
+  if argument.bytes is ['-', '-', first, ..] { return first.is_letter() }
+
   (name, _) = argument.cut('=')
-  argument is "-h" | "--help" | "-help" or name is "--only" | "-only" | "--width" | "-width"
+  argument is "-h" | "-help" or name is "-only" | "-width"
 }

@@ -217,7 +217,8 @@ fn draw_words(terms: Int) -> List<Text> {
   }
 
   if Sim.below(4) == 0 {
-    parts.insert(Sim.below(parts.size + 1), one_of(["--", "*", "-i"]))
+    // Without its blank, -i could join a minus sign and become a mistyped option.
+    parts.insert(Sim.below(parts.size + 1), one_of(["--", "*", " -i"]))
   }
 
   parts.map(part => part + one_of(["", " "])).join("").words().map(word => "{word}")
@@ -258,7 +259,7 @@ test "a line gets the same answer whether it's quoted, split or piped in" (terms
 test "a mistyped option is a bad command line" with scenarios {
   unknown = CommandResult {
     exit_code: 2,
-    stderr: "twindragon: unknown option --widht (see --help)\n",
+    stderr: "twindragon: unknown option --widht. Did you mean --width? (see --help)\n",
   }
 
   with_tool(() => {
