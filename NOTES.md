@@ -1,9 +1,7 @@
 # Notes
 
 ## Open questions
-- What should `--width N` do with an answer of more than N bits? The ticket doesn't say. For now it's
-  printed whole, out of line with the rest, and isn't a mistake. Cutting it would name another point,
-  against rules 1, 2 and 7, and refusing it would make a mistake of a line that wasn't one.
+None.
 
 ## Rules that must always hold
 1. A point that I convert to bits and back is the same point, and no two strings name one point,

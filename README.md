@@ -48,8 +48,12 @@ characters of a line, so pipe in very long strings, such as those in the files a
 
     paste -d+ a b | ./twindragon calc --only bits > sum
 
-`calc` stops at a line that the terminal may have cut off. But if you shorten such a line with
-Backspace before you enter it, `calc` can't tell, and the answer can be wrong.
+`calc` stops at a line that the terminal may have cut off. But if you erase part of such a line before
+you enter it, with Backspace, Ctrl-W or in any other way, `calc` can't tell, and the answer can be wrong.
+
+Only a line feed ends a line, and a carriage return is a blank, so the `paste` above works on files with
+CR LF endings too. A file whose lines end with CR alone is read as one line, and can get a wrong answer.
+Convert it first, as with `tr '\r' '\n'`.
 
 `--width N` lines answers up, by putting zeros in front of each string until it has N digits. N is from
 1 to 1000.
@@ -60,8 +64,8 @@ Backspace before you enter it, `calc` can't tell, and the answer can be wrong.
     000001100 = (2, 0)
     111010000 = (4, 0)
 
-A string of more than N bits is printed whole, so it sticks out. With `--only point`, the width changes
-nothing.
+A string of more than N bits is printed whole, so it sticks out, and that isn't a mistake. With
+`--only point`, the width changes nothing.
 
 ## Painting
 
