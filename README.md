@@ -148,6 +148,8 @@ Proved, from the text of a line to the text of its answer, for strings of any le
 - Its coordinates are exact if both fit in 64 bits, and otherwise none are shown.
 - Either half of an answer, typed back in, is the same point, at any width.
 - All of that holds whether a line is given as arguments or stands anywhere in the input.
+- If `calc`'s arguments are just a valid expression, quoted whole or split at any of its blanks, none
+  is taken for an option. They're all kept, in order, except for a `--` that comes first.
 - However the input is cut into pieces, it's split into the right lines. They're answered in batches,
   and each batch's answers are written to standard output whole and in order, unless writing fails.
 - Splitting lines and working out their answers always finish, and can't crash, short of running out
@@ -158,7 +160,8 @@ The proofs of `*`, `/`, `%` and `^` rely on the claims of Stet's library for big
 The proofs stop at the loop in main.stet that reads the pieces, hands batches to the cores and prints
 them in order. These are only tested:
 - That loop, and reporting input or output that fails.
-- Reading the command line, including `--only`, `--width` and their defaults.
+- The rest of reading the command line: `--only`, `--width` and their defaults, options that are mistyped
+  or stand among an expression's parts, and joining those parts into a line.
 - The exit codes. A refused line is proved to set the code for a mistake, but not that the code is 1,
   or that the program then exits with it.
 - Refusing a line that a terminal may have cut off. The proofs start from the bytes that arrive.
