@@ -27,29 +27,12 @@ proof fn joining_keeps_letters(words: [Text]) {
   if words.size > 1 { joining_keeps_letters(words[..words.size - 1]) }
 }
 
-proof fn numbers_have_no_letter(line: [u8], at: Int) {
-  require 0 <= at <= line.size
-  claim if grammar.number(line, at) is some(found) { has_no_letter(line, at, found.end) }
-}
-
-proof fn points_have_no_letter(line: [u8], at: Int) {
-  require 0 <= at <= line.size
-  claim if grammar.point(line, at) is some(found) { has_no_letter(line, at, found.end) }
-
-  numbers_have_no_letter(line, at)
-  x = grammar.number(line, at) else return
-  if grammar.after(line, x.end, ',') is some(next) { numbers_have_no_letter(line, next) }
-}
-
 proof fn operands_have_no_letter(line: [u8], at: Int) {
   require 0 <= at <= line.size
   claim if grammar.operand(line, at) is some(found) { has_no_letter(line, at, found.end) }
   decreases (line.size - at, 0)
 
-  if grammar.after(line, at, '(') is some(inside) {
-    points_have_no_letter(line, inside)
-    expressions_have_no_letter(line, inside)
-  }
+  if grammar.after(line, at, '(') is some(inside) { expressions_have_no_letter(line, inside) }
 }
 
 proof fn factors_have_no_letter(line: [u8], at: Int) {
@@ -61,9 +44,6 @@ proof fn factors_have_no_letter(line: [u8], at: Int) {
   if grammar.is_sign(grammar.next(line, at)) {
     factors_have_no_letter(line, grammar.after_blanks(line, at) + 1)
   }
-
-  base = grammar.operand(line, at) else return
-  if grammar.after(line, base.end, '^') is some(from) { numbers_have_no_letter(line, from) }
 }
 
 proof fn later_factors_have_no_letter(line: [u8], at: Int, left: Exact) {
