@@ -147,7 +147,8 @@ Proved, from the text of a line to the text of its answer, for strings of any le
 - With `--width N`, it's that same string, with zeros in front to make N digits if it has fewer.
 - Its coordinates are exact if both fit in 64 bits, and otherwise none are shown.
 - Either half of an answer, typed back in, is the same point, at any width.
-- All of that holds whether a line is given as arguments or stands anywhere in the input.
+- All of that holds for a line that stands anywhere in the input, and for arguments once they've been
+  joined into one.
 - If `calc`'s arguments are just a valid expression, quoted whole or split at any of its blanks, none
   is taken for an option. They're all kept, in order, except for a `--` that comes first.
 - However the input is cut into pieces, it's split into the right lines. They're answered in batches,
