@@ -47,6 +47,44 @@ test "calc answers each line of its input, and carries on after a mistake" with 
   })
 }
 
+test "calc skips a line of blanks and form feeds, but a form feed isn't a blank" with scenarios {
+  no_term = "expected a bit string such as 1101, or a point such as (3, -2)"
+  input = "\u{feff}1 + 1\r\n\u{c}\n \t\n(3,\t-2)\n1\u{c}\n\u{feff}1\n-11"
+  with_tool(() => {
+    expect run_command("calc", input: input) == CommandResult {
+      exit_code: 1,
+      stdout: "1100 = (2, 0)\n111001 = (3, -2)\n111 = (0, -1)\n",
+      stderr: "twindragon: line 5: column 2: expected +, -, *, /, % or ^\n"
+        + "twindragon: line 6: column 1: {no_term}\n",
+    }
+  })
+}
+
+test "calc counts every digit of a long string, and allows long coordinates" with scenarios {
+  not_bits = "a bit string has only zeros and ones, so write a number such as 12 as (12, 0)"
+  (long, zeros) = ("110".repeat(70), "0".repeat(100))
+  with_tool(() => {
+    expect run_command("calc", input: "{long} + 2\n{long} - {long}\n({zeros}12, -{zeros}1)\n")
+      == CommandResult {
+        ..complained("line 1: column 214: {not_bits}"),
+        stdout: "0 = (0, 0)\n100010111 = (12, -1)\n",
+      }
+  })
+}
+
+test "with --only point, calc refuses just the lines whose answers are too large" with scenarios {
+  largest = "({Int.max_value()}, 0)"
+  input = "10^128\n10^124\n{largest} + 1\n{largest} + 1 - 1\n"
+  with_tool(() => {
+    expect run_command("calc --only point", input: input) == CommandResult {
+      exit_code: 1,
+      stdout: "(-4611686018427387904, 0)\n{largest}\n",
+      stderr: "twindragon: line 1: the answer is too large to show as coordinates\n"
+        + "twindragon: line 3: the answer is too large to show as coordinates\n",
+    }
+  })
+}
+
 test "calc multiplies, divides and raises to powers, within 64 bits and beyond" with scenarios {
   zeros = "0".repeat(126)
   with_tool(() => {
@@ -159,6 +197,14 @@ test "a line gets the same zeros wherever it stands, and is never cut" with scen
           == printed(expected.repeat(4))
       }
     }
+  })
+}
+
+test "a string that's longer than the width is printed whole" with scenarios {
+  input = "111010000\n1\n111010000\n111010000 * 1\n"
+  with_tool(() => {
+    expect run_command("calc --only=bits --width=3", input: input)
+      == printed("111010000\n001\n111010000\n111010000\n")
   })
 }
 
@@ -291,6 +337,15 @@ test "other arguments with a dash aren't mistyped options" with scenarios {
   })
 }
 
+test "a word that only resembles an option with one dash is part of the expression" with scenarios {
+  with_tool(() => {
+    for word in ["-hx", "-h=1", "-help=1", "-o", "-onl", "-widths", "-Only=bits", "-size"] {
+      done = run_command("calc {word}")
+      expect done.exit_code == 1 and done.stderr.starts_with("twindragon: column 2: ")
+    }
+  })
+}
+
 test "any unknown long option is reported, wherever it stands" (terms: Terms) with scenarios {
   // The 1 keeps a -- from ending the options.
   words = if Sim.below(4) == 0 { [] } else { ["1", "+"] + draw_words(terms) }
@@ -321,6 +376,49 @@ test "paint draws in plain blocks when its output isn't a terminal" with scenari
   })
 }
 
+test "paint outlines a dragon that's partly counted" with scenarios {
+  with_tool(() => {
+    expect run_command("paint --count 200 --outline --size 30") == CommandResult {
+      stdout: """
+                  ▀█▄ ▀█▄
+                ▀██▄ ▀▀▀▄
+                ▀█▄ ▀▄ ▀▄ ▀█▄
+                    ▀▄   ▀██▄
+                  ▀█▀   ▄█▄
+            ▀█▄ ▀██▄   ▀▄
+            ▀█▄ ▀█▄ ▀▄ ▀▄ ▀█▄
+                    ▀▄▄▄ ▀██▄
+          ▀█▄ ▀█▄   ▀█▄ ▀█▄
+        ▀██▄ ▀▀▀▄
+        ▀█▄ ▀▄ ▀▄ ▀█▄
+            ▀▄▄▄ ▀██▄
+            ▀█▄ ▀█▄
+
+        """,
+      stderr: "200 points, x from -13 to 7, y from -14 to 11\n",
+    }
+  })
+}
+
+test "paint draws a shifted dragon over its shadow" with scenarios {
+  with_tool(() => {
+    expect run_command("paint --bits 8 --size 20 --shift '(12, 3)'") == CommandResult {
+      stdout: """
+             ░ ░  ▄████
+            ░░░░░░▀▀█████
+         ░ ░░░▄████████▀
+        ░░░░░░▀▀█████████
+        ░░░░░░▄████▀▀▀▀▀
+        ░░░░░░▀▀█████
+        ░░░░░░░ ▀▀▀▀
+          ░░░░
+
+        """,
+      stderr: "256 points, x from -13 to 19, y from -14 to 14, 2 to a pixel each way\n",
+    }
+  })
+}
+
 test "paint refuses options that are out of range" with scenarios {
   options =
     each("--bits 63", "--bits -1", "--count 0", "--size 1", "--size 32769", "--bits 2 --count 4")
@@ -347,8 +445,10 @@ test "paint shifts by any expression, and reports a shift that it can't show" wi
     expect run_command("paint --shift 1{"0".repeat(128)}")
       == complained("--shift: it's too large to show as coordinates")
     largest = "({Int.max_value()}, 0)"
-    expect run_command("paint --shift '{largest}'")
-      == complained("shifted by {largest}, the dragon is too large to show as coordinates")
+    for count in ["", "--bits 2"] {
+      expect run_command("paint {count} --shift '{largest}'")
+        == complained("shifted by {largest}, the dragon is too large to show as coordinates")
+    }
   })
 }
 
