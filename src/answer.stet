@@ -1,4 +1,5 @@
 // The ways to show a total.
+import cli
 import ./bit_text
 import ./bits { Bits }
 import ./reply
@@ -8,8 +9,13 @@ pub type Form = bits | point
 // The fewest digits to show. Every string has at least one, so 1 adds no zeros.
 pub type Width = Int where 1 <= it <= 1000
 
-// An answer has both forms, unless only one is wanted.
-pub data Style { only: Form? = none, width: Width = 1 }
+// These are calc's options, and the comments beside them are its help.
+pub data Style {
+  only: Form? = none,  // print just the bits, or just the point
+  width: Width = 1,    // put zeros in front of bit strings of fewer than N digits
+}
+
+pub Style is cli.Cli { only as "--only", width as "--width N" }
 
 pub const too_large = "too large to show as coordinates"
 

@@ -1,11 +1,30 @@
 // Tells calc's options from its expression. std/cli can't, since both may begin with dashes.
 part proofs/arguments
 
+import cli
+import format
+import ./answer { Style }
 import ./grammar
 import ./meaning { Exact }
 
 // Each part keeps its order. The options come with their values, and haven't been checked.
 pub data Arguments { options: List<Text>, expression: List<Text> }
+
+// These are worked out from Style when the program is built, so a new option is named only there.
+const names: List<Text> = declared_names()
+const names_with_values: List<Text> = names.filter(name => needs_value(name))
+const names_with_one_dash: List<Text> = names.map(name => "-" + name.trim_chars("-"))
+
+// A field is declared as its names and any word for its value, such as "--width N".
+fn declared_names() -> List<Text> {
+  words = format.names_of<Style, cli.Format>().join(" ").words().map(word => "{word}")
+  words.filter(word => word.starts_with("-"))
+}
+
+fn needs_value(name: Str) -> Bool {
+  _ = cli.parse<Style>("calc", [name]) catch e { return e.reason == :missing_value }
+  false
+}
 
 // Takes the arguments that follow `calc`.
 pub fn separate(arguments: [Text]) -> Arguments {
@@ -30,7 +49,7 @@ pub fn separate(arguments: [Text]) -> Arguments {
 
     if is_value or is_option(argument) {
       options.push(argument)
-      is_value = not is_value and argument is "--only" | "--width"
+      is_value = not is_value and names_with_values.has(argument)
     } else if argument == "--" and expression.is_empty() {
       return Arguments { options, expression: arguments[at + 1..] }
     } else {
@@ -45,8 +64,10 @@ pub fn separate(arguments: [Text]) -> Arguments {
 fn is_option(argument: Str) -> Bool {
   claim if result { not has_no_letter(argument.bytes, 0, argument.size) }
 
-  if argument.bytes is ['-', '-', first, ..] { return first.is_letter() }
-
-  (name, _) = argument.cut('=')
-  argument is "-h" | "-help" or name is "-only" | "-width"
+  match argument.bytes {
+    ['-', '-', first, ..] => first.is_letter()
+    ['-', first, ..] if first.is_letter() =>
+      argument is "-h" | "-help" or names_with_one_dash.has(argument.cut('=').0)
+    else => false
+  }
 }

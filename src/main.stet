@@ -3,7 +3,7 @@ import cores
 import io
 import system
 import terminal
-import ./answer { Form, Style, Width, too_large }
+import ./answer { Style, Width, too_large }
 import ./arguments
 import ./batch { Batch, Replies, Splitter }
 import ./bit_text
@@ -31,21 +31,17 @@ claim never uses Stdout except [
 ]
 
 // A calculator for base i - 1, in which every grid point is a string of zeros and ones.
-type Command =
+data CommandLine { command: Command<Paint> }
+
+type Command<PaintOptions> =
   // work out an expression such as '1101 + (3, -2) * 11^2', or else each line of standard input
-  | calc(expression: List<Text>, Calc)
+  | calc(expression: List<Text>, Style)
   // count upwards through the bit patterns, and plot each one's point
-  | paint(Paint)
+  | paint(PaintOptions)
 
-// cli.parse can't take a whole Command, since paint names a file. This gives `calc --help`.
-type CalcCommand =
-  // work out an expression such as '1101 + (3, -2) * 11^2', or else each line of standard input
-  | calc(expression: List<Text>, Calc)
-
-data Calc {
-  only: Form?,       // print just the bits, or just the point
-  width: Width = 1,  // put zeros in front of bit strings of fewer than N digits
-}
+// calc's options go through cli.parse, which can't take a type that names a file. So there, this
+// stands in for paint's.
+data NoOptions {}
 
 data Paint {
   bits: Places?,             // paint every pattern of up to N bits (20 if there's no --count)
@@ -59,9 +55,9 @@ data Paint {
 // Counters are Ints.
 type Places = Int where 0 <= it <= 62
 
-Command is cli.Cli
-CalcCommand is cli.Cli
-Calc is cli.Cli { only as "--only", width as "--width N" }
+CommandLine is cli.Cli { command as "COMMAND" }
+Command<PaintOptions: cli.Cli> is cli.Cli
+NoOptions is cli.Cli
 
 Paint is cli.Cli {
   bits as "--bits N",
@@ -81,7 +77,7 @@ const pipe_closed: u8 = 141
 fn main() -> u8 {
   command = read_command() catch e { return cli.report(e) }
   match command {
-    :calc(words, options) => calc(words, Style { only: options.only, width: options.width })
+    :calc(words, style) => calc(words, style)
     :paint(options) => {
       paint(options) catch e { return complain("{e}") }
       0
@@ -89,13 +85,14 @@ fn main() -> u8 {
   }
 }
 
-fn read_command() -> Command {
+fn read_command() -> Command<Paint> {
   words = Env.args().map(word => "{word}")
-  if words.first() != "calc" { return cli.read<Command>("twindragon") }
+  if words.first() != "calc" { return cli.read<CommandLine>("twindragon").command }
 
   parts = arguments.separate(words[1..])
-  :calc(_, options) = cli.parse<CalcCommand>("twindragon", ["calc"] + parts.options)
-  :calc(parts.expression, options)
+  command = cli.parse<Command<NoOptions>>("twindragon", ["calc"] + parts.options)
+  :calc(_, style) = command else panic("its first word is calc")
+  :calc(parts.expression, style)
 }
 
 fn complain(message: Str, code: u8 = refused) -> u8 {
