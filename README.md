@@ -158,7 +158,7 @@ Proved, from the text of a line to the text of its answer, for strings of any le
 
 The proofs of `*`, `/`, `%` and `^` rely on the claims of Stet's library for big integers.
 
-The proofs stop at the loop in main.stet that reads the pieces, hands batches to the cores and prints
+The proofs stop at the loop in src/command/ that reads the pieces, hands batches to the cores and prints
 them in order. These are only tested:
 - That loop, and reporting input or output that fails.
 - The rest of reading the command line: `--only`, `--width` and their defaults, options that are mistyped

@@ -2,6 +2,8 @@
 import shlex
 import sim { one_of }
 import server/scenarios { CommandResult, read_file_bytes, run_command }
+import ./answer { too_large }
+import ./painter { Scene }
 import ./plain_png
 
 fn with_tool(scene: fn()) { scenarios.run(main, autostart: false, scene) }
