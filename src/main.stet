@@ -33,7 +33,7 @@ CommandLine is cli.Cli { command as "COMMAND" }
 Command<PaintOptions: cli.Cli> is cli.Cli
 NoOptions is cli.Cli
 
-fn main() -> u8 {
+pub fn main() -> u8 {
   command = read_command() catch e { return cli.report(e) }
   match command {
     :calc(words, style) => calc.run(words, style)
