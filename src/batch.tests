@@ -1,5 +1,6 @@
 import sim
 import ./bit_text
+import ./samples { any_bits }
 
 const ready = Calculator.new()
 
@@ -41,10 +42,6 @@ fn plain_transcript(input: Str, style: Style) -> Text {
   }
 
   text
-}
-
-fn any_bits(most: Int) -> Text {
-  List.filled_by(1 + Sim.below(most), _ => sim.one_of(["0", "1"])).join("")
 }
 
 fn any_line() -> Text {

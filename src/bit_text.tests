@@ -1,5 +1,4 @@
-import big { Integer }
-import ./plain { BigPoint }
+import ./plain
 import ./point { Point }
 
 fn coordinates(text: Str) -> Point? { (parse(text) else panic("it's a bit string")).point() }
@@ -24,8 +23,7 @@ test "anything but zeros and ones is refused, wherever it is" {
 }
 
 test "a point is written as plain division writes it" (point: Point) {
-  wide = BigPoint { x: Integer.from_int(point.x), y: Integer.from_int(point.y) }
-  expect format(Bits.of(point)) == plain.string(wide)
+  expect format(Bits.of(point)) == plain.string(plain.point(point.x, point.y))
 }
 
 test "a string has the coordinates that its places add up to" (bits: List<Bool>, zeros: u8) {
@@ -40,10 +38,8 @@ test "a string has the coordinates that its places add up to" (bits: List<Bool>,
 
 test "one step past either end of the range is too large" {
   (end, step) = each((Int.max_value(), 1), (Int.min_value(), -1))
-  past = Integer.from_int(end).add_int(step)
-  zero = Integer.from_int(0)
-  expect coordinates(plain.string(BigPoint { x: past, y: zero })) is none
-  expect coordinates(plain.string(BigPoint { x: zero, y: past })) is none
+  expect coordinates(plain.string(plain.added(plain.point(end, 0), plain.point(step, 0)))) is none
+  expect coordinates(plain.string(plain.added(plain.point(0, end), plain.point(0, step)))) is none
 }
 
 test "text that's written in pieces is the same text" (bytes: List<u8>, spare: u8) {

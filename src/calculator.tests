@@ -1,6 +1,5 @@
-import big { Integer }
 import ./bit_text
-import ./plain { BigPoint, added, negated }
+import ./plain { BigPoint }
 
 const calculator = Calculator.new()
 
@@ -153,10 +152,10 @@ fn Tree.written(self, least_rank: Int = 0) -> Text {
 fn Tree.value(self) -> BigPoint? {
   match self {
     :bits(bits) => plain.value(plain.spell(bits))
-    :point(point) => BigPoint { x: Integer.from_int(point.x), y: Integer.from_int(point.y) }
-    :negated(inner) => negated(try inner.value())
-    :sum(left, right) => added(try left.value(), try right.value())
-    :difference(left, right) => added(try left.value(), negated(try right.value()))
+    :point(point) => plain.point(point.x, point.y)
+    :negated(inner) => plain.negated(try inner.value())
+    :sum(left, right) => plain.added(try left.value(), try right.value())
+    :difference(left, right) => plain.subtracted(try left.value(), try right.value())
     :product(left, right) => plain.product(try left.value(), try right.value())
     :quotient(left, right) => plain.quotient(try left.value(), try right.value())
     :remainder(left, right) => plain.remainder(try left.value(), try right.value())

@@ -1,5 +1,5 @@
 import ./bit_text
-import ./plain { BigPoint }
+import ./plain
 
 const tables = CarryTable.new()
 
@@ -28,8 +28,8 @@ test difference {
 test "the tables agree with arithmetic on coordinates" (left: List<Bool>, right: List<Bool>) {
   (first, second) = ("0" + plain.spell(left), "0" + plain.spell(right))
   (a, b) = (plain.value(first), plain.value(second))
-  expect sum(first, second) == plain.string(BigPoint { x: a.x.add(b.x), y: a.y.add(b.y) })
-  expect difference(first, second) == plain.string(BigPoint { x: a.x.sub(b.x), y: a.y.sub(b.y) })
+  expect sum(first, second) == plain.string(plain.added(a, b))
+  expect difference(first, second) == plain.string(plain.subtracted(a, b))
 }
 
 test "operands that cancel leave no bytes" (bytes: List<u8>) {

@@ -3,6 +3,10 @@ import big { Integer }
 
 pub data BigPoint { x: Integer, y: Integer }
 
+pub fn point(x: Int, y: Int) -> BigPoint {
+  BigPoint { x: Integer.from_int(x), y: Integer.from_int(y) }
+}
+
 pub fn spell(bits: [Bool]) -> Text {
   bits.map(bit => if bit { "1" } else { "0" }).join("")
 }
@@ -17,8 +21,8 @@ pub fn value(text: Str) -> BigPoint {
 }
 
 // Divides by i - 1 until nothing is left.
-pub fn string(point: BigPoint) -> Text {
-  var x = copy point.x, y = copy point.y, bits = List<Bool>()
+pub fn string(a: BigPoint) -> Text {
+  var x = copy a.x, y = copy a.y, bits = List<Bool>()
   while not x.is_zero() or not y.is_zero() {
     bit = x.add(y).magnitude.is_odd()
     bits.push(bit)
@@ -30,10 +34,11 @@ pub fn string(point: BigPoint) -> Text {
 }
 
 expect string(value("0011101")) == "11101"
-expect value("11101") == BigPoint { x: Integer.from_int(-1), y: Integer.from_int(0) }
+expect value("11101") == point(-1, 0)
 
 pub fn negated(a: BigPoint) -> BigPoint { BigPoint { x: a.x.neg(), y: a.y.neg() } }
 pub fn added(a: BigPoint, b: BigPoint) -> BigPoint { BigPoint { x: a.x.add(b.x), y: a.y.add(b.y) } }
+pub fn subtracted(a: BigPoint, b: BigPoint) -> BigPoint { added(a, negated(b)) }
 
 pub fn product(a: BigPoint, b: BigPoint) -> BigPoint {
   BigPoint { x: a.x.mul(b.x).sub(a.y.mul(b.y)), y: a.x.mul(b.y).add(a.y.mul(b.x)) }
@@ -57,7 +62,7 @@ pub fn quotient(a: BigPoint, b: BigPoint) -> BigPoint? {
 }
 
 pub fn remainder(a: BigPoint, b: BigPoint) -> BigPoint? {
-  added(a, negated(product(try quotient(a, b), b)))
+  subtracted(a, product(try quotient(a, b), b))
 }
 
 // The point that counting reaches at this counter.

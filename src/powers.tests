@@ -1,11 +1,10 @@
-import ./plain { BigPoint }
-
-fn small(x: Int, y: Int) -> Gaussian { Gaussian { x: Integer.from_int(x), y: Integer.from_int(y) } }
+import ./plain
+import ./samples { as_plain, small }
 
 fn check_power(base: Gaussian, exponent: Int) {
-  expected = plain.power(BigPoint { x: base.x, y: base.y }, exponent)
+  expected = plain.power(as_plain(base), exponent)
   size = plain.string(expected).size
-  expect raise(base, exponent, size) == Gaussian { x: expected.x, y: expected.y }
+  expect raise(base, exponent, size).map(found => as_plain(found)) == expected
   expect raise(base, exponent, size - 1) is none
 }
 

@@ -1,5 +1,6 @@
 import sim
 import ./calculator { Calculator }
+import ./samples { any_bits }
 
 const ready = Calculator.new()
 
@@ -14,10 +15,6 @@ fn quick_answer(line: Str, style: Style) -> Text? {
 }
 
 fn plain_answer(line: Str, style: Style) -> Text { answer.text(ready.evaluate(line), style) + "\n" }
-
-fn any_bits(most: Int) -> Text {
-  List.filled_by(1 + Sim.below(most), _ => sim.one_of(["0", "1"])).join("")
-}
 
 fn any_term() -> Text {
   if Sim.below(2) == 0 { return any_bits(120) }
