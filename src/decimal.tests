@@ -22,7 +22,7 @@ test "numbers of any length are read and written plainly" (number: Int, shift: u
   expect_plain(number >> (shift % 64))
 }
 
-test "so are those beside a power of ten or two, and the ends of the range" {
+test "numbers beside a power of ten or two, or at the ends of the range, are read and written" {
   for step in -1..=1 {
     for sign in [1, -1] {
       for power in 0..=18 { expect_plain(sign * (10.pow(power) + step)) }

@@ -54,11 +54,11 @@ test "any rows are compressed as the plain encoder does" (runs: List<(u8, u8)>, 
   expect_plain(width, pixels)
 }
 
-test "so is a run of any length, even of the filter's own byte" {
+test "a run of any length is compressed as the plain encoder does, even of the filter's own byte" {
   byte = each(u8(0), filter_up, 200)
   for width in 1..=530 { expect_plain(width, List.filled(width, byte)) }
 }
 
-test "so is a row that can't be compressed" {
+test "a row with no runs is encoded as the plain encoder does" {
   expect_plain(1000, List.filled_by(1000, x => u8(200 + x % 2)))
 }

@@ -42,7 +42,9 @@ test "points, coast and bounds are the plain ones" (count: SmallCount, cut: u16)
   expect_plain_dragon(count, cut % (count + 1))
 }
 
-test "so they are when whole blocks lie inland" { expect_plain_dragon(each(1 << 16, 100_001), 777) }
+test "points, coast and bounds are the plain ones when whole blocks lie inland" {
+  expect_plain_dragon(each(1 << 16, 100_001), 777)
+}
 
 test "the largest count doesn't overflow" {
   last = Int.max_value()

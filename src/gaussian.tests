@@ -31,7 +31,7 @@ test "products, quotients and remainders are the plain ones" (a: Gaussian, b: Ga
   check_arithmetic(a, b)
 }
 
-test "so they are near the origin, where there are many ties" {
+test "arithmetic is the plain one near the origin, where rounding has many ties" {
   for a in 0..11 * 11 {
     for b in 0..7 * 7 {
       check_arithmetic(small(a / 11 - 5, a % 11 - 5), small(b / 7 - 3, b % 7 - 3))

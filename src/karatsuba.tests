@@ -17,7 +17,7 @@ test "a product is the library's, whether its numbers are short, long or one of 
   expect multiply(a, b) == a.mul(b)
 }
 
-test "so it is around the sizes where splitting starts" {
+test "a product is the library's around the sizes where splitting starts" {
   size = each(1, 2, 4) * short_size + each(-1, 0, 1)
   a = Integer.from_int(1).shl(size).add_int(each(-1, 0, 1))
   expect multiply(a, a.neg()) == a.mul(a.neg())

@@ -170,7 +170,7 @@ test "every strip has the inks that plotting each point leaves" (
   expect_plain_strips(Scene { count, is_outline, shifts }, width, height, strip_height)
 }
 
-test "so it does for larger dragons, at each kind of scale" {
+test "larger dragons have the inks that plotting each point leaves, at each kind of scale" {
   set_time_limit(120s)
   shifts: List<Point> = [Point { x: 31, y: -17 }, Point { x: -40, y: 5 }]
   (count, side) = each(
@@ -226,7 +226,7 @@ test "every pixel of a huge dragon has the ink of its last point" {
   expect_searched_rows(scene, paint(scene, 40, 40), 0, 40)
 }
 
-test "so it has in wide pictures, whether they're stamped or plotted" {
+test "a wide picture's pixels have their last points' inks, whether they're stamped or plotted" {
   set_time_limit(120s)
   (count, side, is_stamped) = each(
     (1 << 22, 2048, true),
@@ -249,7 +249,10 @@ test "so it has in wide pictures, whether they're stamped or plotted" {
   expect_searched_rows(scene, painting, max(row - reach, 0), 2 * reach + 1)
 }
 
-test "and so it has for any count, size and nearby shifts" (seed: u64, is_outline: Bool) {
+test "a pixel has its last point's ink for any count, size and nearby shifts" (
+  seed: u64,
+  is_outline: Bool,
+) {
   set_time_limit(120s)
   var rng = random.new(seed)
 

@@ -16,7 +16,7 @@ test "a power is the plain one, and is refused just if it's too long" (
   check_power(base, exponent % 12)
 }
 
-test "so it is near the origin, where a string's length says least" {
+test "a power is the plain one near the origin, where a string's length says least" {
   base = small(each(-4..=4), each(-4..=4))
   for exponent in 0..20 { check_power(base, exponent) }
 }

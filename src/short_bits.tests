@@ -6,7 +6,7 @@ test "any sixteen bytes have the coordinates that they do as a Bits" (string: Sh
   expect point_of(string) == Bits.of_bytes(copy string[..]).point()
 }
 
-test "so do those at the ends of the range, and a step past them" {
+test "a short string has a Bits' coordinates at the ends of the range, and a step past them" {
   ends = [Int.min_value(), 0, Int.max_value()]
   end = Bits.of(Point { x: each(ends), y: each(ends) })
   step = Bits.of(Point { x: each(-1, 0, 1), y: each(-1, 0, 1) })

@@ -65,7 +65,7 @@ test "near the limits, an answer is right or is left to the calculator" (style: 
   if quick_answer(line, style) is some(text) { expect text == plain_answer(line, style) }
 }
 
-test "so it is for any text" (picks: List<u8>) {
+test "any text gets the calculator's answer or is left to the calculator" (picks: List<u8>) {
   words = ["0", "1", "(1,2)", "(", ")", ",", "+", "-", " ", "9", "\r", "\t"]
   line = picks.first_items(7).map(pick => words[Int(pick) % words.size].text()).join("")
   if quick_answer(line, Style {}) is some(text) { expect text == plain_answer(line, Style {}) }
