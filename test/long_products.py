@@ -1,20 +1,10 @@
 #!/usr/bin/env python3
 """Multiplies, divides and raises long strings, and checks them with Python's own integers."""
-import os
 import random
-import subprocess
-import time
+
+from helpers import calc, value
 
 MOST_BITS = 4_000_000
-
-
-def value(text):
-    """Returns (x, y). Every eighth place is worth a power of 16 times the same power of i - 1."""
-    text = text.zfill(-(-len(text) // 8) * 8)
-    x = y = 0
-    for place in range(8):
-        x, y = int(text[place::8], 16) - x - y, x - y
-    return x, y
 
 
 def times(a, b):
@@ -29,19 +19,6 @@ def power(base, exponent):
         if bit == "1":
             total = times(total, base)
     return total
-
-
-def calc(line):
-    """Returns None if a power is too long."""
-    start = time.monotonic()
-    done = subprocess.run([os.environ["PROGRAM"], "calc", "--only", "bits"],
-                          input=line, text=True, capture_output=True)
-    seconds = time.monotonic() - start
-    assert seconds < 5, f"it took {seconds:.1f} s"
-    if done.returncode == 1 and "too long" in done.stderr and not done.stdout:
-        return None
-    assert done.returncode == 0, done.stderr
-    return done.stdout.strip()
 
 
 def bits(size):

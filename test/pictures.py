@@ -1,19 +1,16 @@
 #!/usr/bin/env python3
 """Reads the program's PNGs with Python's zlib, and compares them with points worked out here."""
-import os
 import struct
-import subprocess
-import time
 import zlib
+
+from helpers import run_timed
 
 FIRST_DRAGON_INK = 3
 
 
 def paint(*options):
-    start = time.monotonic()
-    subprocess.run([os.environ["PROGRAM"], "paint", "-o", "dragon.png", *options], check=True)
-    seconds = time.monotonic() - start
-    assert seconds < 5, f"it took {seconds:.1f} s"
+    done = run_timed("paint", "-o", "dragon.png", *options)
+    assert done.returncode == 0, done.stderr
 
 
 def painted():
