@@ -1,6 +1,7 @@
 import sim
 import ./bit_text
 import ./samples { any_bits }
+import ./splitter { Splitter }
 
 const ready = Calculator.new()
 
@@ -82,15 +83,4 @@ test "a byte-order mark may come before a long string, but only on the first lin
   long = "10".repeat(200)
   expect transcript("\u{feff}{long} - 0\n\u{feff}1\n", Style { only: :bits }, 5000)
     == "{long}\nline 2: column 1: {calculator.Problem.expected_term.message}\n"
-}
-
-test "a piece has only a few powers" {
-  expect next_piece_size("1^1\n".repeat(7), 1) == 28
-  expect next_piece_size("1^1\n".repeat(100), 1) == 30
-}
-
-test "a piece has fewer lines if their answers are wide" {
-  input = "1\n".repeat(65_536)
-  expect next_piece_size(input, 1) == input.size
-  expect next_piece_size(input, 1000) == 4194
 }

@@ -2,7 +2,8 @@
 import io
 import system
 import ../answer { Width }
-import ../batch { Batch, Splitter }
+import ../batch { Batch }
+import ../splitter { Splitter }
 
 // Input is read this many bytes at a time, at most.
 const piece_size = 128 * 1024
@@ -24,7 +25,7 @@ pub fn Reader.next(edit self) -> Batch? {
   while not @has_ended {
     while @start < @end {
       waiting = @buffer[@start..@end]
-      piece = waiting[..batch.next_piece_size(waiting, @width)]
+      piece = waiting[..splitter.next_piece_size(waiting, @width)]
       @start += piece.size
       if @splitter.add(piece) is some(lines) { return lines }
     }
