@@ -2,6 +2,7 @@
 import cli
 import ./bit_text
 import ./bits { Bits }
+import ./notation
 import ./reply
 
 pub type Form = bits | point
@@ -40,6 +41,14 @@ pub fn text(total: Bits, style: Style) -> Text {
 
   zeros = "0".repeat(style.width - bits.size)
   zeros + bits + rest
+}
+
+// Returns whether the answer is just the total's own string, with no zeros, and then `after_bits`.
+pub fn starts_with_bits(total: Bits, style: Style) -> Bool {
+  claim result == (style.only != :point and notation.string_for(total.value()).size >= style.width)
+
+  proof bit_text.the_string_is_the_bits(total)
+  style.only != :point and bit_text.text_size(total) >= style.width
 }
 
 // Returns all of the answer but its bits.

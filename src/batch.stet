@@ -1,6 +1,5 @@
 // Answers a batch of whole lines.
 import ./answer { Style }
-import ./bit_text
 import ./bits { Bits }
 import ./calculator { Calculator }
 import ./line { Line }
@@ -37,7 +36,8 @@ fn padded(lines: [u8]) -> List<u8> {
 
 // What to print, with the mistakes in order. Their lines count from 1 in each batch.
 pub data Replies {
-  // These start the first line's answer if it needs no zeros, and may be too long to keep as text.
+  // Only the first line can have come in many pieces, so its string may be too long to keep as
+  // text. If its answer starts with that string, it stays packed here, and goes before the text.
   first_bits: Bits? = none,
   text: List<u8> = [],
   mistakes: List<Complaint> = [],
@@ -76,67 +76,60 @@ pub fn Batch.replies(take self, calculator: Calculator, style: Style) -> Replies
 
   spec goal = @transcript(style)
   Batch { first, others } = take self
-  var replies = first_reply(first, calculator, style), end = replies.text.size, at = padding
+  var replies = Replies {}, end = 0
+  replies.add_line(:first(first), calculator, style, edit end)
 
   // Answers are usually a little longer than their lines.
   replies.text.reserve(3 * others.size / 2)
-  var lines = ShortLines.new()
+  var lines = ShortLines.new(), at = padding
   while at < others.size - padding {
     decreases others.size - at
     invariant padding <= at <= others.size - padding and 0 <= replies.lines <= at
     invariant replies.are_in_order(end)
       and finished(replies.transcript(end), others, at, style) == goal
 
-    spec from = at
-    lines.work_out(calculator.tables, others, edit at)
-    var done = 0
-    while done < lines.count() {
-      decreases lines.count() - done
-      invariant 0 <= done <= lines.count() and 0 <= replies.lines <= lines.place(done, at)
-      invariant replies.are_in_order(end)
-        and finished(replies.transcript(end), others, lines.place(done, at), style) == goal
-
-      spec before = replies.transcript(end)
-      unanswered = replies.add_quickly(lines, done, style, edit end)
-      proof short_line.answers_are_right(lines, others, from, at, done, unanswered, before, style)
-      if unanswered == lines.count() { break }
-
-      line = others[lines.start(unanswered)..].cut('\n').0
-      prove line == short_line.line_at(others, lines.place(unanswered, at))
-      proof short_line.one_line_more(
-        replies.transcript(end),
-        others,
-        lines.place(unanswered, at),
-        style,
-      )
-      bare = line.strip_suffix("\r") else line
-      prove bare == line or bare + "\r" == line
-      proof reply.a_carriage_return_changes_nothing(replies.transcript(end), bare, style)
-      replies.add_line(calculator, bare, style, edit end)
-      done = unanswered + 1
-    }
+    replies.add_next_lines(edit lines, others, edit at, calculator, style, edit end)
   }
 
   replies.text.truncate(end)
   replies
 }
 
-fn first_reply(take line: Line, calculator: Calculator, style: Style) -> Replies {
-  claim result.transcript(result.text.size) == Transcript {}.after_line(line.typed(), style)
-  claim result.are_in_order(result.text.size) and result.lines == 1
+// Answers some of the lines from `at`, and moves past them. They all try the quick way together,
+// and any that it leaves go to the calculator in their turn.
+//
+// Here and below, the replies' text from `end` onwards is spare room.
+fn Replies.add_next_lines(
+  edit self,
+  edit lines: ShortLines,
+  input: [u8],
+  edit at: Int,
+  calculator: Calculator,
+  style: Style,
+  edit end: Int,
+) {
+  spec goal = finished((old self).transcript(old end), input, old at, style)
+  proved require short_line.is_padded(input), padding <= at < input.size - padding
+  proved require @are_in_order(end), 0 <= @lines <= at
+  claim old at < at <= input.size - padding and 0 <= @lines <= at
+  claim @are_in_order(end) and finished(@transcript(end), input, at, style) == goal
 
-  if line.is_blank() { return Replies { lines: 1 } }
-  {
-    total = line.evaluate(calculator)
-    if style.only == :point or bit_text.text_size(total) < style.width {
-      return Replies { text: (answer.text(total, style) + "\n").into_bytes(), lines: 1 }
-    }
+  spec from = at
+  lines.work_out(calculator.tables, input, edit at)
+  var done = 0
+  while done < lines.count() {
+    decreases lines.count() - done
+    invariant 0 <= done <= lines.count() and 0 <= @lines <= lines.place(done, at)
+    invariant @are_in_order(end)
+      and finished(@transcript(end), input, lines.place(done, at), style) == goal
 
-    proof bit_text.the_string_is_the_bits(total)
-    text = (answer.after_bits(total, style) + "\n").into_bytes()
-    Replies { first_bits: total, text, lines: 1 }
-  } catch e {
-    Replies { mistakes: [Complaint { at: 0, line: 1, message: "{e}" }], lines: 1 }
+    spec before = @transcript(end)
+    unanswered = @add_quickly(lines, done, style, edit end)
+    proof short_line.answers_are_right(lines, input, from, at, done, unanswered, before, style)
+    if unanswered == lines.count() { break }
+
+    @add_line_at(input, lines.start(unanswered), calculator, style, edit end)
+    done = unanswered + 1
   }
 }
 
@@ -167,21 +160,92 @@ inline fn Replies.add_quickly(
   unanswered
 }
 
-// Answers any line. The text from `end` onwards is spare room.
-fn Replies.add_line(edit self, calculator: Calculator, line: [u8], style: Style, edit end: Int) {
+// Gives the calculator the line that begins at `start`, without its ending.
+fn Replies.add_line_at(
+  edit self,
+  input: [u8],
+  start: Size,
+  calculator: Calculator,
+  style: Style,
+  edit end: Int,
+) {
+  proved require short_line.is_padded(input), padding <= start < input.size - padding
   proved require @are_in_order(end), 0 <= @lines < 1 << 62
+  claim @are_in_order(end) and @lines == old @lines + 1
+  claim finished(@transcript(end), input, short_line.line_end(input, start) + 1, style)
+    == finished((old self).transcript(old end), input, start, style)
+
+  typed = input[start..].cut('\n').0
+  bare = typed.strip_suffix("\r") else typed
+  proof {
+    prove typed == short_line.line_at(input, start)
+    prove bare == typed or bare + "\r" == typed
+    short_line.one_line_more(@transcript(end), input, start, style)
+    reply.a_carriage_return_changes_nothing(@transcript(end), bare, style)
+  }
+
+  @add_line(:other(bare), calculator, style, edit end)
+}
+
+// Skips, answers or refuses any line.
+inline fn Replies.add_line(
+  edit self,
+  take line: AnyLine,
+  calculator: Calculator,
+  style: Style,
+  edit end: Int,
+) {
+  proved require @are_in_order(end), 0 <= @lines < 1 << 62
+  proved require if line is :first(_) { @transcript(end) == Transcript {} }
   claim @are_in_order(end)
-    and @transcript(end) == (old self).transcript(old end).after_line(line, style)
+    and @transcript(end) == (old self).transcript(old end).after_line((old line).typed(), style)
 
   @lines += 1
-  if line.trim().is_empty() { return }
-  text = answer.text(calculator.evaluate(line), style) catch e {
+  if line.is_blank() { return }
+  is_first = line is :first(_)
+  {
+    total = line.evaluate(calculator)
+    stays_packed = is_first and answer.starts_with_bits(total, style)
+    text = if stays_packed { answer.after_bits(total, style) } else { answer.text(total, style) }
+    if stays_packed { @first_bits = total }
+    @add_text(text, edit end)
+  } catch e {
     @mistakes.push(Complaint { at: end, line: @lines, message: "{e}" })
-    return
   }
+}
+
+// Adds a line ending too.
+inline fn Replies.add_text(edit self, text: [u8], edit end: Int) {
+  proved require @are_in_order(end)
+  claim @are_in_order(end) and @text[..end] == (old @text)[..old end] + text + "\n"
 
   @text.grow_to(end + text.size + 1, 0)
   @text[end..end + text.size].copy_from(text)
   @text[end + text.size] = '\n'
   end += text.size + 1
+}
+
+// One of a batch's lines. The others are read where they are, since copying each into a Line would
+// be slower.
+type AnyLine = first(Line) | other([u8])
+
+spec fn AnyLine.typed(self) -> [u8] {
+  match self {
+    :first(line) => line.typed()
+    :other(text) => text
+  }
+}
+
+inline fn AnyLine.is_blank(self) -> Bool {
+  match self {
+    :first(line) => line.is_blank()
+    :other(text) => text.trim().is_empty()
+  }
+}
+
+inline fn AnyLine.evaluate(take self, calculator: Calculator) -> Bits {
+  match take self {
+    :first(line) => line.evaluate(calculator)
+    :other(text) => calculator.evaluate(text)
+  }
 }
