@@ -1,5 +1,6 @@
 import sim
 import ./bit_text
+import ./mistake { Problem }
 import ./samples { any_bits }
 import ./splitter { Splitter }
 
@@ -82,5 +83,5 @@ test "answers may be much longer than their lines" {
 test "a byte-order mark may come before a long string, but only on the first line" {
   long = "10".repeat(200)
   expect transcript("\u{feff}{long} - 0\n\u{feff}1\n", Style { only: :bits }, 5000)
-    == "{long}\nline 2: column 1: {calculator.Problem.expected_term.message}\n"
+    == "{long}\nline 2: column 1: {Problem.expected_term.message}\n"
 }

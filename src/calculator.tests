@@ -1,5 +1,7 @@
 import ./bit_text
+import ./mistake { Problem }
 import ./plain { BigPoint }
+import ./point { Point }
 
 const calculator = Calculator.new()
 

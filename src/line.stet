@@ -3,8 +3,9 @@
 part proofs/line
 
 import ./bits { Bits }
-import ./calculator { Calculator, Mistake }
+import ./calculator { Calculator }
 import ./grammar { value_of_line }
+import ./mistake { Mistake }
 import ./notation { are_bits, is_bit }
 import ./packer { Packer }
 import ./reply

@@ -1,27 +1,6 @@
 // Why running totals and lists of open brackets give a line its value.
 part of calculator
 
-// Where the input has got to in what was typed.
-spec fn Input.place(self) -> Int { @typed.places[@at] }
-
-spec fn Input.next(self) -> u8? { grammar.next(@typed.text, @place()) }
-
-spec fn Input.factor(self) -> Reading? { grammar.factor(@typed.text, @place()) }
-
-spec fn Input.follows(self, before: Input) -> Bool {
-  @text == before.text and @typed == before.typed and @at >= before.at
-}
-
-// It isn't partway through a run of digits.
-spec fn Input.is_at_term(self) -> Bool {
-  @at == 0 or @at == @text.size or not is_digit(@text[@at - 1]) or not is_digit(@text[@at])
-}
-
-spec fn signed_reading(is_negative: Bool, reading: Reading?) -> Reading? {
-  Reading { value, end } = try reading
-  Reading { value: signed(is_negative, value), end }
-}
-
 // What a sum will be worth, and where it ends after any blanks, if a term has just ended.
 spec fn after_term(text: [u8], at: Int, total: Exact, groups: [Bool]) -> Reading? {
   require 0 <= at <= text.size
@@ -63,11 +42,11 @@ spec fn Sum.after_operand(
 }
 
 // The same, once an operand has been added.
-spec fn Sum.outcome(self, input: Input) -> Reading? {
+spec fn Sum.outcome(self, scanner: Scanner) -> Reading? {
   if @product is none {
-    after_term(input.typed.text, input.place(), @total.value(), @open_groups)
+    after_term(scanner.typed.text, scanner.place(), @total.value(), @open_groups)
   } else {
-    @with_factor(input.typed.text, input.factor())
+    @with_factor(scanner.typed.text, scanner.factor())
   }
 }
 
@@ -87,7 +66,7 @@ spec fn line_value(text: [u8], innermost: Reading?, outer: [Outer]) -> Exact? {
 }
 
 // An operator that waits for its right side isn't partway through a run of digits.
-spec fn Sum.is_ready(self, input: Input) -> Bool { @product is none or input.is_at_term() }
+spec fn Sum.is_ready(self, scanner: Scanner) -> Bool { @product is none or scanner.is_at_term() }
 
 proof fn a_term_ends(sum: Sum, text: [u8], at: Int, left: Exact) {
   require 0 <= at <= text.size, not grammar.joins_factors(grammar.next(text, at))
@@ -173,20 +152,4 @@ proof fn a_factor_opens(sum: Sum, outer: [Outer], text: [u8], at: Int) {
 
   a_group_is_a_factor(text, at)
   a_new_sum_is_an_expression(sum, text, after_blanks(text, at) + 1)
-}
-
-// A comma comes after any sign and digits.
-spec fn has_comma(text: [u8], at: Int) -> Bool {
-  require 0 <= at <= text.size
-
-  start = after_blanks(text, at) + Int(is_sign(grammar.next(text, at)))
-  grammar.next(text, after_digits(text, start)) == ','
-}
-
-proof fn a_group_has_no_comma(text: [u8], at: Int) {
-  require 0 <= at <= text.size, has_comma(text, at)
-  claim if grammar.expression(text, at) is some(inner) { grammar.next(text, inner.end) == ',' }
-
-  start = after_blanks(text, at) + Int(is_sign(grammar.next(text, at)))
-  prove if grammar.factor(text, start) is some(first) { first.end == after_digits(text, start) }
 }
