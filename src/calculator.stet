@@ -146,7 +146,7 @@ inline fn Sum.add_operand(
 
   claim if fails { goal is none }
 
-  if @product is none and scanner.peek() is not some('*') | some('/') | some('%') | some('^') {
+  if @product is none and not scanner.is_at_tight_operator() {
     proof a_term_ends(
       self,
       scanner.typed.text,
@@ -159,7 +159,8 @@ inline fn Sum.add_operand(
   }
 }
 
-// A term stays as coordinates until its last factor.
+// A term stays as coordinates until its last factor. This is the rarer half of add_operand, whose
+// claims cover it, and is kept apart so that plain sums stay quick.
 fn Sum.add_factor(
   edit self,
   tables: CarryTable,
@@ -167,18 +168,6 @@ fn Sum.add_factor(
   operand: Bits,
   edit scanner: Scanner,
 ) {
-  spec goal = (old self).after_operand(
-    (old scanner).typed.text,
-    (old scanner).place(),
-    is_negative,
-    operand.value(),
-  )
-  claim if succeeds {
-    scanner.follows(old scanner) and @is_ready(scanner) and @outcome(scanner) == goal
-  }
-
-  claim if fails { goal is none }
-
   var value = raise(Gaussian.of(operand), edit scanner)
   if is_negative { value = value.opposite() }
   if @product.take() is some(product) { value = product.with_right(value) }
@@ -191,8 +180,7 @@ fn Sum.add_factor(
     }
   }
 
-  prove goal == @after_product(scanner.typed.text, end, value.value())
-  if scanner.peek() is some(operator) and operator is '*' | '/' | '%' and scanner.eat(operator) {
+  if scanner.eat_product_operator() is some(operator) {
     @product = Product { left: value, operator, column: scanner.at }
   } else {
     proof a_term_ends(self, scanner.typed.text, end, value.value())

@@ -9,8 +9,14 @@ import ./notation { is_bit }
 import ./point { Point }
 import ./stand_in { LongString, Typed, are_packed, stands_for }
 
-const blanks = ascii_set(" \t\r\n")
+pub const blanks = ascii_set(" \t\r\n")
 const digits = ascii_set("0123456789")
+
+// These join a term's factors.
+const product_operators = ascii_set("*/%")
+
+// These bind more tightly than + and -.
+pub const tight_operators = ascii_set_where(byte => product_operators.has(byte) or byte == '^')
 
 // The text may have stand-ins for long strings, and `typed` is what it stands for.
 pub type Scanner {
@@ -50,6 +56,17 @@ pub fn Scanner.eat(edit self, character: u8) -> Bool {
   if @peek() != character { return false }
   @at += 1
   true
+}
+
+pub inline fn Scanner.is_at_tight_operator(edit self) -> Bool {
+  @peek() is some(character) and tight_operators.has(character)
+}
+
+pub inline fn Scanner.eat_product_operator(edit self) -> u8? {
+  operator = try @peek()
+  if not product_operators.has(operator) { return none }
+  @at += 1
+  operator
 }
 
 // Returns whether the signs come to a minus.
