@@ -2,7 +2,7 @@
 import ./answer { Style }
 import ./bits { Bits }
 import ./calculator { Calculator }
-import ./line { Line }
+import ./line { Line, is_skipped_text }
 import ./notation { string_for }
 import ./reply { Transcript }
 import ./short_line { ShortLines, finished, padding }
@@ -201,7 +201,7 @@ inline fn Replies.add_line(
     and @transcript(end) == (old self).transcript(old end).after_line((old line).typed(), style)
 
   @lines += 1
-  if line.is_blank() { return }
+  if line.is_skipped() { return }
   is_first = line is :first(_)
   {
     total = line.evaluate(calculator)
@@ -236,10 +236,10 @@ spec fn AnyLine.typed(self) -> [u8] {
   }
 }
 
-inline fn AnyLine.is_blank(self) -> Bool {
+inline fn AnyLine.is_skipped(self) -> Bool {
   match self {
-    :first(line) => line.is_blank()
-    :other(text) => text.trim().is_empty()
+    :first(line) => line.is_skipped()
+    :other(text) => is_skipped_text(text)
   }
 }
 

@@ -169,6 +169,7 @@ pub spec fn signed(is_negative: Bool, value: Exact) -> Exact {
   if is_negative { opposite(value) } else { value }
 }
 
+// This leaves out the form feed, which reply.is_skipped allows.
 pub spec fn is_blank(character: u8) -> Bool { character is ' ' | '\t' | '\r' | '\n' }
 
 pub spec fn is_digit(character: u8) -> Bool { '0' <= character <= '9' }

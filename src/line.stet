@@ -35,11 +35,18 @@ pub fn Line.is_empty(self) -> Bool {
   @text.is_empty()
 }
 
-pub fn Line.is_blank(self) -> Bool {
-  claim result == reply.is_blank(@typed())
+pub fn Line.is_skipped(self) -> Bool {
+  claim result == reply.is_skipped(@typed())
 
   proof blanks_stand_for_themselves(@text, @original, @text.size)
-  @text.trim().is_empty()
+  is_skipped_text(@text)
+}
+
+// `trim` takes form feeds as well as the scanner's blanks.
+pub inline fn is_skipped_text(text: [u8]) -> Bool {
+  claim result == reply.is_skipped(text)
+
+  text.trim().is_empty()
 }
 
 // Takes the piece up to its first LF, and returns where that is, or else the piece's size.

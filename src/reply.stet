@@ -28,7 +28,7 @@ pub spec fn Transcript.after_line(self, line: [u8], style: Style) -> Transcript 
     return Transcript { ..self, text: @text + text + "\n", lines }
   }
 
-  if is_blank(line) {
+  if is_skipped(line) {
     Transcript { ..self, lines }
   } else {
     Transcript { ..self, refused: @refused + [lines], lines }
@@ -58,11 +58,15 @@ pub proof fn batches_join(first: [u8], second: [u8], style: Style) {
   earlier_lines_stay(Transcript {}.after(first, style), Transcript {}, second, style)
 }
 
-pub spec fn is_blank(line: [u8]) -> Bool {
-  every at in 0..line.size { is_space(line[at]) }
+// A form feed is a page break, so a line may have some and still have nothing to answer. It isn't
+// one of the grammar's blanks, so in an expression it's a mistake.
+pub spec fn is_skipped(line: [u8]) -> Bool {
+  every at in 0..line.size { is_blank_or_form_feed(line[at]) }
 }
 
-pub spec fn is_space(character: u8) -> Bool { character is ' ' | '\t' | '\r' | '\n' | 0x0c }
+pub spec fn is_blank_or_form_feed(character: u8) -> Bool {
+  grammar.is_blank(character) or character == 0x0c
+}
 
 pub spec fn shown(value: Exact, style: Style) -> [u8]? {
   match style.only {

@@ -9,6 +9,8 @@ import ./notation { is_bit }
 import ./point { Point }
 import ./stand_in { LongString, Typed, are_packed, stands_for }
 
+// These may come between the parts of an expression. A form feed may not, though a line that has
+// nothing else is skipped.
 pub const blanks = ascii_set(" \t\r\n")
 const digits = ascii_set("0123456789")
 

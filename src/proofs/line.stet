@@ -134,8 +134,8 @@ proof fn the_mark_is_dropped(strings: [LongString], text: [u8], typed: Typed, mo
 
 proof fn blanks_stand_for_themselves(text: [u8], typed: Typed, end: Int) {
   require stands_for(text, typed), 0 <= end <= text.size
-  claim (every k in 0..end { reply.is_space(text[k]) })
-    == every k in 0..typed.places[end] { reply.is_space(typed.text[k]) }
+  claim (every k in 0..end { reply.is_blank_or_form_feed(text[k]) })
+    == every k in 0..typed.places[end] { reply.is_blank_or_form_feed(typed.text[k]) }
   decreases end
 
   if end > 0 {

@@ -16,8 +16,8 @@ proof fn a_number_reads_back(text: [u8], from: Int, at: Int, number: Int) {
 }
 
 pub proof fn a_blank_line_has_no_value(line: [u8]) {
-  claim line.trim().is_empty() == is_blank(line)
-  claim if is_blank(line) { value_of_line(line) is none }
+  claim line.trim().is_empty() == is_skipped(line)
+  claim if is_skipped(line) { value_of_line(line) is none }
 }
 
 pub proof fn a_carriage_return_changes_nothing(transcript: Transcript, line: [u8], style: Style) {
