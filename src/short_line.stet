@@ -28,17 +28,17 @@ const terms_at_once = 128
 data Term { string: Short = [0; 16], is_spoiled: Bool = false, worth: ProofOnly<Exact> }
 
 // These refer to terms by their positions. A line's total replaces its first term.
-data Line { start: Size, total: Size }
+data ShortLine { start: Size, total: Size }
 data Conversion { point: Point, term: Size }
-data Sum { operation: Operation, total: Size, term: Size, worth: ProofOnly<Exact> }
+data PendingSum { operation: Operation, total: Size, term: Size, worth: ProofOnly<Exact> }
 
 // The work for several lines. Doing one kind of it at a time lets the processor overlap the chains
 // of carries, each of which has to wait for every step.
 pub type ShortLines {
-  lines: List<Line> = [],
+  lines: List<ShortLine> = [],
   terms: List<Term> = [],
   conversions: List<Conversion> = [],
-  sums: List<Sum> = [],
+  sums: List<PendingSum> = [],
 }
 
 pub fn ShortLines.new() -> ShortLines { ShortLines {} }
@@ -117,7 +117,7 @@ simd fn ShortLines.read(edit self, text: [u8], from: Int) -> Int {
     // The lines so far will be right once their points are converted and their sums are done.
     invariant every i in 0..@lines.size { will_be_right(@lines[i], text, @terms, @sums) }
 
-    line = Line { start: at, total: @terms.size }
+    line = ShortLine { start: at, total: @terms.size }
     if not @read_line(text, edit at) {
       @give_up(line.total)
       at = line.start + text[line.start..].find_or_end('\n') + 1
@@ -170,7 +170,7 @@ inline fn ShortLines.read_line(edit self, text: [u8], edit at: Int) -> Bool {
     if not @read_term(text, edit at, proof_only(start)) { return false }
     spec worth = @terms[term].worth
     if term > total {
-      @add_sum(Sum {
+      @add_sum(PendingSum {
         operation: Operation.all[Int(sign == '-')],
         total,
         term,
@@ -227,7 +227,7 @@ inline fn ShortLines.read_term(edit self, text: [u8], edit at: Int, start: Proof
   has_bits
 }
 
-inline fn ShortLines.add_sum(edit self, sum: Sum) {
+inline fn ShortLines.add_sum(edit self, sum: PendingSum) {
   proved require @is_laid_out(), sum.total < sum.term, sum.term == @terms.size - 1
   proved require sum.worth == @terms[sum.term].worth,
     every i in 0..@sums.size { @sums[i].term < sum.term }
@@ -315,7 +315,7 @@ simd fn convert_points(tables: CarryTable, conversions: [Conversion], edit terms
   }
 }
 
-fn add_up(tables: CarryTable, sums: [Sum], edit terms: [Term]) {
+fn add_up(tables: CarryTable, sums: [PendingSum], edit terms: [Term]) {
   proved require await_sums(terms, sums), every t in 0..terms.size { is_right(terms[t]) }
   claim every t in 0..terms.size {
     is_right(terms[t]) and terms[t].worth == total_of(old terms, sums, t)

@@ -3,7 +3,7 @@ import cli
 import io
 import terminal
 import ../answer { too_large }
-import ../blocks
+import ../text_picture
 import ../calculator { Calculator }
 import ../dragon { Count }
 import ../frame { Frame, Side }
@@ -53,7 +53,7 @@ fn draw(options: Options) {
     encoded = png.encode(painting, painting.strip_height())
     io.save_or_print(file.path(), add => encoded.write(add))
   } else {
-    io.with_stdout(add => add(blocks.render(painting.picture(), terminal.palette(:output))))
+    io.with_stdout(add => add(text_picture.render(painting.picture(), terminal.palette(:output))))
   }
 
   io.print_error(caption(count, painting.frame))

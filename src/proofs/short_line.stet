@@ -15,7 +15,7 @@ spec fn await_conversion(terms: [Term], conversions: [Conversion], done: Size) -
 }
 
 // No term is added before it's finished.
-spec fn await_sums(terms: [Term], sums: [Sum]) -> Bool {
+spec fn await_sums(terms: [Term], sums: [PendingSum]) -> Bool {
   (every i in 0..sums.size {
     sums[i].total < sums[i].term < terms.size and terms[sums[i].term].worth == sums[i].worth
   })
@@ -29,13 +29,13 @@ spec fn ShortLines.is_laid_out(self) -> Bool {
 }
 
 // What some sums add to a total.
-spec fn change(sums: [Sum], total: Int) -> Exact {
+spec fn change(sums: [PendingSum], total: Int) -> Exact {
   last = sums.last() else return meaning.zero()
   before = change(sums[..sums.size - 1], total)
   if last.total == total { combined(last.operation, before, last.worth) } else { before }
 }
 
-spec fn total_of(terms: [Term], sums: [Sum], total: Int) -> Exact {
+spec fn total_of(terms: [Term], sums: [PendingSum], total: Int) -> Exact {
   if 0 <= total < terms.size {
     plus(terms[total].worth, change(sums, total))
   } else {
@@ -43,14 +43,14 @@ spec fn total_of(terms: [Term], sums: [Sum], total: Int) -> Exact {
   }
 }
 
-proof fn only_sums_change_a_total(sums: [Sum], total: Int) {
+proof fn only_sums_change_a_total(sums: [PendingSum], total: Int) {
   require every i in 0..sums.size { sums[i].total < total }
   claim change(sums, total) == meaning.zero()
 
   if not sums.is_empty() { only_sums_change_a_total(sums[..sums.size - 1], total) }
 }
 
-spec fn will_be_right(line: Line, text: [u8], terms: [Term], sums: [Sum]) -> Bool {
+spec fn will_be_right(line: ShortLine, text: [u8], terms: [Term], sums: [PendingSum]) -> Bool {
   line.total < terms.size
     and (terms[line.total].is_spoiled
       or value_of_line(line_at(text, line.start)) == total_of(terms, sums, line.total))

@@ -34,7 +34,7 @@ fn plain_line(upper: [u8], lower: [u8]) -> Text {
       if is_shadow {
         "░"
       } else {
-        block(ink >= picture.first_dragon_ink, lower[x] >= picture.first_dragon_ink)
+        character(ink >= picture.first_dragon_ink, lower[x] >= picture.first_dragon_ink)
       }
     )
   }
@@ -42,7 +42,7 @@ fn plain_line(upper: [u8], lower: [u8]) -> Text {
   line
 }
 
-table block(has_upper: Bool, has_lower: Bool) -> Str {
+table character(has_upper: Bool, has_lower: Bool) -> Str {
   true  | true  => "█"
   true  | false => "▀"
   false | true  => "▄"
@@ -62,7 +62,7 @@ fn colored_line(upper: [u8], lower: [u8], palette: [Color], support: ColorSuppor
       shown = (front, back)
     }
 
-    line.add(block(ink != picture.background, ink == picture.background and front != ink))
+    line.add(character(ink != picture.background, ink == picture.background and front != ink))
   }
 
   line + "\u{1b}[0m"
