@@ -18,19 +18,29 @@ pub table Operation | sign: Int {
 // The grid has this many cells for each x.
 const stride = 64
 
+// A byte's point and its opposite are at most this far from the origin, in x and in y. See the
+// claim on digit.point_of.
+const reach_x = 13
+const reach_y = 14
+
 // Offsets are measured from these corners, so that none is negative.
-const byte_corner = Point { x: -13, y: -14 }
+const byte_corner = Point { x: -reach_x, y: -reach_y }
 const carry_corner = Point { x: -2, y: -2 }
 
+// These are the offsets of the opposite corners.
+const last_offset = 2 * reach_x * stride + 2 * reach_y
+const last_carry = 4 * stride + 4
+
 // The offset of a byte's point, or of its opposite.
-type Offset = u16 where it <= 26 * stride + 28
+type Offset = u16 where it <= last_offset
 
 // A carry is a point whose coordinates are from -2 to 2, and is kept as its offset.
-pub type Carry = u16 where it <= 4 * stride + 4 and it % stride <= 4
+pub type Carry = u16 where it <= last_carry and it % stride <= 4
 
 pub const no_carry: Carry = 2 * stride + 2
 
-const step_count = 2 * (26 * stride + 28) + 4 * stride + 4 + 1
+// A step's place is two bytes' offsets and a carry's.
+const step_count = 2 * last_offset + last_carry + 1
 
 pub data Step { byte: u8, carry: Carry }
 
@@ -101,8 +111,10 @@ pub inline fn CarryTable.step(
   @bytes[place]
 }
 
-// The same steps convert a point, whose columns are a digit in base 16 from each coordinate.
-pub type DigitsOffset = u16 where it <= 41 * stride + 43
+// The same steps convert a point, whose columns are a digit in base 16 from each coordinate. The
+// two digits take the place of both bytes, so they're measured from twice the corner, and go up
+// to 15.
+pub type DigitsOffset = u16 where it <= (15 + 2 * reach_x) * stride + 15 + 2 * reach_y
 
 // The two digits that an offset stands for.
 pub spec fn digits_at(offset: DigitsOffset) -> Exact {

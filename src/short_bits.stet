@@ -16,18 +16,21 @@ import ./point { Point }
 // The bytes of a string, lowest first.
 pub type Short = [u8; 16]
 
-// `read` looks at up to this many bytes on each side of where it starts.
-pub const reach = 128
+// The longest string that those bytes hold.
+pub const most_bits = 8 * 16
 
-// Reads up to 128 bits, and moves past them. Returns false if there are none.
+// `read` looks at up to this many bytes on each side of where it starts.
+pub const reach = most_bits
+
+// Reads up to `most_bits` bits, and moves past them. Returns false if there are none.
 pub inline fn read(text: [u8], edit at: Int, edit string: Short) -> Bool {
   require reach <= at <= text.size - reach
-  claim result == (at > old at) and old at <= at <= old at + 128
+  claim result == (at > old at) and old at <= at <= old at + most_bits
   claim every k in old at..at { is_bit(text[k]) }
-  claim at == old at + 128 or not is_bit(text[at])
+  claim at == old at + most_bits or not is_bit(text[at])
   claim if result { value_of(string) == string_value(text[old at..at]) }
 
-  ahead = text[at..at + 128]
+  ahead = text[at..at + most_bits]
   first = count_bits(ahead[..64])
   second = count_bits(ahead[64..])
   size = first + second * (first / 64)
@@ -35,7 +38,7 @@ pub inline fn read(text: [u8], edit at: Int, edit string: Short) -> Bool {
   if size == 0 { return false }
 
   at += size
-  behind = text[at - 128..at]
+  behind = text[at - most_bits..at]
   (low_mask, high_mask) = lowest_ones[size]
   proof masks_keep_the_lowest(size)
   (low, high) = (bit_text.pack_word(behind[64..]), bit_text.pack_word(behind[..64]))
@@ -56,17 +59,17 @@ inline fn count_bits(text: [u8]) -> Int {
   masks.bitmask_x64(k => text[k] -% '0' > 1).trailing_zeros()
 }
 
-// The low and high words of the numbers that are 0 to 128 ones.
+// The low and high words of the numbers that are 0 to `most_bits` ones.
 const lowest_ones: List<(u64, u64)> = List.filled_by(
-  129,
+  most_bits + 1,
   size => (u64((i128(1) << min(size, 64)) - 1), u64((i128(1) << max(size - 64, 0)) - 1)),
 )
 
 // Returns how many bytes it took. Each word is shifted to lose the leading zeros, and what's
 // written past its end is overwritten.
 pub inline fn write(edit out: [u8], string: Short) -> Int {
-  require out.size == 128
-  claim 0 < result <= 128 and out[..result] == string_for(value_of(string))
+  require out.size == most_bits
+  claim 0 < result <= most_bits and out[..result] == string_for(value_of(string))
 
   (low, high) = (string[..].load_le64(0), string[..].load_le64(8))
   high_size = high.bit_width()
@@ -80,7 +83,7 @@ pub inline fn write(edit out: [u8], string: Short) -> Int {
     a_word_ends_at_its_width(low)
     bit_text.shifting_moves_the_bits(high, (64 - high_size) % 64)
     zero_takes_one_digit(low)
-    prove every place in size..128 { not bit_in_bytes(string, place) }
+    prove every place in size..most_bits { not bit_in_bytes(string, place) }
 
     bit_text.the_bits_are_the_string(out[..size], string)
   }

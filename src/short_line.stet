@@ -10,17 +10,18 @@ import ./meaning { Exact, exact, plus, value_of }
 import ./notation
 import ./point { Point }
 import ./reply { Transcript }
-import ./short_bits { Short }
+import ./short_bits { Short, most_bits }
 
-// There have to be this many bytes before a line, and after its LF.
-pub const padding = 128
+// There have to be this many bytes before a line, and after its LF, since reading a string or a
+// number looks at the bytes around it.
+pub const padding = max(short_bits.reach, decimal.reach)
 
 // An answer may change this many bytes.
 pub inline fn room(style: Style) -> Int {
-  max(128, style.width) + " = (, )\n".size + 2 * decimal.room
+  max(most_bits, style.width) + " = (, )\n".size + 2 * decimal.room
 }
 
-// This many terms stay in the nearest cache from one pass to the next.
+// This many terms stay in the nearest cache from one pass to the next. It's only a matter of speed.
 const terms_at_once = 128
 
 // A term, or a total that has taken its place. It's spoiled if the calculator has to be asked.
@@ -198,7 +199,7 @@ inline fn ShortLines.read_line(edit self, text: [u8], edit at: Int) -> Bool {
   }
 }
 
-// A string may go on past 128 bits, and then the caller finds a digit where a sign should be.
+// A string may go on past `most_bits`, and then the caller finds a digit where a sign should be.
 inline fn ShortLines.read_term(edit self, text: [u8], edit at: Int, start: ProofOnly<Int>) -> Bool {
   spec line = line_at(text, start)
   spec term = old @terms.size
@@ -430,10 +431,11 @@ inline fn write_line(edit out: [u8], total: Short, style: Style) -> Int? {
 }
 
 inline fn write_digits(edit out: [u8], total: Short, width: Width) -> Int {
-  require out.size >= max(128, width)
-  claim 0 < result <= max(128, width) and out[..result] == reply.digits(value_of(total), width)
+  require out.size >= max(most_bits, width)
+  claim 0 < result <= max(most_bits, width)
+    and out[..result] == reply.digits(value_of(total), width)
 
-  size = short_bits.write(edit out[..128], total)
+  size = short_bits.write(edit out[..most_bits], total)
   if size >= width { return size }
   out.copy_items(0, width - size, size)
   out[..width - size].fill('0')
