@@ -51,22 +51,34 @@ fn run_code(byte: u8, length: Int) -> Code {
   code
 }
 
+// A copy ends with how far back it starts. Each distance's code has five bits, and 0 is one byte.
+const one_byte_back = Code { bits: 0, size: 5 }
+
 fn copy_code(size: Int) -> Code {
   (symbol, extra, extra_bits) = length_code(size)
-  symbol_code(symbol).then(Code { bits: u32(extra), size: u8(extra_bits + 5) })
+  symbol_code(symbol).then(Code { bits: u32(extra), size: u8(extra_bits) }).then(one_byte_back)
 }
 
-// The codes of runs by byte and then by length, each with its size in its lowest five bits.
-const run_codes: [u32; 256 * (longest_run + 1)] = find_run_codes()
+// A code in one word, with its size in the lowest bits. That halves the size of `run_codes`.
+data PackedCode { word: u32 }
+
+const size_bits = 5
+
+fn Code.packed(self) -> PackedCode { PackedCode { word: (@bits << size_bits) | @size } }
+
+inline fn PackedCode.bits(self) -> u32 { @word >> size_bits }
+inline fn PackedCode.size(self) -> u32 { @word % (1 << size_bits) }
+
+// The codes of runs, by byte and then by length.
+const run_codes: [PackedCode; 256 * (longest_run + 1)] = find_run_codes()
 
 inline fn run_index(byte: u8, length: u32) -> Int { (longest_run + 1) * Int(byte) + length }
 
-fn find_run_codes() -> [u32; 256 * (longest_run + 1)] {
-  var codes = [u32(0); 256 * (longest_run + 1)]
+fn find_run_codes() -> [PackedCode; 256 * (longest_run + 1)] {
+  var codes = [PackedCode { word: 0 }; 256 * (longest_run + 1)]
   for byte in 0..256 {
     for length in 1..=longest_run {
-      code = run_code(u8(byte), length)
-      codes[run_index(u8(byte), u32(length))] = (code.bits << 5) | code.size
+      codes[run_index(u8(byte), u32(length))] = run_code(u8(byte), length).packed()
     }
   }
 
@@ -88,12 +100,16 @@ pub inline fn Pen.put(edit self, edit out: [u8], bits: u64, size: u64) {
   self = Pen { at: @at + Int(total / 8), word: word >> Int(total & 56), size: total % 8 }
 }
 
+// Room to leave beyond the whole bytes that some bits are expected to take. One word covers odd
+// bits and a row's filter byte. Writing goes by whole words, and may touch two more past the end.
+pub const spare_bytes = 3 * 8
+
 inline fn Pen.put_run(edit self, edit out: [u8], byte: u8, length: u32) {
   if length > longest_run {
     self = put_long_run(self, edit out, byte, length)
   } else {
     code = run_codes[run_index(byte, length)]
-    @put(edit out, code >> 5, code % 32)
+    @put(edit out, code.bits(), code.size())
   }
 }
 
@@ -102,7 +118,7 @@ const full_copy = copy_code(longest_copy)
 inline fn put_long_run(start: Pen, edit out: [u8], byte: u8, length: u32) -> Pen {
   var pen = start
   literal = run_codes[run_index(byte, 1)]
-  pen.put(edit out, literal >> 5, literal % 32)
+  pen.put(edit out, literal.bits(), literal.size())
 
   // The copies go four at a time.
   two = u64(full_copy.bits) | (u64(full_copy.bits) << full_copy.size)
@@ -116,7 +132,7 @@ inline fn put_long_run(start: Pen, edit out: [u8], byte: u8, length: u32) -> Pen
 
   // What's left is a run without its first byte.
   rest = run_codes[run_index(byte, (length - 1) % longest_copy + 1)]
-  pen.put(edit out, (rest >> 5) >> Int(literal % 32), rest % 32 - literal % 32)
+  pen.put(edit out, rest.bits() >> Int(literal.size()), rest.size() - literal.size())
   pen
 }
 
@@ -154,7 +170,7 @@ pub fn compress(strip: Strip) -> Compressed {
     }
 
     // No byte takes more than nine bits.
-    bytes.grow_to(pen.at + 9 * strip.width / 8 + 24, 0)
+    bytes.grow_to(pen.at + 9 * strip.width / 8 + spare_bytes, 0)
     sums = sums.then(put_row(edit pen, edit bytes, differences[..strip.width], changes[..count]))
   }
 

@@ -60,7 +60,7 @@ pub fn Png.write<E>(self, add: fn([u8]) fails E, piece_size: Int = 128 * 1024) {
       (unchecked, pen.at) = (0, 0)
     }
 
-    piece.grow_to(pen.at + strip.size / 8 + 24, 0)
+    piece.grow_to(pen.at + strip.size / 8 + deflate.spare_bytes, 0)
     pen = join(pen, edit piece, strip)
     sums = sums.then(strip.sums)
   }
