@@ -1,5 +1,7 @@
 // Eight bits at a time. Since (i - 1)^8 is 16, a byte is a digit in base 16, whose value is one of
 // 256 points near the origin. Those points all have different remainders when divided by 16.
+part proofs/digit
+
 import ./meaning { byte_value, exact }
 import ./point { Point }
 
@@ -58,9 +60,4 @@ fn sort_bytes_by_remainders() -> [u8; 256] {
   }
 
   bytes
-}
-
-pub proof fn remainders_decide_the_byte(a: u8, b: u8) {
-  require (point_of(a).x - point_of(b).x) % 16 == 0, (point_of(a).y - point_of(b).y) % 16 == 0
-  claim a == b
 }

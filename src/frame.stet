@@ -1,4 +1,6 @@
 // Where points go in a picture. The scale is a whole number, so all points get the same room.
+part proofs/frame
+
 import ./counting { is_within }
 import ./dragon { Bounds }
 import ./meaning { exact }
@@ -97,13 +99,3 @@ pub fn Frame.dot_size(self) -> Int { @pixels_per_cell - Int(@pixels_per_cell >= 
 
 // Returns the first pixel of a column or a row.
 pub fn Frame.pixel(self, cell: Int) -> Int { @margin + cell * @pixels_per_cell }
-
-// No point is cut off, or drawn over another cell's pixels.
-pub proof fn dots_stay_in_their_cells(frame: Frame, cell: Int) {
-  require 0 <= cell < max(frame.columns, frame.rows)
-
-  spec end = frame.pixel(cell) + frame.dot_size()
-  claim frame.margin <= frame.pixel(cell) < end <= frame.pixel(cell + 1)
-  claim cell >= frame.columns or end <= frame.width() - frame.margin
-  claim cell >= frame.rows or end <= frame.height() - frame.margin
-}

@@ -73,37 +73,6 @@ pub fn Gaussian.remainder(self, divisor: Gaussian) -> Gaussian? {
   Gaussian { x: @x.sub(multiple.x), y: @y.sub(multiple.y) }
 }
 
-// Only zero can't be divided by. So Euclid's algorithm always has a next step, and comes to an end.
-pub proof fn a_remainder_is_small(a: Exact, b: Exact) {
-  claim (divided(a, b) is none) == (b == meaning.zero())
-  claim (left_over(a, b) is none) == (b == meaning.zero())
-  claim if divided(a, b) is some(quotient) and left_over(a, b) is some(remainder) {
-    plus(times(quotient, b), remainder) == a and 2 * norm(remainder) <= norm(b)
-  }
-
-  if left_over(a, b) is some(remainder) {
-    rounding_leaves_half(a, b)
-    a_short_remainder(remainder, b)
-  }
-}
-
-// So a remainder is zero just if one point divides the other.
-pub proof fn dividing_undoes_multiplying(a: Exact, b: Exact) {
-  require b != meaning.zero()
-  claim divided(times(a, b), b) == a and left_over(times(a, b), b) == meaning.zero()
-
-  product = times(a, b)
-  prove product.x * b.x + product.y * b.y == a.x * norm(b)
-  prove product.y * b.x - product.x * b.y == a.y * norm(b)
-  a_whole_number_stays(a.x, norm(b))
-  a_whole_number_stays(a.y, norm(b))
-}
-
-pub proof fn dividing_by_the_base_drops_a_bit(above: Exact, bit: Int) {
-  require 0 <= bit <= 1
-  claim divided(meaning.after_bit(above, bit), Exact { x: -1, y: 1 }) == above
-}
-
 // Two bytes of a string are worth one digit in base 256 of each coordinate.
 pub fn Gaussian.of(bits: Bits) -> Gaussian {
   claim result.value() == bits.value()

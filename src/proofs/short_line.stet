@@ -1,5 +1,62 @@
-// What holds between the passes over some lines.
+// The terms that short_line's claims use, and what holds between the passes over some lines.
 part of short_line
+
+// Whole lines, with padding around them.
+pub spec fn is_padded(text: [u8]) -> Bool {
+  text.size == 2 * padding or (text.size > 2 * padding and text[text.size - padding - 1] == '\n')
+}
+
+// Where the line that goes through `at` has its LF.
+pub spec fn line_end(text: [u8], at: Int) -> Int {
+  require 0 <= at <= text.size
+  claim at <= result <= text.size and (result == text.size or text[result] == '\n')
+  claim every k in at..result { text[k] != '\n' }
+  decreases text.size - at
+
+  if at == text.size or text[at] == '\n' { at } else { line_end(text, at + 1) }
+}
+
+pub spec fn line_at(text: [u8], start: Int) -> [u8] {
+  if 0 <= start <= text.size { text[start..line_end(text, start)] } else { [] }
+}
+
+// Where a line starts, or else where they all end.
+pub spec fn ShortLines.place(self, line: Int, end: Int) -> Int {
+  if 0 <= line < @lines.size { @lines[line].start } else { end }
+}
+
+// They're all the lines in this part of the text, in order.
+pub spec fn ShortLines.go_from(self, text: [u8], start: Int, end: Int) -> Bool {
+  @place(0, end) == start and start <= end <= text.size - padding and every i in 0..@lines.size {
+    padding <= @lines[i].start < end and @place(i + 1, end) == line_end(text, @lines[i].start) + 1
+  }
+}
+
+// Each total is its line's value, unless it's left to the calculator.
+pub spec fn ShortLines.are_right(self, text: [u8]) -> Bool {
+  every i in 0..@lines.size {
+    @terms.get(@lines[i].total) is some(total)
+      and (total.is_spoiled
+        or value_of_line(line_at(text, @lines[i].start)) == value_of(total.string))
+  }
+}
+
+pub spec fn ShortLines.have_totals(self) -> Bool {
+  every i in 0..@lines.size { @lines[i].total < @terms.size }
+}
+
+// Returns none if the line is left to the calculator.
+pub spec fn ShortLines.answer(self, line: Int, style: Style) -> [u8]? {
+  total = try @terms.get((try @lines.get(line)).total)
+  if total.is_spoiled { none } else { reply.shown(value_of(total.string), style) }
+}
+
+pub spec fn ShortLines.answers(self, first: Int, end: Int, style: Style) -> [u8] {
+  decreases end - first
+
+  if end <= first { return [] }
+  @answers(first, end - 1, style) + (@answer(end - 1, style) else []) + "\n"
+}
 
 spec fn is_right(term: Term) -> Bool { term.is_spoiled or value_of(term.string) == term.worth }
 
