@@ -68,6 +68,11 @@ pub spec fn is_blank_or_form_feed(character: u8) -> Bool {
   grammar.is_blank(character) or character == 0x0c
 }
 
+// `after_line` looks for an answer first, so it takes this to know that such a line never gets one.
+pub proof fn a_skipped_line_has_no_value(line: [u8]) {
+  claim if is_skipped(line) { value_of_line(line) is none }
+}
+
 pub spec fn shown(value: Exact, style: Style) -> [u8]? {
   match style.only {
     some(:bits) => digits(value, style.width)
@@ -87,14 +92,8 @@ pub spec fn coordinates(value: Exact) -> [u8] {
   "(" + signed_decimal(value.x) + ", " + signed_decimal(value.y) + ")"
 }
 
-// Whichever half of an answer is typed back in, it's the same point.
-pub proof fn bits_read_back(value: Exact) {
-  claim value_of_line(string_for(value)) == value
-
-  notation.a_string_is_worth_its_point(value)
-}
-
-// So it is at any width, even one that's too narrow for it.
+// Whichever half of an answer is typed back in, it's the same point. That holds at any width, even
+// one that's too narrow for it.
 pub proof fn digits_read_back(value: Exact, width: Int) {
   claim value_of_line(digits(value, width)) == value
 

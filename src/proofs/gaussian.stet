@@ -32,10 +32,6 @@ pub proof fn dividing_by_the_base_drops_a_bit(above: Exact, bit: Int) {
   claim divided(meaning.after_bit(above, bit), Exact { x: -1, y: 1 }) == above
 }
 
-pub proof fn only_zero_has_no_norm(value: Exact) {
-  claim norm(value) >= 0 and (norm(value) == 0) == (value == meaning.zero())
-}
-
 pub proof fn norms_multiply(a: Exact, b: Exact) { claim norm(times(a, b)) == norm(a) * norm(b) }
 
 proof fn rounding_down(number: Int, divisor: Int) {

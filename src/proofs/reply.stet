@@ -15,11 +15,6 @@ proof fn a_number_reads_back(text: [u8], from: Int, at: Int, number: Int) {
   number_reads_back_at(text, start, number.abs())
 }
 
-pub proof fn a_blank_line_has_no_value(line: [u8]) {
-  claim line.trim().is_empty() == is_skipped(line)
-  claim if is_skipped(line) { value_of_line(line) is none }
-}
-
 pub proof fn a_carriage_return_changes_nothing(transcript: Transcript, line: [u8], style: Style) {
   claim transcript.after_line(line + "\r", style) == transcript.after_line(line, style)
 
