@@ -84,7 +84,6 @@ pub fn Batch.replies(take self, calculator: Calculator, style: Style) -> Replies
   var lines = ShortLines.new(), at = padding
   while at < others.size - padding {
     decreases others.size - at
-    invariant padding <= at <= others.size - padding and 0 <= replies.lines <= at
     invariant replies.are_in_order(end)
       and finished(replies.transcript(end), others, at, style) == goal
 
@@ -180,7 +179,6 @@ fn Replies.add_line_at(
   proof {
     prove typed == short_line.line_at(input, start)
     prove bare == typed or bare + "\r" == typed
-    short_line.one_line_more(@transcript(end), input, start, style)
     reply.a_carriage_return_changes_nothing(@transcript(end), bare, style)
   }
 

@@ -147,12 +147,6 @@ inline fn Sum.add_operand(
   claim if fails { goal is none }
 
   if @product is none and not scanner.is_at_tight_operator() {
-    proof a_term_ends(
-      self,
-      scanner.typed.text,
-      (old scanner).place(),
-      signed(is_negative, operand.value()),
-    )
     @total.apply(tables, if @is_subtracted != is_negative { :subtract } else { :add }, operand)
   } else {
     @add_factor(tables, is_negative, operand, edit scanner)

@@ -169,5 +169,4 @@ inline fn write_eight(edit out: [u8], number: u32) {
   out.store_le32(0, four_digits[number / 10_000])
   out.store_le32(4, four_digits[number % 10_000])
   prove spells(out[..4], number / 10_000)
-  prove out == out[..4] + out[4..]
 }

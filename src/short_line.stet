@@ -127,7 +127,6 @@ inline fn ShortLines.read_line(edit self, text: [u8], edit at: Int) -> Bool {
     invariant value_of_line(line) == from_term(line, at - start, so_far, sign == '-')
 
     term = @terms.size
-    spec from = at
     if not @read_term(text, edit at, proof_only(start)) { return false }
     spec worth = @terms[term].worth
     if term > total {
@@ -146,8 +145,6 @@ inline fn ShortLines.read_line(edit self, text: [u8], edit at: Int) -> Bool {
     sign = next_character(text, edit at, proof_only(start))
     prove if grammar.next(line, end - start) is none | some('+') | some('-') {
       value_of_line(line) == after_term(line, end - start, so_far)
-    } by {
-      a_lone_operand_is_a_term(line, from - start)
     }
 
     if ((sign -% '+') & ~u8('-' - '+')) != 0 {

@@ -161,6 +161,8 @@ proof fn neighbours_are_beside_it(counter: Int, count: Int) {
   its_counter_says_if_it_is_reached(Exact { ..point, x: point.x + 1 }, count)
   its_counter_says_if_it_is_reached(Exact { ..point, x: point.x - 1 }, count)
   its_counter_says_if_it_is_reached(Exact { ..point, y: point.y + 1 }, count)
+
+  // The prover can find the last of the four by itself, but the reason is the same for each.
   its_counter_says_if_it_is_reached(Exact { ..point, y: point.y - 1 }, count)
 }
 
@@ -179,8 +181,6 @@ proof fn inland_points_are_surrounded(level: Level, first: Int, count: Int) {
   claim every counter in first..first + (1 << level) {
     not is_beside_the_sea(point_at(counter), count)
   } by {
-    prove counter >> level == first >> level
-
     neighbours_are_reached(level, counter, count)
     neighbours_are_beside_it(counter, count)
   }

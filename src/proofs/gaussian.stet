@@ -56,15 +56,6 @@ spec fn is_within_half(a: Exact, b: Exact) -> Bool {
 proof fn rounding_leaves_half(a: Exact, b: Exact) {
   require norm(b) > 0
   claim left_over(a, b) is some(remainder) and is_within_half(remainder, b)
-
-  if divided(a, b) is some(quotient) { scaling_a_remainder(a, b, quotient) }
-}
-
-proof fn scaling_a_remainder(a: Exact, b: Exact, quotient: Exact) {
-  claim times(plus(a, meaning.opposite(times(quotient, b))), Exact { x: b.x, y: -b.y }) == Exact {
-    x: a.x * b.x + a.y * b.y - quotient.x * norm(b),
-    y: a.y * b.x - a.x * b.y - quotient.y * norm(b),
-  }
 }
 
 proof fn a_short_remainder(remainder: Exact, b: Exact) {

@@ -71,27 +71,17 @@ proof fn bits_are_added(
   stand_in.plain_bytes_keep_their_places(text, typed, start + 1, text.size)
 
   prove is_stand_in(new_text, start)
-  prove every i in 0..last { strings[i].at + stand_in.size < start }
   prove every at in 0..start {
     byte_stands_for(new_text, at, after.text, after.places[at], after.places[at + 1])
   }
 
-  joined = text[start..] + bits
-  first_byte_takes_more(after.text, typed.places[start], typed.places[start + 1], joined, bits.size)
   prove byte_stands_for(new_text, start, after.text, after.places[start], after.places[start + 1])
   prove every at in start + 1..text.size {
     byte_stands_for(new_text, at, after.text, after.places[at], after.places[at + 1])
   }
 
-  prove is_packed(strings[last], typed)
   prove is_packed(new_strings[last], after)
   prove every i in 0..last { is_packed(strings[i], after) }
-}
-
-proof fn first_byte_takes_more(typed: [u8], from: Int, to: Int, joined: [u8], more: Int) {
-  require 0 <= from < to <= typed.size, 0 <= more < joined.size, typed[to..] == joined[1..]
-  require (joined[0] == '1') == any k in from..to { typed[k] == '1' }
-  claim (any k in 0..=more { joined[k] == '1' }) == any k in from..to + more { typed[k] == '1' }
 }
 
 proof fn the_mark_stands_for_itself(text: [u8], typed: Typed) {

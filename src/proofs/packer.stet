@@ -14,9 +14,6 @@ proof fn a_word_from_the_top(words: [u8], at: Int) {
   require 0 <= at <= words.size - 8
   claim every k in 0..64 {
     has_one(words.load_be64(at), k) == bit_from_top(words, 8 * at + 63 - k)
-  } by {
-    word = words.load_be64(at)
-    prove has_one(word, k) == ((u8.wrap(word >> (8 * (k / 8))) >> (k % 8)) % 2 == 1)
   }
 }
 

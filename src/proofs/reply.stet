@@ -10,28 +10,12 @@ proof fn a_number_reads_back(text: [u8], from: Int, at: Int, number: Int) {
     not grammar.is_digit(text[end])
 
   claim grammar.number(text, from) == grammar.Number { value: number, end }
-
-  start = at + Int(number < 0)
-  number_reads_back_at(text, start, number.abs())
 }
 
 pub proof fn a_carriage_return_changes_nothing(transcript: Transcript, line: [u8], style: Style) {
   claim transcript.after_line(line + "\r", style) == transcript.after_line(line, style)
 
   expressions_are_alike(line, 0)
-}
-
-proof fn next_is_alike(line: [u8], at: Int) {
-  require 0 <= at <= line.size
-
-  spec longer = line + "\r"
-  claim grammar.next(longer, at) == grammar.next(line, at)
-  claim grammar.next(line, at) is none
-    or grammar.after_blanks(longer, at) == grammar.after_blanks(line, at)
-
-  decreases line.size - at
-
-  if at < line.size and grammar.is_blank(line[at]) { next_is_alike(line, at + 1) }
 }
 
 proof fn points_are_alike(line: [u8], at: Int) {
@@ -44,7 +28,6 @@ proof fn operands_are_alike(line: [u8], at: Int) {
   claim grammar.operand(line + "\r", at) == grammar.operand(line, at)
   decreases (line.size - at, 0)
 
-  next_is_alike(line, at)
   if grammar.after(line, at, '(') is some(inside) {
     points_are_alike(line, inside)
     expressions_are_alike(line, inside)

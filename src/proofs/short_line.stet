@@ -145,14 +145,6 @@ spec fn after_term(line: [u8], at: Int, total: Exact) -> Exact? {
   if grammar.next(line, rest.end) is none { plus(total, rest.value) } else { none }
 }
 
-proof fn a_lone_operand_is_a_term(line: [u8], at: Int) {
-  require 0 <= at <= line.size
-  claim if grammar.operand(line, at) is some(found)
-      and grammar.next(line, found.end) is none | some('+') | some('-') {
-    grammar.term(line, at) == found
-  }
-}
-
 // The quick answers are what the lines should get.
 pub proof fn answers_are_right(
   lines: ShortLines,
@@ -190,7 +182,6 @@ pub proof fn answers_are_right(
 
     at = lines.place(last - 1, end)
     one_line_more(middle, text, at, style)
-    prove reply.to_line(line_at(text, at), style) == lines.answer(last - 1, style)
   }
 }
 

@@ -85,7 +85,6 @@ proof fn alike_from(text: [u8], typed: Typed, start: Int, at: Int, end: Int) {
   if at == end { return }
   (first, from, to) = (typed.places[start], typed.places[at], typed.places[at + 1])
   places_rise(text, typed, end)
-  one_digit_more(text, start, at)
   if to == from + 1 {
     alike_from(text, typed, start, at + 1, end)
   } else {
@@ -98,11 +97,6 @@ proof fn alike_from(text: [u8], typed: Typed, start: Int, at: Int, end: Int) {
       digits_multiply(typed.text, first, to, typed.places[end] - to)
     }
   }
-}
-
-proof fn one_digit_more(text: [u8], start: Int, at: Int) {
-  require 0 <= start <= at < text.size
-  claim number_in(text, start, at + 1) == 10 * number_in(text, start, at) + digit_of(text[at])
 }
 
 proof fn bits_are_zeros_or_more(text: [u8], start: Int, from: Int, to: Int) {
