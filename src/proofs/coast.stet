@@ -158,12 +158,14 @@ proof fn neighbours_are_beside_it(counter: Int, count: Int) {
       or neighbour(counter, 3) >= count)
 
   point = point_at(counter)
-  its_counter_says_if_it_is_reached(Exact { ..point, x: point.x + 1 }, count)
-  its_counter_says_if_it_is_reached(Exact { ..point, x: point.x - 1 }, count)
-  its_counter_says_if_it_is_reached(Exact { ..point, y: point.y + 1 }, count)
 
-  // The prover can find the last of the four by itself, but the reason is the same for each.
-  its_counter_says_if_it_is_reached(Exact { ..point, y: point.y - 1 }, count)
+  // The prover can find some of the four by itself, but the reason is the same for each.
+  proof {
+    its_counter_says_if_it_is_reached(Exact { ..point, x: point.x + 1 }, count)
+    its_counter_says_if_it_is_reached(Exact { ..point, x: point.x - 1 }, count)
+    its_counter_says_if_it_is_reached(Exact { ..point, y: point.y + 1 }, count)
+    its_counter_says_if_it_is_reached(Exact { ..point, y: point.y - 1 }, count)
+  }
 }
 
 proof fn a_point_has_four_sides(sea: Sides, ragged: Sides, counter: Int, count: Int) {

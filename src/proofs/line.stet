@@ -79,9 +79,6 @@ proof fn bits_are_added(
   prove every at in start + 1..text.size {
     byte_stands_for(new_text, at, after.text, after.places[at], after.places[at + 1])
   }
-
-  prove is_packed(new_strings[last], after)
-  prove every i in 0..last { is_packed(strings[i], after) }
 }
 
 proof fn the_mark_stands_for_itself(text: [u8], typed: Typed) {
