@@ -1,12 +1,28 @@
 # Twin Dragon Calculator
 
-In base i − 1, every grid point has its own string of zeros and ones, with no sign. This calculator
-converts both ways, adds and subtracts by table, multiplies, divides and raises to powers, and paints
-the twin dragons that counting traces.
+This is a terminal calculator for students and recreational mathematicians who want to explore base
+i − 1. In that base, every grid point has its own string of zeros and ones, with no sign. The calculator
+converts both ways, adds and subtracts by table, multiplies, divides and raises to powers. It also paints
+the twin dragon, which is the shape that the points make as you count through the strings.
 
 Build it with `stet build -o twindragon`.
 
+## What a string is worth
+
+The point (x, y) stands for the complex number x + yi. A string's last place is worth 1, and each place
+before it is worth i − 1 times as much as the next, just as each is worth twice as much in binary.
+
+| Place | `1000` | `100` | `10` | `1` |
+|-|-|-|-|-|
+| Worth | (i − 1)³ = 2 + 2i | (i − 1)² = −2i | −1 + i | 1 |
+
+A string is worth the sum of the places that have a one. So `1001` is (2 + 2i) + 1, which is 3 + 2i, or
+the point (3, 2).
+
 ## Calculating
+
+`calc` works out an expression, and prints the answer as a string and as a point. With `--only bits` or
+`--only point`, it prints just that half.
 
     $ ./twindragon calc '(3, 2)'
     1001 = (3, 2)
@@ -26,27 +42,64 @@ Build it with `stet build -o twindragon`.
 Bare digits are a bit string, and `(x, y)` is the point x + yi. Join them with brackets and the
 operators below. Quote the expression, or the shell will take `*` for the names of files.
 
-| From first to last | |
+| Operators, tightest first | Meaning |
 |-|-|
-| `a ^ n` | A power. n is plain decimal digits, up to 9223372036854775807, and `a^0` is always 1. For a power of a power, write `(a^2)^3`. |
-| `-a`, `+a` | So `-11^2` is 1, and `-a / b` divides minus a by b. |
-| `a * b`, `a / b`, `a % b` | From left to right. `*` multiplies as complex numbers. `/` rounds each coordinate of the exact quotient to the nearest whole number, and halves upwards. `%` is `a - (a / b) * b`. |
-| `a + b`, `a - b` | From left to right. |
+| `a ^ n` | This is a power. n is plain decimal digits, up to 9223372036854775807, and `a^0` is always 1. For a power of a power, write `(a^2)^3`. |
+| `-a`, `+a` | A sign applies after a power, so `-11^2` is 1, and before a quotient, so `-a / b` divides minus a by b. |
+| `a * b`, `a / b`, `a % b` | These go from left to right. `*` multiplies as complex numbers. `/` rounds each coordinate of the exact quotient to the nearest whole number, and halves upwards. `%` is `a - (a / b) * b`. |
+| `a + b`, `a - b` | These go from left to right too. |
 
-A line is refused if it divides by zero, or has a power of more than 4,000,000 bits.
+An expression is refused if it divides by zero, or has a power of more than 4,000,000 bits. Strings may
+be any length, but coordinates are signed 64-bit integers, and larger ones are reported as too large.
 
-`--only bits` or `--only point` prints half of the answer. Strings may be any length, but
-coordinates are signed 64-bit integers, and larger ones are reported as too large.
+## Painting
 
-Options may come before, among or after the parts of an expression. A first `--` ends them if it comes
-before the expression. Any other is two minus signs, so `calc 1101 -- 1` is (4, 0). Until the options
-are ended, two dashes and a letter begin an option. So `--widht` is reported as unknown, while `--11`
-and `-(3, 2)` are expressions.
+`paint` counts upwards through the strings 0, 1, 10, 11, 100 and so on, and plots each one's point. Here
+are the 256 strings of up to eight bits. Each character holds two pixels, one above the other.
 
-With no expression, it answers each line that you type or pipe in. A terminal only holds about 4,000
-characters of a line, so pipe in very long strings, such as those in the files a and b:
+    $ NO_COLOR=1 ./twindragon paint --bits 8 --size 26
+              ▀█▄ ▀█▄
+            ▀███████▄
+            ▀█▄ ▀███▄ ▀█▄
+                ▀███████▄
+      ▀█▄ ▀█▄ ▀███████▄
+    ▀███████████████▄
+    ▀█▄ ▀███████████▄ ▀█▄
+        ▀███████████████▄
+      ▀███████▄ ▀█▄ ▀█▄
+    ▀███████▄
+    ▀█▄ ▀███▄ ▀█▄
+        ▀███████▄
+        ▀█▄ ▀█▄
+    256 points, x from -13 to 7, y from -14 to 11
 
-    paste -d+ a b | ./twindragon calc --only bits > sum
+Without `NO_COLOR`, a terminal shows it in colour. The colour follows the count, which shows the smaller
+dragons inside.
+
+- `--bits N` paints every string of up to N bits, and `--count N` paints the first N strings.
+- `-o FILE` saves a PNG, in place of drawing in the terminal. `--size N` fits either in N by N pixels.
+- `--outline` paints only the coastline.
+- Each `--shift` paints a copy with that expression added, over a grey shadow of where it came from.
+
+Here are some larger pictures to try.
+
+    ./twindragon paint
+    ./twindragon paint --bits 10 --outline
+    ./twindragon paint --count 3000000 -o dragon.png
+    ./twindragon paint --bits 14 --outline --shift '(60, 20)' -o shifted.png
+    ./twindragon paint --bits 16 --shift 0 --shift '(256, 0)' --shift '(0, 256)' -o tiles.png
+
+## More about `calc`
+
+### Many lines, and long ones
+
+With no expression, `calc` answers each line that you type or pipe in. A terminal only holds about 4,000
+characters of a line, so pipe in very long strings. This adds the strings in two files, which could as
+well have millions of bits each.
+
+    $ echo 1001 > a; echo 11 > b
+    $ paste -d+ a b | ./twindragon calc --only bits
+    1100110
 
 `calc` stops at a line that the terminal may have cut off. But if you erase part of such a line before
 you enter it, with Backspace, Ctrl-W or in any other way, `calc` can't tell, and the answer can be wrong.
@@ -54,6 +107,8 @@ you enter it, with Backspace, Ctrl-W or in any other way, `calc` can't tell, and
 Only a line feed ends a line, and a carriage return is a blank, so the `paste` above works on files with
 CR LF endings too. A file whose lines end with CR alone is read as one line, and can get a wrong answer.
 Convert it first, as with `tr '\r' '\n'`.
+
+### Lining answers up
 
 `--width N` lines answers up, by putting zeros in front of each string until it has N digits. N is from
 1 to 1000.
@@ -67,17 +122,32 @@ Convert it first, as with `tr '\r' '\n'`.
 A string of more than N bits is printed whole, so it sticks out, and that isn't a mistake. With
 `--only point`, the width changes nothing.
 
-## Painting
+### Options and minus signs
 
-    ./twindragon paint
-    ./twindragon paint --bits 10 --outline
-    ./twindragon paint --count 3000000 -o dragon.png
-    ./twindragon paint --bits 14 --outline --shift '(60, 20)' -o shifted.png
-    ./twindragon paint --bits 16 --shift 0 --shift '(256, 0)' --shift '(0, 256)' -o tiles.png
+Options may come before, among or after the parts of an expression. A first `--` ends them if it comes
+before the expression. Any other is two minus signs, so `calc 1101 -- 1` is (4, 0). Until the options
+are ended, two dashes and a letter begin an option. So `--widht` is reported as unknown, while `--11`
+and `-(3, 2)` are expressions.
 
-It draws in the terminal, or saves a PNG with `-o`. `--size N` fits either in N by N pixels. The colour
-follows the count, which shows the smaller dragons inside. `--outline` paints only the coastline.
-Each `--shift` paints a copy with that expression added, over a grey shadow of where it came from.
+## How it adds
+
+Since (i − 1)^8 is 16, a byte is a digit in base 16 whose value is a point. Only fifteen carries can
+arise in adding, and fifteen in subtracting. At startup, it builds tables from a carry and two bytes to
+a byte and the next carry. Those with the same total share an entry, so the tables take just 12 KB.
+The last carry is a point too, so its own string finishes the sum. On a line of many terms, short
+ones are added together before they meet a long one, so a long carry isn't run again for each.
+
+## How it multiplies
+
+It turns strings into coordinates of any size, works on those, and turns each term back into a string
+to add it. Products go by Karatsuba's method, quotients by long division, and powers by squaring.
+
+## How it paints
+
+It counts upwards a block at a time. A block is all the strings, or bit patterns, that differ only in
+their lowest bits, and it makes a small dragon. That dragon's pixels are worked out once and kept as a
+stamp, which is then copied into the picture wherever counting reaches such a block. Counting passes over
+blocks that can't change the picture, which ends up as if each point had been plotted in turn.
 
 ## Speed
 
@@ -109,25 +179,6 @@ quotient. Dividing is slowest when both the divisor and the quotient are long.
 Those take under 30 MB. A power near the limit takes up to 0.4 s, whether it's answered or refused, and
 one that's far beyond it is refused at once.
 
-## How it adds
-
-Since (i − 1)^8 is 16, a byte is a digit in base 16 whose value is a point. Only fifteen carries can
-arise in adding, and fifteen in subtracting. At startup, it builds tables from a carry and two bytes to
-a byte and the next carry. Those with the same total share an entry, so the tables take just 12 KB.
-The last carry is a point too, so its own string finishes the sum. On a line of many terms, short
-ones are added together before they meet a long one, so a long carry isn't run again for each.
-
-## How it multiplies
-
-It turns strings into coordinates of any size, works on those, and turns each term back into a string
-to add it. Products go by Karatsuba's method, quotients by long division, and powers by squaring.
-
-## How it paints
-
-It counts upwards a block at a time. The patterns that differ only in their lowest bits make a small
-dragon, whose pixels are worked out once and then stamped wherever counting reaches one. It passes
-over blocks that can't change the picture, which ends up as if each point had been plotted in turn.
-
 ## What's proved, and what's tested
 
 Five short files in src/ say what a right answer is, for the proofs: meaning, notation, grammar, reply
@@ -135,7 +186,7 @@ and counting. No running code uses them.
 
 ### Calculating
 
-Proved, from the text of a line to the text of its answer, for strings of any length:
+These are proved, from the text of a line to the text of its answer, for strings of any length:
 - A line is answered with the value that ordinary arithmetic on x + yi gives it, with the order and the
   rounding above. It's refused just if it isn't an expression, has a typed coordinate or exponent beyond
   signed 64 bits, divides by zero, has a power whose string would have more than 4,000,000 bits, or needs
@@ -173,8 +224,8 @@ them in order. These are only tested:
 
 ### Painting
 
-Parts of painting are proved, but nothing is proved about the finished picture. For every count up to
-2^63 - 1:
+Parts of painting are proved, but nothing is proved about the finished picture. These are proved for
+every count up to 2^63 - 1:
 - Each step of counting by blocks goes into a block or just past it, so it misses no pattern and meets
   none twice. Each block is placed at its first pattern's point, and has the smallest rectangle around
   its points.
