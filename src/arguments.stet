@@ -11,14 +11,14 @@ import ./meaning { Exact }
 pub data Arguments { options: List<Text>, expression: List<Text> }
 
 // These are worked out from Style when the program is built, so a new option is named only there.
-const names: List<Text> = declared_names()
+const names: List<Text> = format.names_of<Style, cli.Format>().flat_map(field => names_in(field))
 const names_with_values: List<Text> = names.filter(name => needs_value(name))
 const names_with_one_dash: List<Text> = names.map(name => "-" + name.trim_chars("-"))
 
-// A field is declared as its names and any word for its value, such as "--width N".
-fn declared_names() -> List<Text> {
-  words = format.names_of<Style, cli.Format>().join(" ").words().map(word => "{word}")
-  words.filter(word => word.starts_with("-"))
+// A field comes as what its `as` says, such as "--width N", or else as its own name.
+fn names_in(field: Str) -> List<Text> {
+  if not field.starts_with("-") { return ["--" + field.replace("_", "-")] }
+  field.words().filter(word => word.starts_with("-")).map(word => "{word}")
 }
 
 fn needs_value(name: Str) -> Bool {

@@ -8,6 +8,12 @@ test "the options' names are found from Style" {
   expect names_with_one_dash == ["-only", "-width"]
 }
 
+test names_in {
+  "--width N"    => ["--width"]
+  "-g --group N" => ["-g", "--group"]
+  "dry_run"      => ["--dry-run"]
+}
+
 test "once the expression has begun, -- is two minus signs" with scenarios {
   no_term = "expected a bit string such as 1101, or a point such as (3, -2)"
   with_tool(() => {
